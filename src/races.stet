@@ -1,0 +1,59 @@
+// The routes for laying out a race and looking at it.
+import error
+import json { Json }
+import server/http { Anyone, Created, Reply, Request, Response, Staff }
+import server/verbs { Verbs }
+import ./course { Name, Section, Week }
+import ./state { database, Race }
+
+pub fn add_routes(edit router: http.Router<Text>) {
+  router.write("POST /races", create)
+  router.read("GET /races/:race", show)
+}
+
+data StageView is Json {
+  number: Int,
+  name: Text,
+  starts_at: Moment,
+  km: Int,
+  meters_climbed: Int,
+  sections: List<Section>,
+}
+
+data RaceView is Json { id: Text, name: Text, stages: List<StageView> }
+
+fn view(id: Str, race: Race) -> RaceView {
+  var stages = List<StageView>()
+  for at, stage in race.stages {
+    stages.push(StageView {
+      number: at + 1,
+      name: stage.name,
+      starts_at: race.stage_starts_at(at + 1),
+      km: stage.km(),
+      meters_climbed: stage.meters_climbed(),
+      sections: stage.sections,
+    })
+  }
+
+  RaceView { id, name: race.name, stages }
+}
+
+data NewRace is Json { name: Name, starts_at: Moment, stages: Week }
+
+const max_notice = 24h * 3_653
+
+fn create(caller: Staff<Text>, request: Request, new: NewRace) -> Response {
+  database.write(request, caller, (state, tx) => {
+    is_ahead = tx.now < new.starts_at <= tx.now + max_notice
+    error.check(is_ahead, "starts_at must be in the next ten years")
+
+    id = tx.new_id()
+    race = Race { name: new.name, starts_at: new.starts_at, stages: new.stages }
+    state.races.insert(id, race)
+    Created(view(id, race)).respond()
+  })
+}
+
+fn show(_: Anyone, request: Request, race: Str) -> RaceView {
+  database.read(request, state => view(race, error.found(state.races.get(race))))
+}
