@@ -1,5 +1,6 @@
 // These tests run the real server on a simulated network, disk and clock. Each begins just after
 // 09:00 UTC on 2027-03-01.
+import tasks
 import server/access_test { Customer }
 import server/request_search
 import server/scenarios { Reply, TestClient, anonymous, as_user, day, kill, start, wait }
@@ -67,6 +68,52 @@ test "a race needs an organizer, a start that's ahead and roads that can be ridd
   })
 }
 
+// A climber, a rouleur and a sprinter, in that order.
+fn team_called(name: Str) -> Text {
+  """
+    \{"name": "{name}", "riders": [
+      \{"name": "{name} Goat", "style": "climber"},
+      \{"name": "{name} Diesel", "style": "rouleur"},
+      \{"name": "{name} Rocket", "style": "sprinter"}
+    ]}
+    """
+}
+
+// Signs up a manager, whose team has the same name.
+fn enter(race: Str, name: Str) -> TestClient {
+  manager = sign_up(name)
+  expect manager.post("{race}/teams", team_called(name)).status() == 201
+  manager
+}
+
+test "a manager enters one team, with a name of its own, before the start" with scenarios {
+  with_server(() => {
+    race = lay_out_tour()
+    (ann, bo, cy) = (enter(race, "ann"), enter(race, "bo"), sign_up("cy"))
+    expect bo.get("{race}/my-team").int_at("riders.2.bib") == 23
+    expect cy.get("{race}/my-team").status() == 404
+    expect ann.post("{race}/teams", team_called("more")).contains("already_entered")
+    expect cy.post("{race}/teams", team_called("ANN")).contains("name_taken")
+    expect cy.post("{race}/teams", `{"name": "cy", "riders": []}`).status() == 400
+
+    wait(10h)
+    expect cy.post("{race}/teams", team_called("cy")).contains("started")
+    expect anonymous().get("{race}/teams").int_at("teams.size") == 2
+  })
+}
+
+test "teams that enter at the same time get different numbers" with scenarios {
+  with_server(() => {
+    race = lay_out_tour()
+    managers = [sign_up("ann"), sign_up("bo"), sign_up("cy")]
+    numbers = simulate(only: [], () => tasks.map_index(3, i => {
+      managers[i].post("{race}/teams", team_called("Team {i}")).int_at("number")
+    }))
+
+    expect numbers.sorted() == [1, 2, 3]
+  })
+}
+
 test "an old session needs the password to delete the account" with scenarios {
   with_server(() => {
     ann = sign_up("ann")
@@ -79,13 +126,23 @@ test "an old session needs the password to delete the account" with scenarios {
 // The next tests find each route by themselves.
 fn set_up_customer(name: Str) -> Customer {
   (manager, spare, organizer) = (sign_up(name), log_in(name), log_in("workshop"))
-  _ = organizer.post("/races", tour)
+  race = "/races/{organizer.post("/races", tour).text_at("id")}"
+  _ = manager.post("{race}/teams", team_called(name))
   Customer {
     people: [manager],
     staff: [organizer],
     staff_only: ["POST /races"],
     leavers: [(spare, spare.new_request("POST", "/logout", ""))],
   }
+}
+
+test "each route keeps customers apart" with scenarios {
+  set_time_limit(5m)
+  access_test.run(with_server, set_up_customer, [
+    :shared_input("/races/:race/*", "race"),
+    :shared("GET /races/:race"),
+    :shared("GET /races/:race/teams"),
+  ])
 }
 
 test "no sequence of requests breaks a rule" (seed: request_search.Seed) with scenarios {

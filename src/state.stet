@@ -2,6 +2,7 @@
 import server/saved_state { Tx }
 import server/store
 import ./course { Name, Week }
+import ./roster { Team }
 
 pub const organizer_role = 1
 
@@ -10,8 +11,27 @@ pub data Race { name: Name, starts_at: Moment, stages: Week }
 // Stages are numbered from 1, and there's one each evening.
 pub fn Race.stage_starts_at(self, number: Int) -> Moment { @starts_at + 24h * (number - 1) }
 
-pub type State { pub races: store.Table<Text, Race> = store.Table() }
+pub fn Race.takes_entries(self, now: Moment) -> Bool { now < @starts_at }
+
+pub data TeamIndexes { number: store.Index<(Text, Int)> }
+
+pub TeamIndexes is store.Indexes<(Text, Text), Team> {
+  fn add_keys(edit self, key: (Text, Text), team: Team) { @number.add_unique((key.0, team.number)) }
+}
+
+pub type State {
+  pub races: store.Table<Text, Race> = store.Table(),
+
+  // By race and manager.
+  pub teams: store.Table<(Text, Text), Team, store.InMemory, TeamIndexes> = store.Table(),
+}
+
 pub State is store.Tables
+
+// In the order of their numbers.
+pub fn State.teams_in(self, race: Str) -> List<Team> {
+  @teams.all_by(it => it.number).under(race).values()
+}
 
 pub const database = saved_state.Database<State>.new()
 
@@ -19,9 +39,18 @@ pub State is saved_state.Stored {
   keeps_members = true
 
   fn rules(before: State, after: State, edit tx: Tx) {
-    State { races } = after  // A new table won't compile until it's listed here.
+    State { races, teams } = after  // A new table won't compile until it's listed here.
 
     by_organizer = races.all_changes(before.races, (_, _, _) => tx.role >= organizer_role)
     tx.guard_rule("only an organizer lays out a race", by_organizer)
+
+    own_team = teams.all_changes(before.teams, ((_, manager), _, _) => manager == tx.user_id)
+    tx.guard_rule("only its manager enters a team", own_team)
+
+    before_start = teams.all_changes(before.teams, ((id, _), _, _) => {
+      before.races.get(id) is some(race) and tx.now < race.starts_at
+    })
+
+    tx.guard_rule("the start list is fixed once a race starts", before_start)
   }
 }

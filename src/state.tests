@@ -1,6 +1,7 @@
 // These tests break each rule in `State.rules` on purpose. The routes never do, so nothing else
 // would notice if a rule were weakened or removed.
 import ./course { Section, Stage }
+import ./roster { Entrant }
 
 const first_evening = Moment.from_ms(1_800_000_000_000)
 
@@ -21,4 +22,25 @@ test "a customer can't lay out a race" {
   broken =
     broken_rule(State {}, "ann", Moment.epoch(), state => state.races.put("r", two_day_race()))
   expect broken == "only an organizer lays out a race"
+}
+
+fn team(number: Int) -> Team {
+  Team { number, name: "Team {number}", riders: [Entrant { name: "Ada", style: :climber }] }
+}
+
+// Ann has a team in the race "r".
+fn entered() -> State {
+  var state = State {}
+  state.races.put("r", two_day_race())
+  state.teams.put(("r", "ann"), team(1))
+  state
+}
+
+test "a team is entered by its manager, before the start" {
+  early = first_evening - 1ms
+  expect broken_rule(entered(), "bo", early, state => state.teams.put(("r", "bo"), team(2))) is none
+  expect broken_rule(entered(), "bo", early, state => state.teams.put(("r", "ann"), team(2)))
+    == "only its manager enters a team"
+  expect broken_rule(entered(), "bo", first_evening, state => state.teams.put(("r", "bo"), team(2)))
+    == "the start list is fixed once a race starts"
 }

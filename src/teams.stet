@@ -1,0 +1,72 @@
+// The routes for entering a team, and the start list.
+import error
+import json { Json }
+import unicode
+import server/http { Anyone, Created, Reply, Request, Response, SignedIn }
+import server/verbs { Verbs }
+import ./course { Name }
+import ./roster { Bib, Entrants, max_teams, Style, Team, TeamNumber }
+import ./state { database }
+
+pub fn add_routes(edit router: http.Router<Text>) {
+  router.write("POST /races/:race/teams", enter)
+  router.read("GET /races/:race/teams", list)
+  router.read("GET /races/:race/my-team", show_own)
+}
+
+data RiderView is Json { bib: Bib, name: Text, style: Style }
+data TeamView is Json { number: Int, name: Text, riders: List<RiderView> }
+
+fn view(team: Team) -> TeamView {
+  var riders = List<RiderView>()
+  for position, rider in team.riders {
+    riders.push(RiderView { bib: team.bib(position), name: rider.name, style: rider.style })
+  }
+
+  TeamView { number: team.number, name: team.name, riders }
+}
+
+fn lowest_free_number(teams: [Team]) -> TeamNumber? {
+  for number in 1..=max_teams {
+    if not teams.any(team => team.number == number) { return number }
+  }
+
+  none
+}
+
+data NewTeam is Json { name: Name, riders: Entrants }
+
+fn enter(caller: SignedIn<Text>, request: Request, race: Str, new: NewTeam) -> Response {
+  database.write(request, caller, (state, tx) => {
+    if not error.found(state.races.get(race)).takes_entries(tx.now) {
+      fail error.conflict("the race has started", code: "started")
+    }
+
+    if state.teams.has((race, tx.user_id)) {
+      fail error.conflict("you already have a team in this race", code: "already_entered")
+    }
+
+    rivals = state.teams_in(race)
+    if rivals.any(rival => unicode.name_key(rival.name) == unicode.name_key(new.name)) {
+      fail error.conflict("another team has that name", code: "name_taken")
+    }
+
+    number = lowest_free_number(rivals) else fail error.conflict("the race is full", code: "full")
+    team = Team { number, name: new.name, riders: new.riders }
+    state.teams.insert((race, tx.user_id), team)
+    Created(view(team)).respond()
+  })
+}
+
+data StartList is Json { teams: List<TeamView> }
+
+fn list(_: Anyone, request: Request, race: Str) -> StartList {
+  database.read(request, state => {
+    _ = error.found(state.races.get(race))
+    StartList { teams: state.teams_in(race).map(view) }
+  })
+}
+
+fn show_own(caller: SignedIn<Text>, request: Request, race: Str) -> TeamView {
+  database.read(request, state => view(error.found(state.teams.get((race, caller.id)))))
+}
