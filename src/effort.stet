@@ -1,0 +1,76 @@
+// What one kilometer takes out of one rider. It's all in whole joules and milliseconds, so a stage
+// comes out the same on any machine.
+import ./course { Gradient }
+import ./roster { Style }
+
+pub const full_tank = 1_000_000
+
+// In joules.
+pub type Energy = Int where 0 <= it <= full_tank
+
+// How much of the wind a rider feels, in percent.
+pub type Wind = Int where 1 <= it <= 100
+
+// The milliseconds that a kilometer takes.
+pub type Pace = Int where 30_000 <= it <= 1_000_000
+
+const top_speed: Pace = 45_000  // Nobody sets a pace of over 80 km/h.
+const crawl: Pace = 800_000     // Anyone can do this for nothing, even on the steepest road.
+
+// The joules that go into the pedals. It's negative if the slope does more than is needed.
+fn work(style: Style, gradient: Gradient, wind: Wind, pace: Pace) -> Int {
+  air = 1_700_000_000_000 * wind / (pace * pace)
+  air + style.kilograms * (40 + 98 * gradient)
+}
+
+// Work within a rider's easy watts is free. The rest comes out of their tank, and each joule of it
+// costs more the harder they ride.
+pub fn cost(style: Style, gradient: Gradient, wind: Wind, pace: Pace) -> Int {
+  claim result >= 0
+
+  needed = work(style, gradient, wind, pace)
+  free = style.easy_watts * pace / 1_000
+  if needed <= free { 0 } else { (needed - free) * needed / free }
+}
+
+// What a rider is willing to spend: so many joules a second, up to all that they have.
+pub data Budget { watts: Size, energy: Energy }
+
+fn Budget.covers(self, joules: Int, pace: Pace) -> Bool {
+  joules <= @energy and joules * 1_000 <= @watts * pace
+}
+
+pub fn fastest_pace(style: Style, gradient: Gradient, wind: Wind, budget: Budget) -> Pace {
+  claim cost(style, gradient, wind, result) <= budget.energy
+
+  var too_fast: Pace = top_speed - 1, affordable: Pace = crawl
+  while affordable - too_fast > 1 {
+    invariant cost(style, gradient, wind, affordable) <= budget.energy
+
+    pace = (too_fast + affordable) / 2
+    if budget.covers(cost(style, gradient, wind, pace), pace) {
+      affordable = pace
+    } else {
+      too_fast = pace
+    }
+  }
+
+  affordable
+}
+
+// The pace that a rider can hold alone for nothing.
+pub fn easy_pace(style: Style, gradient: Gradient) -> Pace {
+  fastest_pace(style, gradient, 100, Budget { watts: 0, energy: 0 })
+}
+
+pub proof fn less_wind_never_costs_more(
+  style: Style,
+  gradient: Gradient,
+  less: Wind,
+  more: Wind,
+  pace: Pace,
+) {
+  require less <= more
+
+  claim cost(style, gradient, less, pace) <= cost(style, gradient, more, pace)
+}
