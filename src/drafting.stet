@@ -1,0 +1,96 @@
+// Where each rider sits in a group, what that costs them, and who is dropped.
+import ./course { Gradient }
+import ./effort { Energy, Pace, Wind }
+import ./roster { Bib, Style }
+
+// An attack is one kilometer of `jump`, and then `press_on`.
+pub type Task = follow | work | chase | jump | press_on | shelter(Bib)
+
+pub type Place = pulling | sheltering | following | sheltered
+
+pub data Rider {
+  bib: Bib,
+  team: Int,
+  style: Style,
+  energy: Energy,
+  task: Task = :follow,
+  place: Place = :following,  // in the last kilometer
+}
+
+pub const max_crew = 6
+pub type CrewSize = Int where 1 <= it <= max_crew
+
+// Those who share turns each take all of the wind for one turn, and 70% of it for the others.
+pub fn wind_in_turns(crew: CrewSize) -> Wind { 70 + 30 / crew }
+
+pub type Crew = List<Bib> where it.size <= max_crew
+
+// How a group rides one kilometer. `crew` is those who set the pace, if anyone agreed to.
+pub data Tempo { gradient: Gradient, pace: Pace, crew: Crew = [] }
+
+pub fn Tempo.cost(self, rider: Rider, place: Place) -> Int {
+  wind: Wind = match place {
+    :pulling => if @crew.is_empty() { 100 } else { wind_in_turns(@crew.size) }
+    :sheltering => 80
+    :following => 65
+    :sheltered => 40
+  }
+
+  effort.cost(rider.style, @gradient, wind, @pace)
+}
+
+// A leader who is taking turns, or has been told to shelter someone else, can't be sheltered.
+fn shelters(helper: Rider, leader: Rider, tempo: Tempo) -> Bool {
+  helper.task == :shelter(leader.bib)
+    and leader.task is not :shelter(_)
+    and not tempo.crew.has(leader.bib)
+    and not tempo.crew.has(helper.bib)
+    and tempo.cost(helper, :sheltering) <= helper.energy
+}
+
+// Returns the rider as they are at the end of the kilometer, or none if they're dropped.
+pub fn hold_pace(rider: Rider, group: [Rider], tempo: Tempo) -> Rider? {
+  // They're dropped exactly when the cheapest place that's open to them costs more than they have.
+  spec has_help = any helper in group { shelters(helper, rider, tempo) }
+  claim (result is none)
+    == (tempo.cost(rider, if has_help { :sheltered } else { :following }) > rider.energy)
+
+  // Otherwise they pay for their place in full, and nothing else about them changes.
+  claim if result is some(after) {
+    after.energy == rider.energy - tempo.cost(rider, after.place)
+      and after == Rider { ..rider, energy: after.energy, place: after.place }
+  }
+
+  // Shelter takes someone else in this group, who was told to give it and can pay for it.
+  claim if result is some(after) and after.place is :sheltered {
+    any helper in group {
+      helper.task == :shelter(rider.bib)
+        and helper != rider
+        and tempo.cost(helper, :sheltering) <= helper.energy
+    }
+  }
+
+  is_sheltered = group.any(helper => shelters(helper, rider, tempo))
+  cheapest: Place = if is_sheltered { :sheltered } else { :following }
+  if tempo.cost(rider, cheapest) > rider.energy { return none }
+
+  place: Place = if tempo.crew.has(rider.bib) and tempo.cost(rider, :pulling) <= rider.energy {
+    :pulling
+  } else if group.any(leader => shelters(rider, leader, tempo)) {
+    :sheltering
+  } else {
+    cheapest
+  }
+
+  Rider { ..rider, energy: rider.energy - tempo.cost(rider, place), place }
+}
+
+// A rider who could hold the pace with no team around them is never dropped, whatever their orders
+// and whoever else is in the group.
+pub proof fn no_order_gets_a_rider_dropped(rider: Rider, group: [Rider], tempo: Tempo) {
+  require tempo.cost(rider, :following) <= rider.energy
+
+  claim hold_pace(rider, group, tempo) is not none
+
+  effort.less_wind_never_costs_more(rider.style, tempo.gradient, 40, 65, tempo.pace)
+}
