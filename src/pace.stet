@@ -1,0 +1,66 @@
+// How fast a group goes, which depends on who in it agrees to work.
+import ./course { Gradient }
+import ./drafting { Crew, CrewSize, max_crew, Rider, Tempo }
+import ./effort { Budget, Pace }
+
+// What a group knows as it starts a kilometer. `seconds_to_go` is an estimate.
+pub data Outlook { gradient: Gradient, seconds_to_go: Int, teams_ahead: Set<Int> }
+
+// What each task takes from the tank, in joules a second.
+const work_watts = 100
+const chase_watts = 230
+const jump_watts = 700
+const max_press_on_watts = 330
+
+// Returns what the rider will spend on the front, or none if they won't work.
+fn offered_watts(rider: Rider, outlook: Outlook) -> Size? {
+  match rider.task {
+    :follow | :shelter(_) => none
+    :work => work_watts
+    :chase => {
+      has_quarry = not outlook.teams_ahead.is_empty() and not outlook.teams_ahead.has(rider.team)
+      if has_quarry { chase_watts } else { none }
+    }
+    :jump => jump_watts
+    :press_on => min(rider.energy / outlook.seconds_to_go, max_press_on_watts)
+  }
+}
+
+data Offer { rider: Rider, watts: Size }
+
+// A crew goes only as fast as its slowest member can, so the fastest crew may leave some offers
+// out. Of two that are as fast, this returns the larger.
+fn fastest_crew(offers: [Offer], largest: CrewSize, gradient: Gradient) -> Tempo? {
+  var best: Tempo? = none
+  for size in 1..=min(largest, offers.size) {
+    var paces = offers.map(offer => {
+      budget = Budget { watts: offer.watts, energy: offer.rider.energy }
+      wind = drafting.wind_in_turns(size)
+      (effort.fastest_pace(offer.rider.style, gradient, wind, budget), offer.rider.bib)
+    })
+
+    paces.sort_by(((pace, _)) => pace)
+    pace = paces[size - 1].0
+    if best is some(smaller) and smaller.pace < pace { continue }
+    best = Tempo { gradient, pace, crew: paces[..size].map(((_, bib)) => bib) }
+  }
+
+  best
+}
+
+// With nobody working, a group still rolls along, as fast as three of it can go for nothing.
+const idle_crew = 3
+
+// At least one of the group can always hold the tempo that this returns.
+pub fn set_tempo(group: [Rider], outlook: Outlook) -> Tempo {
+  require not group.is_empty()
+
+  everyone = group.map(rider => Offer { rider, watts: 0 })
+  idle = fastest_crew(everyone, idle_crew, outlook.gradient) else panic("a group has a rider")
+  offers = group.filter_map(rider => Offer { rider, watts: try offered_watts(rider, outlook) })
+  if fastest_crew(offers, max_crew, outlook.gradient) is some(led) and led.pace < idle.pace {
+    return led
+  }
+
+  Tempo { gradient: outlook.gradient, pace: idle.pace }
+}
