@@ -30,6 +30,11 @@ pub data Stage is Json { name: Name, sections: Sections }
 
 pub fn Stage.km(self) -> Int { @sections.sum(section => section.km) }
 
+// One for each kilometer.
+pub fn Stage.gradients(self) -> List<Gradient> {
+  @sections.flat_map(section => List.filled(section.km, section.gradient))
+}
+
 pub fn Stage.meters_climbed(self) -> Int {
   @sections.sum(section => max(section.gradient, 0) * section.km * 10)
 }

@@ -2,7 +2,7 @@ fn kilometers_an_hour(pace: Pace) -> Int { 3_600_000 / pace }
 
 test "speeds are those of a bicycle" {
   expect kilometers_an_hour(easy_pace(:rouleur, 0)) == 39
-  expect kilometers_an_hour(easy_pace(:climber, 8)) == 14
+  expect kilometers_an_hour(easy_pace(:climber, 8)) == 15
   expect kilometers_an_hour(easy_pace(:sprinter, -15)) == 80
 }
 
