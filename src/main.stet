@@ -8,16 +8,23 @@ import server/auth
 import server/config
 import server/http
 import server/members
+import server/private_rows
 import server/saved_state
+import ./access
 import ./accounts
+import ./orders
 import ./races
 import ./state { database, organizer_role }
 import ./teams
+
+// Saved orders can only be read through access.stet.
+claim never uses private_rows.read_as except [access.own_plan]
 
 fn add_routes(edit router: http.Router<Text>) {
   accounts.add_routes(edit router)
   races.add_routes(edit router)
   teams.add_routes(edit router)
+  orders.add_routes(edit router)
   router.health("/healthz", () => true)
 }
 
@@ -34,7 +41,7 @@ fn main() {
   http_config = http.Config {
     max_body: 131_072,
     staff_role: organizer_role,
-    logged_params: ["race"],
+    logged_params: ["race", "stage"],
   }
 
   // Check the settings first, since opening the data may upgrade it, and that can't be undone.

@@ -4,6 +4,7 @@ import tasks
 import server/access_test { Customer }
 import server/request_search
 import server/scenarios { Reply, TestClient, anonymous, as_user, day, kill, start, wait }
+import server/two_worlds
 
 fn with_server(scenario: fn()) {
   settings: [Str] = ["ORGANIZER_NAME=workshop", "ORGANIZER_PASSWORD=workshop password"]
@@ -114,6 +115,63 @@ test "teams that enter at the same time get different numbers" with scenarios {
   })
 }
 
+const attack = `{"orders":[{"rider":11,"km":35,"action":"attack"}]}`
+
+test "a manager can change their orders until the stage starts" with scenarios {
+  with_server(() => {
+    race = lay_out_tour()
+    (ann, bo) = (enter(race, "ann"), enter(race, "bo"))
+    (first, second) = ("{race}/stages/1/orders", "{race}/stages/2/orders")
+    expect ann.put(first, attack.replace("attack", "work")).status() == 200
+    expect ann.put(first, attack).status() == 200
+    expect bo.get(first).body == `{"orders":[]}`
+
+    wait(10h)
+    expect ann.put(first, `{"orders":[]}`).status() == 409
+    expect ann.get(first).body == attack
+    expect ann.put(second, attack).status() == 200
+  })
+}
+
+test "orders that can't be carried out are refused" with scenarios {
+  with_server(() => {
+    race = lay_out_tour()
+    (ann, _) = (enter(race, "ann"), enter(race, "bo"))
+    mistakes: List<Str> = [
+      `{"rider":21,"km":0,"action":"work"}`,
+      `{"rider":14,"km":0,"action":"work"}`,
+      `{"rider":11,"km":60,"action":"work"}`,
+      `{"rider":11,"km":0,"action":"work","leader":12}`,
+      `{"rider":11,"km":0,"action":"shelter"}`,
+      `{"rider":11,"km":0,"action":"shelter","leader":11}`,
+      `{"rider":11,"km":0,"action":"shelter","leader":21}`,
+      `{"rider":11,"km":5,"action":"work"},{"rider":11,"km":5,"action":"chase"}`,
+    ]
+
+    for orders in mistakes {
+      expect ann.put("{race}/stages/1/orders", "\{\"orders\":[{orders}]}").status() == 400
+    }
+
+    for stage in [0, 3, Int.min_value()] {
+      expect ann.put("{race}/stages/{stage}/orders", attack).status() == 404
+    }
+
+    expect sign_up("cy").put("{race}/stages/1/orders", attack).status() == 404
+  })
+}
+
+test "nobody else, even the organizer, can tell that Ann has given orders" with scenarios {
+  two_worlds.run(with_server, worlds => {
+    race = lay_out_tour()
+    (ann, bo) = (enter(race, "ann"), enter(race, "bo"))
+    _ = worlds.secretly(
+      owner: ann,
+      outsiders: [bo, log_in("workshop"), anonymous()],
+      () => ann.put("{race}/stages/1/orders", attack),
+    )
+  })
+}
+
 test "an old session needs the password to delete the account" with scenarios {
   with_server(() => {
     ann = sign_up("ann")
@@ -128,6 +186,7 @@ fn set_up_customer(name: Str) -> Customer {
   (manager, spare, organizer) = (sign_up(name), log_in(name), log_in("workshop"))
   race = "/races/{organizer.post("/races", tour).text_at("id")}"
   _ = manager.post("{race}/teams", team_called(name))
+  _ = manager.put("{race}/stages/1/orders", attack)
   Customer {
     people: [manager],
     staff: [organizer],

@@ -1,8 +1,9 @@
 // What a manager tells their riders to do in a stage.
+import error
 import json { Json }
 import ./course { max_stage_km }
 import ./drafting { Task }
-import ./roster { Bib }
+import ./roster { Bib, Team }
 
 pub type Action = follow | work | chase | attack | shelter
 pub type Kilometer = Int where 0 <= it < max_stage_km
@@ -19,5 +20,31 @@ pub fn Order.task(self) -> Task {
     :chase => :chase
     :attack => :jump
     :shelter => :shelter(@leader else panic("an order to shelter names a leader"))
+  }
+}
+
+// One team's orders for one stage.
+pub type Plan = List<Order> where it.size <= 120, "must have at most 120 orders"
+
+// Fails with 400 unless this team can carry out the orders on a stage of `km` kilometers.
+pub fn check_orders(orders: [Order], team: Team, km: Int) {
+  // No manager commands another's rider.
+  claim if succeeds {
+    every order in orders { order.rider / 10 == team.number }
+  }
+
+  for at, order in orders {
+    (rider, mark) = (order.rider, Int(order.km))
+    error.check(team.has(rider), "rider {rider} isn't in your team")
+    error.check(mark < km, "km {mark} isn't before the finish, which is at km {km}")
+    if order.leader is some(leader) {
+      error.check(
+        team.has(leader) and leader != rider,
+        "rider {rider} can only shelter a team-mate",
+      )
+    }
+
+    is_repeat = orders[..at].any(earlier => earlier.rider == rider and earlier.km == mark)
+    error.check(not is_repeat, "rider {rider} has two orders at km {mark}")
   }
 }

@@ -24,3 +24,5 @@ pub data Team { number: TeamNumber, name: Name, riders: Entrants }
 pub type Bib = Int
 
 pub fn Team.bib(self, position: Int) -> Bib { @number * 10 + position + 1 }
+
+pub fn Team.has(self, bib: Bib) -> Bool { @bib(0) <= bib < @bib(@riders.size) }

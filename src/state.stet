@@ -1,17 +1,26 @@
 // The stored data, and the rules that every change to it has to pass.
+import server/private_rows { Private }
 import server/saved_state { Tx }
 import server/store
-import ./course { Name, Week }
+import ./course { Name, Stage, Week }
+import ./plan { Plan }
 import ./roster { Team }
 
 pub const organizer_role = 1
 
 pub data Race { name: Name, starts_at: Moment, stages: Week }
 
-// Stages are numbered from 1, and there's one each evening.
+// Stages are numbered from 1.
+pub fn Race.stage(self, number: Int) -> Stage? {
+  if 1 <= number <= @stages.size { @stages[number - 1] } else { none }
+}
+
+// There's one stage each evening.
 pub fn Race.stage_starts_at(self, number: Int) -> Moment { @starts_at + 24h * (number - 1) }
 
-pub fn Race.takes_entries(self, now: Moment) -> Bool { now < @starts_at }
+pub fn Race.takes_orders(self, stage: Int, now: Moment) -> Bool { now < @stage_starts_at(stage) }
+
+pub fn Race.takes_entries(self, now: Moment) -> Bool { @takes_orders(1, now) }
 
 pub data TeamIndexes { number: store.Index<(Text, Int)> }
 
@@ -24,6 +33,9 @@ pub type State {
 
   // By race and manager.
   pub teams: store.Table<(Text, Text), Team, store.InMemory, TeamIndexes> = store.Table(),
+
+  // By manager, race and stage.
+  pub plans: store.Table<(Text, Text, Int), Private<Plan>> = store.Table(),
 }
 
 pub State is store.Tables
@@ -39,7 +51,7 @@ pub State is saved_state.Stored {
   keeps_members = true
 
   fn rules(before: State, after: State, edit tx: Tx) {
-    State { races, teams } = after  // A new table won't compile until it's listed here.
+    State { races, teams, plans } = after  // A new table won't compile until it's listed here.
 
     by_organizer = races.all_changes(before.races, (_, _, _) => tx.role >= organizer_role)
     tx.guard_rule("only an organizer lays out a race", by_organizer)
@@ -52,5 +64,17 @@ pub State is saved_state.Stored {
     })
 
     tx.guard_rule("the start list is fixed once a race starts", before_start)
+
+    own_orders = plans.all_changes(before.plans, ((manager, _, _), _, new) => {
+      manager == tx.user_id and (new is none or new?.owner == manager)
+    })
+
+    tx.guard_rule("only its manager gives a team orders", own_orders)
+
+    in_time = plans.all_changes(before.plans, ((_, id, stage), _, _) => {
+      before.races.get(id) is some(race) and tx.now < race.stage_starts_at(stage)
+    })
+
+    tx.guard_rule("no orders are given once a stage starts", in_time)
   }
 }

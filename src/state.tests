@@ -1,6 +1,7 @@
 // These tests break each rule in `State.rules` on purpose. The routes never do, so nothing else
 // would notice if a rule were weakened or removed.
 import ./course { Section, Stage }
+import ./plan { Order }
 import ./roster { Entrant }
 
 const first_evening = Moment.from_ms(1_800_000_000_000)
@@ -43,4 +44,17 @@ test "a team is entered by its manager, before the start" {
     == "only its manager enters a team"
   expect broken_rule(entered(), "bo", first_evening, state => state.teams.put(("r", "bo"), team(2)))
     == "the start list is fixed once a race starts"
+}
+
+fn give_orders(edit state: State, manager: Str, stage: Int) {
+  state.plans.put((manager, "r", stage), Private(manager, List<Order>()))
+}
+
+test "orders are given by the team's manager, before the stage starts" {
+  expect broken_rule(entered(), "ann", first_evening, state => give_orders(edit state, "ann", 2))
+    is none
+  expect broken_rule(entered(), "bo", first_evening, state => give_orders(edit state, "ann", 2))
+    == "only its manager gives a team orders"
+  expect broken_rule(entered(), "ann", first_evening, state => give_orders(edit state, "ann", 1))
+    == "no orders are given once a stage starts"
 }

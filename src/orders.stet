@@ -1,0 +1,40 @@
+// The routes for a manager's orders.
+import error
+import json { Json }
+import server/http { Request, Response, SignedIn }
+import server/private_rows { Private }
+import server/verbs { Verbs }
+import ./access
+import ./plan { Plan }
+import ./state { database }
+
+pub fn add_routes(edit router: http.Router<Text>) {
+  router.write("PUT /races/:race/stages/:stage/orders", give)
+  router.read("GET /races/:race/stages/:stage/orders", show)
+}
+
+data Orders is Json { orders: Plan }
+
+// Replaces all of the team's orders for the stage.
+fn give(caller: SignedIn<Text>, request: Request, race: Str, stage: Int, new: Orders) -> Response {
+  database.write(request, caller, (state, tx) => {
+    found = error.found(state.races.get(race))
+    km = error.found(found.stage(stage)).km()
+    team = error.found(state.teams.get((race, tx.user_id)))
+    if not found.takes_orders(stage, tx.now) {
+      fail error.conflict("the stage has started", code: "started")
+    }
+
+    plan.check_orders(new.orders, team, km)
+    state.plans.put((tx.user_id, race, stage), Private(tx.user_id, new.orders))
+    http.json_of(200, new)
+  })
+}
+
+fn show(caller: SignedIn<Text>, request: Request, race: Str, stage: Int) -> Orders {
+  database.read(request, state => {
+    _ = error.found(state.races.get(race)?.stage(stage))
+    _ = error.found(state.teams.get((race, caller.id)))
+    Orders { orders: access.own_plan(state, caller, race, stage) }
+  })
+}
