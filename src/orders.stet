@@ -9,6 +9,7 @@ import ./plan { Plan }
 import ./state { database }
 
 pub fn add_routes(edit router: http.Router<Text>) {
+  // allow(mass-assignment): every field of an order is the manager's to set
   router.write("PUT /races/:race/stages/:stage/orders", give)
   router.read("GET /races/:race/stages/:stage/orders", show)
 }

@@ -8,10 +8,10 @@ pub const max_team_size = 6
 // `kilograms` includes the bicycle. A rider can keep up `easy_watts` all day without spending
 // energy, and with a full tank can spend `sprint_watts` on top of that at the finish.
 pub table Style | kilograms: Int | easy_watts: Int | sprint_watts: Int {
-  climber       | 62             | 230             | 1_200
-  all_rounder   | 76             | 248             | 1_800
+  climber       | 62             | 230             | 1_400
+  all_rounder   | 76             | 248             | 1_900
   rouleur       | 86             | 265             | 1_500
-  sprinter      | 88             | 240             | 4_000
+  sprinter      | 88             | 240             | 2_400
 }
 
 pub data Entrant is Json { name: Name, style: Style }

@@ -1,0 +1,86 @@
+// A stage's result: places, times and bonuses, and the tiredness that riders take away from it.
+import ./course { Gradient }
+import ./drafting { Rider }
+import ./effort { Budget, Energy, full_tank, Pace }
+import ./road { Field }
+import ./roster { Bib, Team }
+
+pub data Finisher { bib: Bib, seconds: Size, bonus: Size, energy_left: Energy }
+
+// In seconds.
+pub table bonus_for(place: Int) -> Size {
+  1    => 10
+  2    => 6
+  3    => 4
+  else => 0
+}
+
+// A night's sleep gives back half of what's missing from the tank.
+pub fn energy_next_day(energy_left: Energy) -> Energy {
+  // Sleep always helps, and never quite makes up for an effort.
+  claim energy_left <= result
+  claim (result == full_tank) == (energy_left == full_tank)
+
+  (energy_left + full_tank) / 2
+}
+
+pub proof fn a_harder_day_never_leaves_a_rider_fresher(less: Energy, more: Energy) {
+  require less <= more
+
+  claim energy_next_day(less) <= energy_next_day(more)
+}
+
+// `yesterday` is the last stage's finishers, or none for the first stage.
+pub fn starters(teams: [Team], yesterday: [Finisher]?) -> List<Rider> {
+  var riders = List<Rider>()
+  for team in teams {
+    for position, entrant in team.riders {
+      bib = team.bib(position)
+      energy = match yesterday {
+        some(finishers) => energy_next_day(finishers[position_of(bib, finishers)].energy_left)
+        none => full_tank
+      }
+
+      riders.push(Rider { bib, team: team.number, style: entrant.style, energy })
+    }
+  }
+
+  riders
+}
+
+// The winner's is 0.
+pub fn position_of(bib: Bib, finishers: [Finisher]) -> Size {
+  finishers.find_where(finisher => finisher.bib == bib) else panic("every rider finishes a stage")
+}
+
+// A sprint only orders a group, and changes nobody's time or energy. Downhill it's judged as on the
+// flat, since everyone would be at top speed.
+fn sprint_pace(rider: Rider, gradient: Gradient) -> Pace {
+  watts = rider.style.sprint_watts * rider.energy / full_tank
+  effort.fastest_pace(rider.style, max(gradient, 0), 100, Budget { watts, energy: rider.energy })
+}
+
+// Returns the riders in the order that they cross the line. A group shares one time, without its
+// fraction of a second. Of two equal sprinters, the one who is earlier in `draw` wins.
+pub fn finishers(finish: Field, last_gradient: Gradient, draw: [Bib]) -> List<Finisher> {
+  var placed = List<Finisher>()
+  for group in finish {
+    sprinters = group.riders.sorted_by(rider => {
+      (
+        sprint_pace(rider, last_gradient),
+        draw.find(rider.bib) else panic("everyone is in the draw"),
+      )
+    })
+
+    for rider in sprinters {
+      placed.push(Finisher {
+        bib: rider.bib,
+        seconds: group.clock / 1_000,
+        bonus: bonus_for(placed.size + 1),
+        energy_left: rider.energy,
+      })
+    }
+  }
+
+  placed
+}

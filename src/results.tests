@@ -1,0 +1,47 @@
+import ./road { Group }
+import ./roster { Entrant, Style }
+
+fn rider(bib: Bib, style: Style, energy: Energy = full_tank) -> Rider {
+  Rider { bib, team: 1, style, energy }
+}
+
+fn sprint_winner(riders: [Rider], gradient: Gradient, draw: [Bib] = [11, 12, 13]) -> Bib {
+  finishers([Group { clock: 60_000, riders: copy riders }], gradient, draw)[0].bib
+}
+
+test "a group shares its time in whole seconds, and the first three get bonuses" {
+  finish: Field = [
+    Group { clock: 100_999, riders: [rider(11, :climber)] },
+    Group {
+      clock: 130_000,
+      riders: [rider(12, :climber), rider(13, :sprinter), rider(14, :rouleur)],
+    },
+  ]
+
+  expect finishers(finish, 0, [11, 12, 13, 14]).map(each => (each.bib, each.seconds, each.bonus))
+    == [(11, 100, 10), (13, 130, 6), (14, 130, 4), (12, 130, 0)]
+}
+
+test "a sprint goes by the road, by freshness, and then by the draw" {
+  fresh = [rider(11, :climber), rider(12, :all_rounder), rider(13, :sprinter)]
+  expect (sprint_winner(fresh, -15), sprint_winner(fresh, 0)) == (13, 13)
+  expect (sprint_winner(fresh, 7), sprint_winner(fresh, 18)) == (12, 11)
+  expect sprint_winner([rider(11, :sprinter, full_tank / 2), rider(12, :rouleur)], 0) == 12
+  expect sprint_winner([rider(11, :sprinter), rider(12, :sprinter)], 0, [12, 11]) == 12
+}
+
+test "each rider starts with half of their own tiredness from the day before" {
+  riders: List<Entrant> = [
+    Entrant { name: "A", style: :climber },
+    Entrant { name: "B", style: :rouleur },
+  ]
+  teams = [Team { number: 2, name: "Two", riders }]
+  yesterday = [
+    Finisher { bib: 22, seconds: 100, bonus: 10, energy_left: 0 },
+    Finisher { bib: 21, seconds: 100, bonus: 6, energy_left: 600_000 },
+  ]
+
+  expect starters(teams, none).map(each => each.energy) == [full_tank, full_tank]
+  expect starters(teams, some(yesterday[..])).map(each => (each.bib, each.energy))
+    == [(21, 800_000), (22, 500_000)]
+}
