@@ -12,19 +12,23 @@ import server/private_rows
 import server/saved_state
 import ./access
 import ./accounts
+import ./evening
 import ./orders
+import ./reports
 import ./races
 import ./state { database, organizer_role }
 import ./teams
 
 // Saved orders can only be read through access.stet.
-claim never uses private_rows.read_as except [access.own_plan]
+claim never uses private_rows.read_as except [access.own_plan, access.closed_orders]
 
 fn add_routes(edit router: http.Router<Text>) {
   accounts.add_routes(edit router)
   races.add_routes(edit router)
   teams.add_routes(edit router)
   orders.add_routes(edit router)
+  reports.add_routes(edit router)
+  evening.add_job(edit router)
   router.health("/healthz", () => true)
 }
 

@@ -172,6 +172,73 @@ test "nobody else, even the organizer, can tell that Ann has given orders" with 
   })
 }
 
+test "a stage is ridden by its orders in the evening, and tiredness carries into the next"
+    with scenarios {
+  with_server(() => {
+    race = lay_out_tour()
+    (ann, _) = (enter(race, "ann"), enter(race, "bo"))
+    expect ann.put("{race}/stages/1/orders", attack).status() == 200
+    wait(9h + 59m)
+    expect ann.get("{race}/stages/1/result").contains("not_ridden")
+
+    wait(2m)
+    first = anonymous().get("{race}/stages/1/result")
+    expect first.int_at("finishers.size") == 6
+    expect first.text_at("finishers.0.rider") == "ann Goat"
+      and first.int_at("finishers.0.bonus") == 10
+    expect first.int_at("finishers.1.gap") > 0
+    tiredness = first.int_at("finishers.0.tiredness")
+    expect tiredness > 200 and ann.get("{race}/stages/2/result").status() == 404
+
+    // With no orders the two climbers spend nothing, so the fresher one wins.
+    wait(day)
+    second = anonymous().get("{race}/stages/2/result")
+    expect second.text_at("finishers.0.rider") == "bo Goat"
+    var energies = List.filled_by(6, at => {
+      (second.int_at("finishers.{at}.bib"), second.int_at("finishers.{at}.energy_left"))
+    })
+
+    energies.sort()
+    expect energies[0] == (11, 1_000 - tiredness)
+  })
+}
+
+test "stages that were missed while the server was down are ridden when it's back" with scenarios {
+  with_server(() => {
+    (race, empty) = (lay_out_tour(), lay_out_tour())
+    _ = enter(race, "ann")
+    kill()
+    wait(day * 3)
+    start([])
+    wait(1m)
+    for stage in 1..=2 {
+      expect anonymous().get("{race}/stages/{stage}/result").int_at("finishers.size") == 3
+      expect anonymous().get("{empty}/stages/{stage}/result").int_at("finishers.size") == 0
+    }
+  })
+}
+
+test "whatever fails as a stage starts, accepted orders are ridden and the result stays"
+    with scenarios {
+  with_server(() => {
+    race = lay_out_tour()
+    (ann, _) = (enter(race, "ann"), enter(race, "bo"))
+    wait(Moment.from_seconds(1_803_927_600) - Clock.now() - 20ms)  // just before 19:00
+    (given, seen) = simulate(() => {
+      reply = ann.put("{race}/stages/1/orders", attack)
+      wait(2s)
+      (reply, ann.get("{race}/stages/1/result"))
+    })
+
+    wait(2m)
+    result = ann.get("{race}/stages/1/result")
+    was_saved = ann.get("{race}/stages/1/orders").body == attack
+    expect was_saved == (result.int_at("finishers.0.bib") == 11)
+    if given.end is :status(200) { expect was_saved }
+    if seen.end is :status(200) { expect seen.body == result.body }
+  })
+}
+
 test "an old session needs the password to delete the account" with scenarios {
   with_server(() => {
     ann = sign_up("ann")
@@ -187,6 +254,11 @@ fn set_up_customer(name: Str) -> Customer {
   race = "/races/{organizer.post("/races", tour).text_at("id")}"
   _ = manager.post("{race}/teams", team_called(name))
   _ = manager.put("{race}/stages/1/orders", attack)
+  _ = manager.put(
+    "{race}/stages/2/orders",
+    `{"orders":[{"rider":12,"km":0,"action":"shelter","leader":11}]}`,
+  )
+
   Customer {
     people: [manager],
     staff: [organizer],
@@ -201,6 +273,7 @@ test "each route keeps customers apart" with scenarios {
     :shared_input("/races/:race/*", "race"),
     :shared("GET /races/:race"),
     :shared("GET /races/:race/teams"),
+    :shared("GET /races/:race/stages/:stage/result"),
   ])
 }
 

@@ -1,11 +1,22 @@
 // A stage's result: places, times and bonuses, and the tiredness that riders take away from it.
-import ./course { Gradient }
+import ./course { Gradient, Stage }
 import ./drafting { Rider }
 import ./effort { Budget, Energy, full_tank, Pace }
+import ./plan { Order }
 import ./road { Field }
 import ./roster { Bib, Team }
 
 pub data Finisher { bib: Bib, seconds: Size, bonus: Size, energy_left: Energy }
+
+pub data StageResult { finishers: List<Finisher> }
+
+pub fn StageResult.of(stage: Stage, riders: [Rider], orders: [Order]) -> StageResult {
+  marks = road.ride_stage(stage, riders, orders)
+  last_gradient = stage.sections[stage.sections.size - 1].gradient
+  StageResult {
+    finishers: finishers(marks[stage.km()], last_gradient, riders.map(rider => rider.bib)),
+  }
+}
 
 // In seconds.
 pub table bonus_for(place: Int) -> Size {
@@ -30,14 +41,14 @@ pub proof fn a_harder_day_never_leaves_a_rider_fresher(less: Energy, more: Energ
   claim energy_next_day(less) <= energy_next_day(more)
 }
 
-// `yesterday` is the last stage's finishers, or none for the first stage.
-pub fn starters(teams: [Team], yesterday: [Finisher]?) -> List<Rider> {
+// `yesterday` is the last stage's result, or none for the first stage.
+pub fn starters(teams: [Team], yesterday: StageResult?) -> List<Rider> {
   var riders = List<Rider>()
   for team in teams {
     for position, entrant in team.riders {
       bib = team.bib(position)
       energy = match yesterday {
-        some(finishers) => energy_next_day(finishers[position_of(bib, finishers)].energy_left)
+        some(result) => energy_next_day(result.finishers[result.position_of(bib)].energy_left)
         none => full_tank
       }
 
@@ -49,8 +60,8 @@ pub fn starters(teams: [Team], yesterday: [Finisher]?) -> List<Rider> {
 }
 
 // The winner's is 0.
-pub fn position_of(bib: Bib, finishers: [Finisher]) -> Size {
-  finishers.find_where(finisher => finisher.bib == bib) else panic("every rider finishes a stage")
+pub fn StageResult.position_of(self, bib: Bib) -> Size {
+  @finishers.find_where(finisher => finisher.bib == bib) else panic("every rider finishes a stage")
 }
 
 // A sprint only orders a group, and changes nobody's time or energy. Downhill it's judged as on the
@@ -62,7 +73,7 @@ fn sprint_pace(rider: Rider, gradient: Gradient) -> Pace {
 
 // Returns the riders in the order that they cross the line. A group shares one time, without its
 // fraction of a second. Of two equal sprinters, the one who is earlier in `draw` wins.
-pub fn finishers(finish: Field, last_gradient: Gradient, draw: [Bib]) -> List<Finisher> {
+fn finishers(finish: Field, last_gradient: Gradient, draw: [Bib]) -> List<Finisher> {
   var placed = List<Finisher>()
   for group in finish {
     sprinters = group.riders.sorted_by(rider => {

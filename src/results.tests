@@ -36,12 +36,12 @@ test "each rider starts with half of their own tiredness from the day before" {
     Entrant { name: "B", style: :rouleur },
   ]
   teams = [Team { number: 2, name: "Two", riders }]
-  yesterday = [
+  yesterday: List<Finisher> = [
     Finisher { bib: 22, seconds: 100, bonus: 10, energy_left: 0 },
     Finisher { bib: 21, seconds: 100, bonus: 6, energy_left: 600_000 },
   ]
 
   expect starters(teams, none).map(each => each.energy) == [full_tank, full_tank]
-  expect starters(teams, some(yesterday[..])).map(each => (each.bib, each.energy))
+  expect starters(teams, StageResult { finishers: yesterday }).map(each => (each.bib, each.energy))
     == [(21, 800_000), (22, 500_000)]
 }

@@ -25,4 +25,20 @@ pub type Bib = Int
 
 pub fn Team.bib(self, position: Int) -> Bib { @number * 10 + position + 1 }
 
+pub fn Team.bibs(self) -> List<Bib> { List.filled_by(@riders.size, position => @bib(position)) }
+
 pub fn Team.has(self, bib: Bib) -> Bool { @bib(0) <= bib < @bib(@riders.size) }
+
+// Looks up the names that go with a bib, which has to be one of these teams'.
+pub data StartList { teams: List<Team> }
+
+fn StartList.team_of(self, bib: Bib) -> read Team {
+  @teams.first_where(team => team.has(bib)) else panic("a rider is on the start list")
+}
+
+pub fn StartList.team_name(self, bib: Bib) -> Str { @team_of(bib).name }
+
+pub fn StartList.rider_name(self, bib: Bib) -> Str {
+  team = @team_of(bib)
+  team.riders[bib - team.bib(0)].name
+}

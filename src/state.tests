@@ -2,6 +2,7 @@
 // would notice if a rule were weakened or removed.
 import ./course { Section, Stage }
 import ./plan { Order }
+import ./results { Finisher }
 import ./roster { Entrant }
 
 const first_evening = Moment.from_ms(1_800_000_000_000)
@@ -57,4 +58,34 @@ test "orders are given by the team's manager, before the stage starts" {
     == "only its manager gives a team orders"
   expect broken_rule(entered(), "ann", first_evening, state => give_orders(edit state, "ann", 1))
     == "no orders are given once a stage starts"
+}
+
+fn ride(edit state: State, stage: Size, bibs: [Int] = [11]) {
+  finishers = bibs.map(bib => Finisher { bib, seconds: 900, bonus: 0, energy_left: 0 })
+  state.results.put(("r", stage), StageResult { finishers })
+  _ = state.races.update("r", race => { race.stages_ridden += 1 })
+}
+
+test "a stage is ridden in its turn, and everyone gets a time" {
+  expect broken_rule(entered(), "", first_evening, state => ride(edit state, 1)) is none
+  expect broken_rule(entered(), "", first_evening - 1ms, state => ride(edit state, 1))
+    == "stages are ridden in order, and never early"
+  expect broken_rule(entered(), "", first_evening + 48h, state => ride(edit state, 2))
+    == "a race changes only by having its next stage ridden"
+  expect broken_rule(entered(), "", first_evening, state => ride(edit state, 1, [11, 11]))
+    == "every rider gets one time"
+  expect broken_rule(entered(), "", first_evening, state => ride(edit state, 1, []))
+    == "every rider gets one time"
+}
+
+test "what has been ridden is final, even if the clock is set back" {
+  var ridden = entered()
+  ride(edit ridden, 1)
+  early = first_evening - 1h
+  expect broken_rule(ridden, "", early, state => state.results.remove(("r", 1)))
+    == "a result never changes"
+  expect broken_rule(ridden, "ann", early, state => give_orders(edit state, "ann", 1))
+    == "no orders are given once a stage starts"
+  expect broken_rule(ridden, "bo", early, state => state.teams.put(("r", "bo"), team(2)))
+    == "the start list is fixed once a race starts"
 }

@@ -58,12 +58,12 @@ fn enter(caller: SignedIn<Text>, request: Request, race: Str, new: NewTeam) -> R
   })
 }
 
-data StartList is Json { teams: List<TeamView> }
+data TeamsView is Json { teams: List<TeamView> }
 
-fn list(_: Anyone, request: Request, race: Str) -> StartList {
+fn list(_: Anyone, request: Request, race: Str) -> TeamsView {
   database.read(request, state => {
     _ = error.found(state.races.get(race))
-    StartList { teams: state.teams_in(race).map(view) }
+    TeamsView { teams: state.teams_in(race).map(view) }
   })
 }
 

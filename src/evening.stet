@@ -1,0 +1,31 @@
+// Rides each stage when its time comes.
+import random
+import server/http
+import server/jobs
+import server/saved_state { Tx }
+import ./access
+import ./results { StageResult }
+import ./state { database, State }
+
+pub fn add_job(edit router: http.Router<Text>) {
+  router.background(() => {
+    jobs.when_due(database, state => state.races.times(it => it.next_stage), ride_next_stage)
+  })
+}
+
+fn ride_next_stage(edit state: State, edit tx: Tx, id: Str) {
+  var race = state.races.get(id) else panic("a race that's due is there")
+  number = race.stages_ridden + 1
+  stage = race.stage(number) else panic("a race that's due has a stage left")
+  yesterday = state.results.get((id, number - 1))
+
+  // The draw settles ties, which would otherwise always go to the team that entered first.
+  var starters = results.starters(state.teams_in(id), yesterday)
+  var draw = random.new(Random.below(1 << 62))
+  draw.shuffle(edit starters)
+
+  result = StageResult.of(stage, starters, access.closed_orders(state, tx, id, number))
+  state.results.insert((id, number), result)
+  race.stages_ridden = number
+  state.races.put(id, race)
+}

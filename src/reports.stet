@@ -1,0 +1,57 @@
+// The routes that tell how a race has gone.
+import error
+import json { Json }
+import server/http { Anyone, Request }
+import server/verbs { Verbs }
+import ./effort { full_tank }
+import ./results { StageResult }
+import ./roster { Bib, StartList }
+import ./state { database, State }
+
+pub fn add_routes(edit router: http.Router<Text>) {
+  router.read("GET /races/:race/stages/:stage/result", show_result)
+}
+
+fn result_of(state: State, race: Str, stage: Int) -> StageResult {
+  _ = error.found(state.races.get(race)?.stage(stage))
+  state.results.get((race, stage))
+    else fail error.new(404, "the stage hasn't been ridden yet", code: "not_ridden")
+}
+
+// Energy is shown in whole kilojoules, out of 1,000.
+data FinisherView is Json {
+  place: Int,
+  bib: Bib,
+  rider: Text,
+  team: Text,
+  seconds: Int,
+  gap: Int,
+  bonus: Int,
+  energy_left: Int,
+  tiredness: Int,  // what they'll be short of as the next stage starts
+}
+
+data ResultView is Json { finishers: List<FinisherView> }
+
+fn show_result(_: Anyone, request: Request, race: Str, stage: Int) -> ResultView {
+  database.read(request, state => {
+    result = result_of(state, race, stage)
+    start_list = StartList { teams: state.teams_in(race) }
+    var finishers = List<FinisherView>()
+    for at, finisher in result.finishers {
+      finishers.push(FinisherView {
+        place: at + 1,
+        bib: finisher.bib,
+        rider: start_list.rider_name(finisher.bib),
+        team: start_list.team_name(finisher.bib),
+        seconds: finisher.seconds,
+        gap: finisher.seconds - result.finishers[0].seconds,
+        bonus: finisher.bonus,
+        energy_left: finisher.energy_left / 1_000,
+        tiredness: (full_tank - results.energy_next_day(finisher.energy_left)).ceil_div(1_000),
+      })
+    }
+
+    ResultView { finishers }
+  })
+}
