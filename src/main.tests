@@ -203,6 +203,33 @@ test "a stage is ridden by its orders in the evening, and tiredness carries into
   })
 }
 
+test "the standings that are sent add up from the results that were sent" with scenarios {
+  with_server(() => {
+    (race, other_race) = (lay_out_tour(), lay_out_tour())
+    (ann, _, _) = (enter(race, "ann"), enter(race, "bo"), enter(other_race, "cy"))
+    expect ann.put("{race}/stages/1/orders", attack).status() == 200
+    expect ann.get("{race}/standings").body == `{"stages_ridden":0,"standings":[]}`
+
+    var totals = Map<Int, Int>()
+    for stage in 1..=2 {
+      wait(day)
+      (result, overall) = (ann.get("{race}/stages/{stage}/result"), ann.get("{race}/standings"))
+      for at in 0..6 {
+        line = "finishers.{at}"
+        totals.get_or_insert(result.int_at("{line}.bib"), 0) += result.int_at("{line}.seconds")
+          - result.int_at("{line}.bonus")
+      }
+
+      expect overall.int_at("stages_ridden") == stage and overall.int_at("standings.size") == 6
+      for at in 0..6 {
+        seconds = overall.int_at("standings.{at}.seconds")
+        expect totals.get(overall.int_at("standings.{at}.bib")) == seconds
+        expect totals.values().min() == seconds - overall.int_at("standings.{at}.gap")
+      }
+    }
+  })
+}
+
 test "stages that were missed while the server was down are ridden when it's back" with scenarios {
   with_server(() => {
     (race, empty) = (lay_out_tour(), lay_out_tour())
@@ -273,6 +300,7 @@ test "each route keeps customers apart" with scenarios {
     :shared_input("/races/:race/*", "race"),
     :shared("GET /races/:race"),
     :shared("GET /races/:race/teams"),
+    :shared("GET /races/:race/standings"),
     :shared("GET /races/:race/stages/:stage/result"),
   ])
 }

@@ -6,10 +6,12 @@ import server/verbs { Verbs }
 import ./effort { full_tank }
 import ./results { StageResult }
 import ./roster { Bib, StartList }
+import ./standings
 import ./state { database, State }
 
 pub fn add_routes(edit router: http.Router<Text>) {
   router.read("GET /races/:race/stages/:stage/result", show_result)
+  router.read("GET /races/:race/standings", show_standings)
 }
 
 fn result_of(state: State, race: Str, stage: Int) -> StageResult {
@@ -53,5 +55,39 @@ fn show_result(_: Anyone, request: Request, race: Str, stage: Int) -> ResultView
     }
 
     ResultView { finishers }
+  })
+}
+
+data StandingView is Json {
+  place: Int,
+  bib: Bib,
+  rider: Text,
+  team: Text,
+  seconds: Int,  // with the bonuses already taken off
+  gap: Int,
+  bonus: Int,
+}
+
+data StandingsView is Json { stages_ridden: Int, standings: List<StandingView> }
+
+fn show_standings(_: Anyone, request: Request, race: Str) -> StandingsView {
+  database.read(request, state => {
+    stages_ridden = error.found(state.races.get(race)).stages_ridden
+    ranked = standings.overall(state.results.all().under(race).values())
+    start_list = StartList { teams: state.teams_in(race) }
+    var lines = List<StandingView>()
+    for at, standing in ranked {
+      lines.push(StandingView {
+        place: at + 1,
+        bib: standing.bib,
+        rider: start_list.rider_name(standing.bib),
+        team: start_list.team_name(standing.bib),
+        seconds: standing.seconds,
+        gap: standing.seconds - ranked[0].seconds,
+        bonus: standing.bonus,
+      })
+    }
+
+    StandingsView { stages_ridden, standings: lines }
   })
 }
