@@ -5,6 +5,7 @@ import server/jobs
 import server/saved_state { Tx }
 import ./access
 import ./results { StageResult }
+import ./roster { StartList }
 import ./state { database, State }
 
 pub fn add_job(edit router: http.Router<Text>) {
@@ -17,14 +18,15 @@ fn ride_next_stage(edit state: State, edit tx: Tx, id: Str) {
   var race = state.races.get(id) else panic("a race that's due is there")
   number = race.stages_ridden + 1
   stage = race.stage(number) else panic("a race that's due has a stage left")
+  start_list = StartList { teams: state.teams_in(id) }
   yesterday = state.results.get((id, number - 1))
 
   // The draw settles ties, which would otherwise always go to the team that entered first.
-  var starters = results.starters(state.teams_in(id), yesterday)
+  var starters = results.starters(start_list.teams, yesterday)
   var draw = random.new(Random.below(1 << 62))
   draw.shuffle(edit starters)
 
-  result = StageResult.of(stage, starters, access.closed_orders(state, tx, id, number))
+  result = StageResult.of(stage, start_list, starters, access.closed_orders(state, tx, id, number))
   state.results.insert((id, number), result)
   race.stages_ridden = number
   state.races.put(id, race)

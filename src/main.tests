@@ -187,6 +187,8 @@ test "a stage is ridden by its orders in the evening, and tiredness carries into
     expect first.text_at("finishers.0.rider") == "ann Goat"
       and first.int_at("finishers.0.bonus") == 10
     expect first.int_at("finishers.1.gap") > 0
+    told = anonymous().get("{race}/stages/1/commentary")
+    expect told.json_at("commentary.1") == `{"km":35,"text":"ann Goat (ann) attacks."}`
     tiredness = first.int_at("finishers.0.tiredness")
     expect tiredness > 200 and ann.get("{race}/stages/2/result").status() == 404
 
@@ -302,6 +304,7 @@ test "each route keeps customers apart" with scenarios {
     :shared("GET /races/:race/teams"),
     :shared("GET /races/:race/standings"),
     :shared("GET /races/:race/stages/:stage/result"),
+    :shared("GET /races/:race/stages/:stage/commentary"),
   ])
 }
 

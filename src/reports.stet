@@ -11,6 +11,7 @@ import ./state { database, State }
 
 pub fn add_routes(edit router: http.Router<Text>) {
   router.read("GET /races/:race/stages/:stage/result", show_result)
+  router.read("GET /races/:race/stages/:stage/commentary", show_commentary)
   router.read("GET /races/:race/standings", show_standings)
 }
 
@@ -55,6 +56,18 @@ fn show_result(_: Anyone, request: Request, race: Str, stage: Int) -> ResultView
     }
 
     ResultView { finishers }
+  })
+}
+
+data RemarkView is Json { km: Int, text: Text }
+data CommentaryView is Json { commentary: List<RemarkView> }
+
+fn show_commentary(_: Anyone, request: Request, race: Str, stage: Int) -> CommentaryView {
+  database.read(request, state => {
+    remarks = result_of(state, race, stage).commentary
+    CommentaryView {
+      commentary: remarks.map(remark => RemarkView { km: remark.km, text: remark.text }),
+    }
   })
 }
 

@@ -1,20 +1,29 @@
 // A stage's result: places, times and bonuses, and the tiredness that riders take away from it.
+import ./commentary { Remark }
 import ./course { Gradient, Stage }
 import ./drafting { Rider }
 import ./effort { Budget, Energy, full_tank, Pace }
 import ./plan { Order }
 import ./road { Field }
-import ./roster { Bib, Team }
+import ./roster { Bib, StartList, Team }
 
 pub data Finisher { bib: Bib, seconds: Size, bonus: Size, energy_left: Energy }
 
-pub data StageResult { finishers: List<Finisher> }
+pub data StageResult { finishers: List<Finisher>, commentary: List<Remark> = [] }
 
-pub fn StageResult.of(stage: Stage, riders: [Rider], orders: [Order]) -> StageResult {
+pub fn StageResult.of(
+  stage: Stage,
+  start_list: StartList,
+  riders: [Rider],
+  orders: [Order],
+) -> StageResult {
   marks = road.ride_stage(stage, riders, orders)
-  last_gradient = stage.sections[stage.sections.size - 1].gradient
+  gradients = stage.gradients()
+  placed = finishers(marks[stage.km()], gradients[stage.km() - 1], riders.map(rider => rider.bib))
+  placings = placed.map(finisher => finisher.bib)
   StageResult {
-    finishers: finishers(marks[stage.km()], last_gradient, riders.map(rider => rider.bib)),
+    finishers: placed,
+    commentary: commentary.tell(marks, gradients, orders, placings, start_list),
   }
 }
 
@@ -86,7 +95,7 @@ fn finishers(finish: Field, last_gradient: Gradient, draw: [Bib]) -> List<Finish
     for rider in sprinters {
       placed.push(Finisher {
         bib: rider.bib,
-        seconds: group.clock / 1_000,
+        seconds: group.seconds(),
         bonus: bonus_for(placed.size + 1),
         energy_left: rider.energy,
       })

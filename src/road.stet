@@ -4,9 +4,15 @@ import ./drafting { Rider, Tempo }
 import ./effort
 import ./pace { Outlook }
 import ./plan { Order }
+import ./roster { Bib }
 
 // Riders who pass a kilometer mark together, `clock` milliseconds after the start.
 pub data Group { clock: Int, riders: List<Rider> }
+
+// Times are given in whole seconds, without the fraction.
+pub fn Group.seconds(self) -> Int { @clock / 1_000 }
+
+pub fn Group.bibs(self) -> List<Bib> { @riders.map(rider => rider.bib) }
 
 // Every group at one kilometer mark, from the front of the race to the back.
 pub type Field = List<Group>

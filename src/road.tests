@@ -2,7 +2,7 @@ import ./course { Section }
 import ./drafting { Place }
 import ./effort { Energy, full_tank }
 import ./plan { Action }
-import ./roster { Bib, Style }
+import ./roster { Style }
 
 fn stage_of(sections: [(Int, Int)]) -> Stage {
   Stage { name: "Test", sections: sections.map(((km, gradient)) => Section { km, gradient }) }

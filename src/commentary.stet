@@ -1,0 +1,199 @@
+// Tells the story of a stage, by comparing the field at each kilometer mark with the next.
+import ./course { Gradient }
+import ./drafting { Rider, Task }
+import ./plan { Order }
+import ./road { Field, Group }
+import ./roster { Bib, StartList }
+
+pub data Remark { km: Int, text: Text }
+
+const steep = 3  // A climb is a run of kilometers that are at least this steep.
+const km_between_gaps = 20
+
+type Commentator {
+  start_list: StartList,
+  remarks: List<Remark> = [],
+  teams_seen_working: Set<(Int, Task)> = Set(),
+  seen_sheltered: Set<Bib> = Set(),
+}
+
+// `placings` is the riders in the order that they finished.
+pub fn tell(
+  marks: [Field],
+  gradients: [Gradient],
+  orders: [Order],
+  placings: [Bib],
+  start_list: StartList,
+) -> List<Remark> {
+  if placings.is_empty() { return [Remark { km: 0, text: "Nobody takes the start." }] }
+
+  var voice = Commentator { start_list }
+  voice.say(0, "The flag drops, with {gradients.size} km to ride.")
+  for km in 0..gradients.size {
+    (before, after) = (marks[km], marks[km + 1])
+    attackers = orders.filter_map(order => {
+      if order.km == km and order.action is :attack { order.rider } else { none }
+    })
+
+    voice.note_climb(km, gradients, before)
+    voice.note_attacks(km, attackers, before, after)
+    voice.note_team_work(km, after)
+    voice.note_drops(km + 1, attackers, before, after)
+    voice.note_catches(km + 1, before, after)
+    if (km + 1) % km_between_gaps == 0 and km + 1 < gradients.size { voice.note_gap(km + 1, after) }
+  }
+
+  voice.note_finish(gradients.size, marks[gradients.size], placings)
+  take voice.remarks
+}
+
+fn Commentator.say(edit self, km: Int, take text: Text) { @remarks.push(Remark { km, text }) }
+
+// Names up to four riders, or three and how many more there are.
+fn Commentator.names(self, bibs: [Bib]) -> Text {
+  named = if bibs.size <= 4 { bibs } else { bibs[..3] }
+  var names = named.map(bib => "{@start_list.rider_name(bib)} ({@start_list.team_name(bib)})")
+  if named.size < bibs.size { names.push("{bibs.size - named.size} others") }
+  joined(names)
+}
+
+fn joined(names: [Text]) -> Text {
+  if names.size == 1 { return names[0] }
+  "{names[..names.size - 1].join(", ")} and {names[names.size - 1]}"
+}
+
+// Says that these riders do something, if there are any, with the verb for one or for many.
+fn Commentator.report(edit self, km: Int, bibs: [Bib], one: Str, many: Str, rest: Str = "") {
+  if bibs.is_empty() { return }
+  @say(km, "{@names(bibs)} {if bibs.size == 1 { one } else { many }}{rest}.")
+}
+
+fn minutes(seconds: Int) -> Text { "{seconds / 60}:{(seconds % 60).zero_pad(2)}" }
+
+// The position of the largest group.
+fn bunch_in(field: Field) -> Size {
+  field.find_max_by(group => group.riders.size) else panic("a field has a group")
+}
+
+// What to call a group, if it's one of the two that the commentary follows.
+fn title(field: Field, at: Size) -> Str? {
+  if at == bunch_in(field) and field[at].riders.size > 4 { return "the bunch" }
+  if at == 0 { "the front of the race" } else { none }
+}
+
+// The position of each rider's group.
+fn positions(field: Field) -> Map<Bib, Size> {
+  var found = Map<Bib, Size>()
+  for at, group in field {
+    for rider in group.riders { found[rider.bib] = at }
+  }
+
+  found
+}
+
+fn Commentator.note_climb(edit self, km: Int, gradients: [Gradient], field: Field) {
+  was_climbing = km > 0 and gradients[km - 1] >= steep
+  if was_climbing and gradients[km] < steep {
+    if title(field, 0) == "the bunch" { return @say(km, "The bunch leads over the top.") }
+    @report(km, field[0].bibs(), "is", "are", " first over the top")
+  } else if not was_climbing and gradients[km] >= steep {
+    ahead = gradients[km..]
+    climb = ahead[..ahead.find_where(gradient => gradient < steep) else ahead.size]
+    average = F64(climb.sum()) / F64(climb.size)
+    @say(km, "The road climbs for {climb.size} km at {average.to_fixed(1)}%.")
+  }
+}
+
+fn Commentator.note_attacks(edit self, km: Int, attackers: [Bib], before: Field, after: Field) {
+  if attackers.is_empty() { return }
+
+  (was, now, attacking) = (positions(before), positions(after), Set.of(attackers))
+  var clear = List<Bib>(), held = List<Bib>()
+  for bib in attackers {
+    is_held = after[now[bib]].riders.any(other => {
+      was[other.bib] == was[bib] and not attacking.has(other.bib)
+    })
+
+    if is_held { held.push(bib) } else { clear.push(bib) }
+  }
+
+  @report(km, clear, "attacks", "attack")
+  @report(km, held, "tries", "try", " to attack, but can't get clear")
+}
+
+// Each team's work and each leader's shelter is mentioned once, when it begins.
+fn Commentator.note_team_work(edit self, km: Int, field: Field) {
+  riders = field.flat_map(group => group.riders)
+  @note_turns(km, riders, :work, "The pace is being set by")
+  @note_turns(km, riders, :chase, "The chase is taken up by")
+
+  sheltered = riders.filter_map(rider => {
+    if rider.place is :sheltered and not @seen_sheltered.has(rider.bib) { rider.bib } else { none }
+  })
+
+  @seen_sheltered.extend(sheltered)
+  @report(km, sheltered, "is", "are", " being kept out of the wind")
+}
+
+fn Commentator.note_turns(edit self, km: Int, riders: [Rider], task: Task, opening: Str) {
+  var teams = List<Text>()
+  for rider in riders {
+    if rider.place is not :pulling or rider.task != task { continue }
+    if @teams_seen_working.has((rider.team, task)) { continue }
+    @teams_seen_working.add((rider.team, task))
+    teams.push(@start_list.team_name(rider.bib))
+  }
+
+  if not teams.is_empty() { @say(km, "{opening} {joined(teams)}.") }
+}
+
+fn Commentator.note_drops(edit self, km: Int, attackers: [Bib], before: Field, after: Field) {
+  now = positions(after)
+  for at, group in before {
+    from = title(before, at) else continue
+    stayed = group.bibs().filter(bib => not attackers.has(bib))
+    best = stayed.map(bib => now[bib]).min() else continue
+    @report(km, stayed.filter(bib => now[bib] > best), "is", "are", " dropped from {from}")
+  }
+}
+
+fn Commentator.note_catches(edit self, km: Int, before: Field, after: Field) {
+  was = positions(before)
+  for at, group in after {
+    joined_group = title(after, at) else continue
+    rearmost = group.riders.map(rider => was[rider.bib]).max() else panic("a group has a rider")
+    caught = group.bibs().filter(bib => was[bib] < rearmost)
+    catchers = group.bibs().filter(bib => was[bib] == rearmost)
+    if catchers.size <= caught.size {
+      @report(km, catchers, "makes", "make", " it across to {joined_group}")
+    } else {
+      by = if catchers.size > 4 and joined_group == "the bunch" {
+        "the bunch"
+      } else {
+        @names(catchers)
+      }
+
+      @report(km, caught, "is", "are", " caught by {by}")
+    }
+  }
+}
+
+fn Commentator.note_gap(edit self, km: Int, field: Field) {
+  bunch = bunch_in(field)
+  if bunch == 0 { return }
+
+  gap = minutes(field[bunch].seconds() - field[0].seconds())
+  @report(km, field[0].bibs(), "leads", "lead", " the largest group by {gap}")
+}
+
+fn Commentator.note_finish(edit self, km: Int, field: Field, placings: [Bib]) {
+  (winner, sprinters) = (@names(placings[..1]), field[0].riders.size)
+  if sprinters > 1 {
+    @say(km, "{winner} wins a sprint of {sprinters}, ahead of {@names(placings[1..2])}.")
+  } else if placings.size > 1 {
+    gap = minutes(field[1].seconds() - field[0].seconds())
+    @say(km, "{winner} wins alone, {gap} ahead of {@names(placings[1..2])}.")
+  } else {
+    @say(km, "{winner} wins unopposed.")
+  }
+}

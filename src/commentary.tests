@@ -1,0 +1,59 @@
+import ./course { Section, Stage }
+import ./results { StageResult }
+import ./roster { Entrant, Style, Team }
+
+fn team(number: Int, name: Str, riders: [(Str, Style)]) -> Team {
+  Team { number, name, riders: riders.map(((rider, style)) => Entrant { name: rider, style }) }
+}
+
+fn story(teams: [Team], sections: [(Int, Int)], orders: [Order]) -> Text {
+  stage = Stage {
+    name: "Test",
+    sections: sections.map(((km, gradient)) => Section { km, gradient }),
+  }
+
+  result =
+    StageResult.of(stage, StartList { teams: copy teams }, results.starters(teams, none), orders)
+  result.commentary.map(remark => "{remark.km}: {remark.text}").join("\n")
+}
+
+fn two_teams() -> List<Team> {
+  [
+    team(1, "Red", [("Ada", :climber), ("Bea", :rouleur), ("Cal", :rouleur), ("Dot", :sprinter)]),
+    team(2, "Blue", [("Eve", :climber), ("Fay", :rouleur), ("Gus", :all_rounder)]),
+  ]
+}
+
+test "a break, a chase and a summit finish" {
+  orders = [
+    Order { rider: 22, km: 2, action: :attack },
+    Order { rider: 12, km: 25, action: :chase },
+    Order { rider: 13, km: 25, action: :chase },
+    Order { rider: 14, km: 25, action: :shelter, leader: 11 },
+    Order { rider: 11, km: 74, action: :attack },
+  ]
+
+  expect story(two_teams(), [(40, 0), (5, 6), (5, -6), (20, 0), (8, 8)], orders) == """
+    0: The flag drops, with 78 km to ride.
+    2: Fay (Blue) attacks.
+    20: Fay (Blue) leads the largest group by 1:26.
+    25: The chase is taken up by Red.
+    25: Ada (Red) is being kept out of the wind.
+    38: Fay (Blue) is caught by the bunch.
+    40: The road climbs for 5 km at 6.0%.
+    45: The bunch leads over the top.
+    70: The road climbs for 8 km at 8.0%.
+    74: Ada (Red) attacks.
+    78: Ada (Red) wins alone, 6:33 ahead of Eve (Blue).
+    """
+}
+
+test "an attack on a steep descent goes nowhere" {
+  expect story(two_teams(), [(2, -15)], [Order { rider: 11, km: 0, action: :attack }])
+    .contains("0: Ada (Red) tries to attack, but can't get clear.")
+}
+
+expect story([], [(5, 0)], []) == "0: Nobody takes the start."
+
+expect story([team(1, "Red", [("Ada", :climber)])], [(5, 0)], [])
+  .ends_with("5: Ada (Red) wins unopposed.")
