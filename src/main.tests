@@ -187,6 +187,10 @@ test "a stage is ridden by its orders in the evening, and tiredness carries into
     expect first.text_at("finishers.0.rider") == "ann Goat"
       and first.int_at("finishers.0.bonus") == 10
     expect first.int_at("finishers.1.gap") > 0
+    gaps = anonymous().get("{race}/stages/1/gaps")
+    expect gaps.json_at("time_checks.2")
+      == `{"km":30,"groups":[{"gap":0,"bibs":[11,12,13,21,22,23]}]}`
+    expect gaps.int_at("time_checks.5.groups.1.gap") == first.int_at("finishers.1.gap")
     told = anonymous().get("{race}/stages/1/commentary")
     expect told.json_at("commentary.1") == `{"km":35,"text":"ann Goat (ann) attacks."}`
     tiredness = first.int_at("finishers.0.tiredness")
@@ -305,6 +309,7 @@ test "each route keeps customers apart" with scenarios {
     :shared("GET /races/:race/standings"),
     :shared("GET /races/:race/stages/:stage/result"),
     :shared("GET /races/:race/stages/:stage/commentary"),
+    :shared("GET /races/:race/stages/:stage/gaps"),
   ])
 }
 

@@ -11,6 +11,7 @@ import ./state { database, State }
 
 pub fn add_routes(edit router: http.Router<Text>) {
   router.read("GET /races/:race/stages/:stage/result", show_result)
+  router.read("GET /races/:race/stages/:stage/gaps", show_gaps)
   router.read("GET /races/:race/stages/:stage/commentary", show_commentary)
   router.read("GET /races/:race/standings", show_standings)
 }
@@ -56,6 +57,21 @@ fn show_result(_: Anyone, request: Request, race: Str, stage: Int) -> ResultView
     }
 
     ResultView { finishers }
+  })
+}
+
+data SplitView is Json { gap: Int, bibs: List<Bib> }
+data TimeCheckView is Json { km: Int, groups: List<SplitView> }
+data GapsView is Json { time_checks: List<TimeCheckView> }
+
+fn show_gaps(_: Anyone, request: Request, race: Str, stage: Int) -> GapsView {
+  database.read(request, state => {
+    time_checks = result_of(state, race, stage).time_checks.map(each => TimeCheckView {
+      km: each.km,
+      groups: each.groups.map(group => SplitView { gap: group.gap, bibs: group.bibs }),
+    })
+
+    GapsView { time_checks }
   })
 }
 

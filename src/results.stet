@@ -9,7 +9,16 @@ import ./roster { Bib, StartList, Team }
 
 pub data Finisher { bib: Bib, seconds: Size, bonus: Size, energy_left: Energy }
 
-pub data StageResult { finishers: List<Finisher>, commentary: List<Remark> = [] }
+// A group on the road, `gap` seconds behind the front of the race.
+pub data Split { gap: Size, bibs: List<Bib> }
+
+pub data TimeCheck { km: Int, groups: List<Split> }
+
+pub data StageResult {
+  finishers: List<Finisher>,
+  time_checks: List<TimeCheck> = [],
+  commentary: List<Remark> = [],
+}
 
 pub fn StageResult.of(
   stage: Stage,
@@ -23,8 +32,25 @@ pub fn StageResult.of(
   placings = placed.map(finisher => finisher.bib)
   StageResult {
     finishers: placed,
+    time_checks: time_checks(marks),
     commentary: commentary.tell(marks, gradients, orders, placings, start_list),
   }
+}
+
+// There's one every 10 km, and one at the finish.
+fn time_checks(marks: [Field]) -> List<TimeCheck> {
+  var checks = List<TimeCheck>()
+  for km, field in marks {
+    if km == 0 or (km % 10 != 0 and km != marks.size - 1) { continue }
+    groups = field.map(group => Split {
+      gap: group.seconds() - field[0].seconds(),
+      bibs: group.bibs().sorted(),
+    })
+
+    checks.push(TimeCheck { km, groups })
+  }
+
+  checks
 }
 
 // In seconds.

@@ -45,3 +45,14 @@ test "each rider starts with half of their own tiredness from the day before" {
   expect starters(teams, StageResult { finishers: yesterday }).map(each => (each.bib, each.energy))
     == [(21, 800_000), (22, 500_000)]
 }
+
+test "time checks come every 10 km, and at the finish" {
+  field: Field = [
+    Group { clock: 100_999, riders: [rider(12, :climber)] },
+    Group { clock: 130_000, riders: [rider(13, :climber), rider(11, :climber)] },
+  ]
+
+  checks = time_checks(List.filled(26, field))
+  expect checks.map(each => each.km) == [10, 20, 25]
+  expect checks[0].groups == [Split { gap: 0, bibs: [12] }, Split { gap: 30, bibs: [11, 13] }]
+}
