@@ -68,7 +68,11 @@ fn Commentator.report(edit self, km: Int, bibs: [Bib], one: Str, many: Str, rest
   @say(km, "{@names(bibs)} {if bibs.size == 1 { one } else { many }}{rest}.")
 }
 
-fn minutes(seconds: Int) -> Text { "{seconds / 60}:{(seconds % 60).zero_pad(2)}" }
+// How far a group is behind the front of the race, in minutes and seconds.
+fn gap_to(field: Field, at: Size) -> Text {
+  seconds = field[at].seconds() - field[0].seconds()
+  "{seconds / 60}:{(seconds % 60).zero_pad(2)}"
+}
 
 // The position of the largest group.
 fn bunch_in(field: Field) -> Size {
@@ -182,8 +186,16 @@ fn Commentator.note_gap(edit self, km: Int, field: Field) {
   bunch = bunch_in(field)
   if bunch == 0 { return }
 
-  gap = minutes(field[bunch].seconds() - field[0].seconds())
-  @report(km, field[0].bibs(), "leads", "lead", " the largest group by {gap}")
+  var gaps = " by {gap_to(field, 1)}"
+  if title(field, bunch) == "the bunch" {
+    gaps = if bunch == 1 {
+      " the bunch{gaps}"
+    } else {
+      "{gaps}, with the bunch at {gap_to(field, bunch)}"
+    }
+  }
+
+  @report(km, field[0].bibs(), "leads", "lead", gaps)
 }
 
 fn Commentator.note_finish(edit self, km: Int, field: Field, placings: [Bib]) {
@@ -191,8 +203,7 @@ fn Commentator.note_finish(edit self, km: Int, field: Field, placings: [Bib]) {
   if sprinters > 1 {
     @say(km, "{winner} wins a sprint of {sprinters}, ahead of {@names(placings[1..2])}.")
   } else if placings.size > 1 {
-    gap = minutes(field[1].seconds() - field[0].seconds())
-    @say(km, "{winner} wins alone, {gap} ahead of {@names(placings[1..2])}.")
+    @say(km, "{winner} wins alone, {gap_to(field, 1)} ahead of {@names(placings[1..2])}.")
   } else {
     @say(km, "{winner} wins unopposed.")
   }

@@ -36,7 +36,7 @@ test "a break, a chase and a summit finish" {
   expect story(two_teams(), [(40, 0), (5, 6), (5, -6), (20, 0), (8, 8)], orders) == """
     0: The flag drops, with 78 km to ride.
     2: Fay (Blue) attacks.
-    20: Fay (Blue) leads the largest group by 1:26.
+    20: Fay (Blue) leads the bunch by 1:26.
     25: The chase is taken up by Red.
     25: Ada (Red) is being kept out of the wind.
     38: Fay (Blue) is caught by the bunch.
@@ -44,7 +44,8 @@ test "a break, a chase and a summit finish" {
     45: The bunch leads over the top.
     70: The road climbs for 8 km at 8.0%.
     74: Ada (Red) attacks.
-    78: Ada (Red) wins alone, 6:33 ahead of Eve (Blue).
+    77: Dot (Red) is dropped from the bunch.
+    78: Ada (Red) wins alone, 4:04 ahead of Eve (Blue).
     """
 }
 

@@ -24,13 +24,17 @@ fn work(style: Style, gradient: Gradient, wind: Wind, pace: Pace) -> Int {
 }
 
 // Work within a rider's easy watts is free. The rest comes out of their tank, and each joule of it
-// costs more the harder they ride.
+// costs more the harder they ride and the steeper the road. Uphill, speed follows power so closely
+// that without that last part any attack would gain minutes a kilometer.
 pub fn cost(style: Style, gradient: Gradient, wind: Wind, pace: Pace) -> Int {
   claim result >= 0
 
   needed = work(style, gradient, wind, pace)
   free = style.easy_watts * pace / 1_000
-  if needed <= free { 0 } else { (needed - free) * needed / free }
+  if needed <= free { return 0 }
+
+  strain = (needed - free) * needed / free
+  strain * (4 + max(gradient, 0)) / 4
 }
 
 // What a rider is willing to spend: so many joules a second, up to all that they have.

@@ -14,7 +14,7 @@ test "climbers are best uphill, and rouleurs on the flat" {
 test "following saves much on the flat, and little on a steep climb" {
   // These were worked out on their own, from the formula.
   expect (cost(:rouleur, 0, 100, 75_000), cost(:rouleur, 0, 65, 75_000)) == (23_350, 3_727)
-  expect (cost(:rouleur, 10, 100, 250_000), cost(:rouleur, 10, 65, 250_000)) == (33_022, 31_389)
+  expect (cost(:rouleur, 10, 100, 250_000), cost(:rouleur, 10, 65, 250_000)) == (115_577, 109_861)
 }
 
 test "the pace that's found is the fastest within the budget" (

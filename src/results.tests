@@ -25,7 +25,7 @@ test "a group shares its time in whole seconds, and the first three get bonuses"
 test "a sprint goes by the road, by freshness, and then by the draw" {
   fresh = [rider(11, :climber), rider(12, :all_rounder), rider(13, :sprinter)]
   expect (sprint_winner(fresh, -15), sprint_winner(fresh, 0)) == (13, 13)
-  expect (sprint_winner(fresh, 7), sprint_winner(fresh, 18)) == (12, 11)
+  expect (sprint_winner(fresh, 4), sprint_winner(fresh, 7)) == (12, 11)
   expect sprint_winner([rider(11, :sprinter, full_tank / 2), rider(12, :rouleur)], 0) == 12
   expect sprint_winner([rider(11, :sprinter), rider(12, :sprinter)], 0, [12, 11]) == 12
 }

@@ -53,9 +53,8 @@ test "a rider who sits on in a break arrives fresher than one who drives it" {
   expect rider_in(finish, 32).energy > rider_in(finish, 12).energy + full_tank / 4
 }
 
-// At a climber's tempo, this slope costs a sprinter 54 kJ a kilometer.
-test "a long, hard climb drops the heavy riders first" {
-  finish = ride_stage(stage_of([(20, 8)]), peloton(), tell([11], 0, :work))[20]
+test "a hard climb drops the heavy riders first" {
+  finish = ride_stage(stage_of([(12, 8)]), peloton(), tell([11], 0, :work))[12]
   expect group_of(finish, 11).clock < group_of(finish, 16).clock
   expect group_of(finish, 21).clock == finish[0].clock
 }
