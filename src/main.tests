@@ -3,7 +3,9 @@
 import tasks
 import server/access_test { Customer }
 import server/request_search
-import server/scenarios { Reply, TestClient, anonymous, as_user, day, kill, start, wait }
+import server/scenarios {
+  Reply, TestClient, anonymous, as_user, day, kill, start, stored_rows, wait,
+}
 import server/two_worlds
 
 fn with_server(scenario: fn()) {
@@ -272,6 +274,59 @@ test "whatever fails as a stage starts, accepted orders are ridden and the resul
   })
 }
 
+test "a team that withdraws frees its number, and leaves no orders behind" with scenarios {
+  with_server(() => {
+    race = lay_out_tour()
+    (ann, bo, organizer) = (enter(race, "ann"), enter(race, "bo"), log_in("workshop"))
+    expect ann.put("{race}/stages/1/orders", attack).status() == 200
+    expect bo.delete("{race}/teams/1").status() == 403
+    expect organizer.delete("{race}/teams/1").status() == 204
+    expect bo.delete("{race}/my-team").status() == 204
+    expect bo.post("{race}/teams", team_called("bo")).int_at("number") == 1
+    expect ann.post("{race}/teams", team_called("ann")).int_at("number") == 2
+    expect ann.get("{race}/stages/1/orders").body == `{"orders":[]}`
+
+    wait(10h)
+    expect ann.delete("{race}/my-team").status() == 409
+    expect organizer.delete("{race}/teams/1").status() == 409
+    expect organizer.delete(race).status() == 409
+  })
+}
+
+test "a canceled race leaves nothing behind" with scenarios {
+  with_server(() => {
+    race = lay_out_tour()
+    ann = enter(race, "ann")
+    expect ann.put("{race}/stages/1/orders", attack).status() == 200
+    expect ann.delete(race).status() == 403
+    expect log_in("workshop").delete(race).status() == 204
+    wait(day)
+    expect ["races", "teams", "plans", "results"].all(name => stored_rows(name).is_empty())
+  })
+}
+
+test "a member who leaves is taken out of coming races, and their team finishes a current one"
+    with scenarios {
+  with_server(() => {
+    current = lay_out_tour()
+    coming =
+      "/races/{log_in("workshop").post("/races", tour.replace("03-01", "04-01")).text_at("id")}"
+    ann = enter(current, "ann")
+    expect ann.post("{coming}/teams", team_called("ann")).status() == 201
+    for stage in 1..=2 {
+      expect ann.put("{current}/stages/{stage}/orders", attack).status() == 200
+    }
+
+    wait(11h)
+    expect stored_rows("plans").size == 2
+    expect ann.call("DELETE", "/me", `{"password":"ann password"}`).status() == 204
+    wait(day)
+    expect stored_rows("plans").is_empty()
+    expect anonymous().get("{coming}/teams").int_at("teams.size") == 0
+    expect anonymous().get("{current}/stages/2/result").int_at("finishers.size") == 3
+  })
+}
+
 test "an old session needs the password to delete the account" with scenarios {
   with_server(() => {
     ann = sign_up("ann")
@@ -295,7 +350,7 @@ fn set_up_customer(name: Str) -> Customer {
   Customer {
     people: [manager],
     staff: [organizer],
-    staff_only: ["POST /races"],
+    staff_only: ["POST /races", "DELETE /races/:race", "DELETE /races/:race/teams/:number"],
     leavers: [(spare, spare.new_request("POST", "/logout", ""))],
   }
 }

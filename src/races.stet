@@ -1,14 +1,15 @@
-// The routes for laying out a race and looking at it.
+// The routes for laying out a race, looking at it and canceling it.
 import error
 import json { Json }
 import server/http { Anyone, Created, Reply, Request, Response, Staff }
 import server/verbs { Verbs }
 import ./course { Name, Section, Week }
-import ./state { database, Race }
+import ./state { database, Race, State }
 
 pub fn add_routes(edit router: http.Router<Text>) {
   router.write("POST /races", create)
   router.read("GET /races/:race", show)
+  router.write("DELETE /races/:race", cancel)
 }
 
 data StageView is Json {
@@ -56,4 +57,20 @@ fn create(caller: Staff<Text>, request: Request, new: NewRace) -> Response {
 
 fn show(_: Anyone, request: Request, race: Str) -> RaceView {
   database.read(request, state => view(race, error.found(state.races.get(race))))
+}
+
+// Fails unless there's such a race, and its start list can still change.
+pub fn check_not_started(state: State, race: Str, now: Moment) {
+  if not error.found(state.races.get(race)).takes_entries(now) {
+    fail error.conflict("the race has started", code: "started")
+  }
+}
+
+fn cancel(caller: Staff<Text>, request: Request, race: Str) -> Response {
+  database.write(request, caller, (state, tx) => {
+    check_not_started(state, race, tx.now)
+    for (_, manager) in state.teams.all().under(race).keys() { state.withdraw(race, manager) }
+    state.races.remove(race)
+    http.empty(204)
+  })
 }

@@ -36,10 +36,13 @@ pub RaceIndexes is store.Indexes<Text, Race> {
   }
 }
 
-pub data TeamIndexes { number: store.Index<(Text, Int)> }
+pub data TeamIndexes { number: store.Index<(Text, Int)>, manager: store.Index<Text> }
 
 pub TeamIndexes is store.Indexes<(Text, Text), Team> {
-  fn add_keys(edit self, key: (Text, Text), team: Team) { @number.add_unique((key.0, team.number)) }
+  fn add_keys(edit self, key: (Text, Text), team: Team) {
+    @number.add_unique((key.0, team.number))
+    @manager.add(key.1)
+  }
 }
 
 pub type State {
@@ -62,6 +65,22 @@ pub fn State.teams_in(self, race: Str) -> List<Team> {
   @teams.all_by(it => it.number).under(race).values()
 }
 
+// Takes a team off a start list, along with its orders.
+pub fn State.withdraw(edit self, race: Str, manager: Str) {
+  @teams.remove((race, manager))
+  for key in @plans.all().under((manager, race)).keys() { @plans.remove(key) }
+}
+
+// Forgets a member who has left. In a race that has started, their team rides on without orders,
+// because it's part of everyone else's results. The library calls this as that member.
+pub fn State.remove_member(edit self, edit tx: Tx, _member_id: Str) {
+  _ = @plans.remove_range(:under(tx.user_id))
+  for (id, _) in @teams.all_with_key(it => it.manager, tx.user_id).keys() {
+    race = @races.get(id) else panic("a team's race is there")
+    if race.takes_entries(tx.now) { @withdraw(id, tx.user_id) }
+  }
+}
+
 pub const database = saved_state.Database<State>.new()
 
 pub State is saved_state.Stored {
@@ -78,12 +97,16 @@ pub State is saved_state.Stored {
   }
 }
 
+fn is_before_start(race: Race, now: Moment) -> Bool {
+  race.stages_ridden == 0 and now < race.starts_at
+}
+
 fn guard_races(before: State, after: State, edit tx: Tx) {
   by_organizer = after.races.all_changes(before.races, (_, was, now) => {
     (was is not none and now is not none) or tx.role >= organizer_role
   })
 
-  tx.guard_rule("only an organizer lays out a race", by_organizer)
+  tx.guard_rule("only an organizer lays out or cancels a race", by_organizer)
 
   only_advances = after.races.all_changes(before.races, (id, was, now) => match (was, now) {
     (some(old_race), some(race)) => {
@@ -94,27 +117,39 @@ fn guard_races(before: State, after: State, edit tx: Tx) {
   })
 
   tx.guard_rule("a race changes only by having its next stage ridden", only_advances)
+
+  canceled_in_time = after.races.all_changes(before.races, (id, was, now) => match (was, now) {
+    (some(race), none) => is_before_start(race, tx.now) and after.teams.count_under(id) == 0
+    _ => true
+  })
+
+  tx.guard_rule("a race is canceled before its start, along with its teams", canceled_in_time)
 }
 
 fn guard_teams(before: State, after: State, edit tx: Tx) {
-  own_team = after.teams.all_changes(before.teams, ((_, manager), _, _) => manager == tx.user_id)
+  own_team = after.teams.all_changes(before.teams, ((_, manager), _, new) => {
+    manager == tx.user_id or (new is none and tx.role >= organizer_role)
+  })
+
   tx.guard_rule("only its manager enters a team", own_team)
 
   before_start = after.teams.all_changes(before.teams, ((id, _), _, _) => {
-    before.races.get(id) is some(race) and race.stages_ridden == 0 and tx.now < race.starts_at
+    before.races.get(id) is some(race) and is_before_start(race, tx.now)
   })
 
   tx.guard_rule("the start list is fixed once a race starts", before_start)
 }
 
 fn guard_plans(before: State, after: State, edit tx: Tx) {
-  own_orders = after.plans.all_changes(before.plans, ((manager, _, _), _, new) => {
-    manager == tx.user_id and (new is none or new?.owner == manager)
+  own_orders = after.plans.all_changes(before.plans, ((manager, id, _), _, new) => match new {
+    some(stored) => manager == tx.user_id and stored.owner == manager
+    none => manager == tx.user_id or not after.teams.has((id, manager))
   })
 
   tx.guard_rule("only its manager gives a team orders", own_orders)
 
-  in_time = after.plans.all_changes(before.plans, ((_, id, stage), _, _) => {
+  in_time = after.plans.all_changes(before.plans, ((_, id, stage), _, new) => {
+    if new is none { return true }  // A member who leaves takes their orders with them.
     before.races.get(id) is some(race)
       and not before.results.has((id, stage))
       and tx.now < race.stage_starts_at(stage)

@@ -14,7 +14,8 @@ fn two_day_race() -> Race {
 
 // Returns the rule that this edit breaks, if `user_id` makes it at the time `now`.
 fn broken_rule(before: State, user_id: Str, now: Moment, make_edit: fn(edit State)) -> Text? {
-  var after = copy before, tx = saved_state.fake_tx(user_id, now)
+  var after = copy before
+  var tx = saved_state.fake_tx(user_id, now, if user_id == "workshop" { organizer_role } else { 0 })
   make_edit(edit after)
   saved_state.run_rules(before, after, edit tx)
   (tx.broken_rule.map(broken => broken.text())).map(line => copy Str(line))
@@ -23,7 +24,7 @@ fn broken_rule(before: State, user_id: Str, now: Moment, make_edit: fn(edit Stat
 test "a customer can't lay out a race" {
   broken =
     broken_rule(State {}, "ann", Moment.epoch(), state => state.races.put("r", two_day_race()))
-  expect broken == "only an organizer lays out a race"
+  expect broken == "only an organizer lays out or cancels a race"
 }
 
 fn team(number: Int) -> Team {
@@ -88,4 +89,24 @@ test "what has been ridden is final, even if the clock is set back" {
     == "no orders are given once a stage starts"
   expect broken_rule(ridden, "bo", early, state => state.teams.put(("r", "bo"), team(2)))
     == "the start list is fixed once a race starts"
+}
+
+fn cancel(edit state: State) {
+  state.withdraw("r", "ann")
+  state.races.remove("r")
+}
+
+test "only the organizer removes another's team or a race, and only before the start" {
+  var ordered = entered()
+  give_orders(edit ordered, "ann", 1)
+  early = first_evening - 1ms
+  expect broken_rule(ordered, "workshop", early, state => cancel(edit state)) is none
+  expect broken_rule(ordered, "workshop", first_evening, state => cancel(edit state))
+    == "a race is canceled before its start, along with its teams"
+  expect broken_rule(ordered, "workshop", early, state => state.races.remove("r"))
+    == "a race is canceled before its start, along with its teams"
+  expect broken_rule(ordered, "bo", early, state => state.withdraw("r", "ann"))
+    == "only its manager enters a team"
+  expect broken_rule(ordered, "workshop", early, state => state.plans.remove(("ann", "r", 1)))
+    == "only its manager gives a team orders"
 }

@@ -1,10 +1,11 @@
-// The routes for entering a team, and the start list.
+// The routes for entering and withdrawing a team, and the start list.
 import error
 import json { Json }
 import unicode
-import server/http { Anyone, Created, Reply, Request, Response, SignedIn }
+import server/http { Anyone, Created, Reply, Request, Response, SignedIn, Staff }
 import server/verbs { Verbs }
 import ./course { Name }
+import ./races
 import ./roster { Bib, Entrants, max_teams, Style, Team, TeamNumber }
 import ./state { database }
 
@@ -12,6 +13,8 @@ pub fn add_routes(edit router: http.Router<Text>) {
   router.write("POST /races/:race/teams", enter)
   router.read("GET /races/:race/teams", list)
   router.read("GET /races/:race/my-team", show_own)
+  router.write("DELETE /races/:race/my-team", withdraw_own)
+  router.write("DELETE /races/:race/teams/:number", remove)
 }
 
 data RiderView is Json { bib: Bib, name: Text, style: Style }
@@ -38,10 +41,7 @@ data NewTeam is Json { name: Name, riders: Entrants }
 
 fn enter(caller: SignedIn<Text>, request: Request, race: Str, new: NewTeam) -> Response {
   database.write(request, caller, (state, tx) => {
-    if not error.found(state.races.get(race)).takes_entries(tx.now) {
-      fail error.conflict("the race has started", code: "started")
-    }
-
+    races.check_not_started(state, race, tx.now)
     if state.teams.has((race, tx.user_id)) {
       fail error.conflict("you already have a team in this race", code: "already_entered")
     }
@@ -69,4 +69,23 @@ fn list(_: Anyone, request: Request, race: Str) -> TeamsView {
 
 fn show_own(caller: SignedIn<Text>, request: Request, race: Str) -> TeamView {
   database.read(request, state => view(error.found(state.teams.get((race, caller.id)))))
+}
+
+fn withdraw_own(caller: SignedIn<Text>, request: Request, race: Str) -> Response {
+  database.write(request, caller, (state, tx) => {
+    _ = error.found(state.teams.get((race, tx.user_id)))
+    races.check_not_started(state, race, tx.now)
+    state.withdraw(race, tx.user_id)
+    http.empty(204)
+  })
+}
+
+// Anyone can sign up, so the organizer needs a way to turn a team away.
+fn remove(caller: Staff<Text>, request: Request, race: Str, number: Int) -> Response {
+  database.write(request, caller, (state, tx) => {
+    ((_, manager), _) = error.found(state.teams.find(it => it.number, (race, number)))
+    races.check_not_started(state, race, tx.now)
+    state.withdraw(race, manager)
+    http.empty(204)
+  })
 }
