@@ -48,6 +48,18 @@ test "the organizer lays out a race, which anyone can see after a crash" with sc
   })
 }
 
+test "races are listed in pages, newest first" with scenarios {
+  with_server(() => {
+    (older, newer) = (lay_out_tour(), lay_out_tour())
+    wait(day)
+    first = anonymous().get("/races?limit=1")
+    expect "/races/{first.text_at("races.0.id")}" == newer
+    expect (first.int_at("races.0.stages_ridden"), first.int_at("races.0.stages")) == (1, 2)
+    second = anonymous().get("/races?limit=1&from={first.text_at("next")}")
+    expect "/races/{second.text_at("races.0.id")}" == older
+  })
+}
+
 test "a race needs an organizer, a start that's ahead and roads that can be ridden" with scenarios {
   with_server(() => {
     expect anonymous().post("/races", tour).status() == 401
@@ -359,12 +371,18 @@ test "each route keeps customers apart" with scenarios {
   set_time_limit(5m)
   access_test.run(with_server, set_up_customer, [
     :shared_input("/races/:race/*", "race"),
+    :shared("GET /races"),
     :shared("GET /races/:race"),
     :shared("GET /races/:race/teams"),
     :shared("GET /races/:race/standings"),
     :shared("GET /races/:race/stages/:stage/result"),
     :shared("GET /races/:race/stages/:stage/commentary"),
     :shared("GET /races/:race/stages/:stage/gaps"),
+
+    // Spectators need no account, so these still answer someone who has logged out.
+    :outlives_removal("GET /races/:race"),
+    :outlives_removal("GET /races/:race/teams"),
+    :outlives_removal("GET /races/:race/standings"),
   ])
 }
 

@@ -8,6 +8,7 @@ import ./state { database, Race, State }
 
 pub fn add_routes(edit router: http.Router<Text>) {
   router.write("POST /races", create)
+  router.read("GET /races", list)
   router.read("GET /races/:race", show)
   router.write("DELETE /races/:race", cancel)
 }
@@ -21,7 +22,7 @@ data StageView is Json {
   sections: List<Section>,
 }
 
-data RaceView is Json { id: Text, name: Text, stages: List<StageView> }
+data RaceView is Json { id: Text, name: Text, stages_ridden: Int, stages: List<StageView> }
 
 fn view(id: Str, race: Race) -> RaceView {
   var stages = List<StageView>()
@@ -36,7 +37,7 @@ fn view(id: Str, race: Race) -> RaceView {
     })
   }
 
-  RaceView { id, name: race.name, stages }
+  RaceView { id, name: race.name, stages_ridden: race.stages_ridden, stages }
 }
 
 data NewRace is Json { name: Name, starts_at: Moment, stages: Week }
@@ -52,6 +53,27 @@ fn create(caller: Staff<Text>, request: Request, new: NewRace) -> Response {
     race = Race { name: new.name, starts_at: new.starts_at, stages: new.stages }
     state.races.insert(id, race)
     Created(view(id, race)).respond()
+  })
+}
+
+data Summary is Json { id: Text, name: Text, starts_at: Moment, stages: Int, stages_ridden: Int }
+data RacesView is Json { races: List<Summary>, next: Text? }
+
+type PageSize = Int where 1 <= it <= 200
+data Wanted is http.Query { from: Text = "", limit: PageSize = 50 }
+
+// The race that was laid out last comes first.
+fn list(_: Anyone, request: Request, wanted: Wanted) -> RacesView {
+  database.read(request, state => {
+    page = state.races.all().reversed().page(wanted.from, wanted.limit, (id, race) => Summary {
+      id,
+      name: race.name,
+      starts_at: race.starts_at,
+      stages: race.stages.size,
+      stages_ridden: race.stages_ridden,
+    })
+
+    RacesView { races: page.items, next: page.next }
   })
 }
 
