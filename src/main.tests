@@ -4,7 +4,7 @@ import tasks
 import server/access_test { Customer }
 import server/request_search
 import server/scenarios {
-  Reply, TestClient, anonymous, as_user, day, kill, start, stored_rows, wait,
+  Reply, TestClient, anonymous, as_user, checkpoint, day, kill, start, stored_rows, wait,
 }
 import server/two_worlds
 
@@ -262,6 +262,18 @@ test "stages that were missed while the server was down are ridden when it's bac
       expect anonymous().get("{race}/stages/{stage}/result").int_at("finishers.size") == 3
       expect anonymous().get("{empty}/stages/{stage}/result").int_at("finishers.size") == 0
     }
+  })
+}
+
+test "a start that falls between two milliseconds is ridden on time" with scenarios {
+  with_server(() => {
+    id = log_in("workshop")
+      .post("/races", tour.replace("19:00:00Z", "09:01:00.0005Z"))
+      .text_at("id")
+    since = checkpoint()
+    wait(61s)
+    expect anonymous().get("/races/{id}").int_at("stages_ridden") == 1
+    expect not since.was_logged("panic")
   })
 }
 

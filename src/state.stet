@@ -93,7 +93,23 @@ pub State is saved_state.Stored {
     guard_races(before, after, edit tx)
     guard_teams(before, after, edit tx)
     guard_plans(before, after, edit tx)
-    guard_results(before, after, edit tx)
+
+    // A rule that is proved has to be written here, and not in a helper.
+    results_final = after.results.all_old_rows(before.results, _ => false)
+    kept_results_final = tx.keeps_rule("a result never changes", results_final)
+    proved require kept_results_final
+
+    in_turn = after.results.all_changes(before.results, ((id, stage), _, _) => {
+      before.races.get(id) is some(race)
+        and stage == race.stages_ridden + 1
+        and after.races.get(id)?.stages_ridden == stage
+        and tx.now >= race.stage_starts_at(stage)
+    })
+
+    kept_in_turn = tx.keeps_rule("stages are ridden in order, and never early", in_turn)
+    proved require kept_in_turn
+
+    guard_finishers(before, after, edit tx)
   }
 }
 
@@ -158,18 +174,7 @@ fn guard_plans(before: State, after: State, edit tx: Tx) {
   tx.guard_rule("no orders are given once a stage starts", in_time)
 }
 
-fn guard_results(before: State, after: State, edit tx: Tx) {
-  tx.guard_rule("a result never changes", after.results.all_old_rows(before.results, _ => false))
-
-  in_turn = after.results.all_changes(before.results, ((id, stage), _, _) => {
-    before.races.get(id) is some(race)
-      and stage == race.stages_ridden + 1
-      and after.races.get(id)?.stages_ridden == stage
-      and tx.now >= race.stage_starts_at(stage)
-  })
-
-  tx.guard_rule("stages are ridden in order, and never early", in_turn)
-
+fn guard_finishers(before: State, after: State, edit tx: Tx) {
   all_timed = after.results.all_changes(before.results, ((id, _), _, result) => {
     timed = result.map(it => it.finishers.map(finisher => finisher.bib).sorted())
     timed == after.teams_in(id).flat_map(team => team.bibs())
