@@ -16,3 +16,25 @@
 5. Nobody else can read or write my orders, and nobody can give orders once a stage has started.
 6. Each stage is ridden once, in order, and never early. Every rider gets a time, and a result never
    changes.
+
+## Other rules that a user would notice
+- Everything but orders is public, and needs no account. Orders stay private after the stage, though
+  the commentary shows what came of them. Managers' account names are never shown.
+- A course can't be edited. The organizer cancels the race and lays it out again, and teams have to
+  enter again. A race starts within ten years of being laid out.
+- Stages that were missed while the server was down are ridden as soon as it's back, with the orders
+  that were in by their start times.
+- There's no time cut, and nobody abandons.
+- A group shares one time, with the fraction of a second dropped. Equal sprinters are separated by a
+  draw, which is the only chance in a stage. A sprint costs no energy.
+- An overall tie goes to the lower sum of stage places, and then to the better place in the last stage.
+- A group that would reach a kilometer mark within two seconds of another closes the gap if it can
+  pay. Nobody sets a pace of over 80 km/h, so an attack on a steep descent fails.
+- A helper doesn't wait for a dropped leader, and follows when they can't pay for sheltering. A rider
+  who is taking turns, or has been told to shelter someone, can't be sheltered. A second helper adds
+  nothing, but still pays.
+- Two orders for one rider at the same kilometer are refused. Orders don't carry over to the next stage.
+- Names have 1 to 60 characters. Team names in a race have to differ by more than case.
+- A team gets the lowest free number, and team 3's bibs are 31, 32 and so on.
+- When a member deletes their account, their orders go, and so do their teams in races that haven't
+  started. In other races their team stays, and rides on without orders.
