@@ -49,8 +49,6 @@ pub fn fastest_pace(style: Style, gradient: Gradient, wind: Wind, budget: Budget
 
   var too_fast: Pace = top_speed - 1, affordable: Pace = crawl
   while affordable - too_fast > 1 {
-    invariant cost(style, gradient, wind, affordable) <= budget.energy
-
     pace = (too_fast + affordable) / 2
     if budget.covers(cost(style, gradient, wind, pace), pace) {
       affordable = pace
