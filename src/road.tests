@@ -1,5 +1,5 @@
 import ./course { Section }
-import ./drafting { Place }
+import ./drafting { Place, Task }
 import ./effort { Energy, full_tank }
 import ./plan { Action }
 import ./roster { Style }
@@ -77,6 +77,34 @@ test "a helper gives no shelter to a leader who is up the road" {
 
 test "a stage with no starters is empty" {
   expect ride_stage(stage_of([(2, 0)]), [], []).all(field => field.is_empty())
+}
+
+// A rouleur with no orders, alone at the last mark. On the flat they take `easy_km` to the next.
+fn alone(bib: Bib, clock: Int, energy: Energy = full_tank, task: Task = :follow) -> Group {
+  Group { clock, riders: [Rider { bib, team: bib / 10, style: :rouleur, energy, task }] }
+}
+
+const easy_km = effort.easy_pace(:rouleur, 0)
+
+fn after_flat_km(field: Field) -> List<(Int, List<Bib>)> {
+  ride_kilometer(field, 0, 3_600).map(group => (group.clock, bibs(group)))
+}
+
+test "a gap of two seconds is closed, and one of a millisecond more isn't" {
+  expect after_flat_km([alone(11, 0), alone(21, 2_000)]) == [(easy_km, [11, 21])]
+  expect after_flat_km([alone(11, 0), alone(21, 2_001)])
+    == [(easy_km, [11]), (easy_km + 2_001, [21])]
+}
+
+test "closing a gap has to be paid for" {
+  // On a climb, following saves less than the two seconds cost.
+  price = effort.cost(:rouleur, 10, 65, effort.easy_pace(:rouleur, 10) - 2_000)
+  expect price > 0
+
+  closed = ride_kilometer([alone(11, 0), alone(21, 2_000, price)], 10, 3_600)
+  expect closed.size == 1 and rider_in(closed, 21).energy == 0
+  left = ride_kilometer([alone(11, 0), alone(21, 2_000, price - 1)], 10, 3_600)
+  expect left.size == 2 and rider_in(left, 21).energy == price - 1
 }
 
 type Small = Int where 0 <= it < 12
