@@ -29,7 +29,9 @@
   draw, which is the only chance in a stage. A sprint costs no energy.
 - An overall tie goes to the lower sum of stage places, and then to the better place in the last stage.
 - A group that would reach a kilometer mark within two seconds of another closes the gap if it can
-  pay. Nobody sets a pace of over 80 km/h, so an attack on a steep descent fails.
+  pay, and anyone that it passes on the way may follow it. A rider who closes a gap or is caught pays
+  as a follower, for the whole kilometer.
+- Nobody sets a pace of over 80 km/h, so an attack on a steep descent fails.
 - A helper doesn't wait for a dropped leader, and follows when they can't pay for sheltering. A rider
   who is taking turns, or has been told to shelter someone, can't be sheltered. A second helper adds
   nothing, but still pays.

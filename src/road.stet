@@ -58,6 +58,18 @@ fn Moving.new(take group: Group, take outlook: Outlook) -> Moving {
 
 fn Moving.arrival(self) -> Int { @group.clock + @tempo.pace }
 
+// The tempo of a group that's carried along by another, and so takes no turns.
+fn Moving.tempo_to_arrive_at(self, clock: Int) -> Tempo {
+  Tempo { gradient: @tempo.gradient, pace: clock - @group.clock }
+}
+
+fn Moving.can_close_gap(self, clock: Int) -> Bool {
+  if @arrival() > clock + within_reach { return false }
+
+  tempo = @tempo_to_arrive_at(clock)
+  @group.riders.any(rider => drafting.hold_pace(rider, @group.riders, tempo) is not none)
+}
+
 // Those who attack from a group leave it together, and count as being ahead of it.
 fn set_off(field: Field, gradient: Gradient, seconds_to_go: Int) -> List<Moving> {
   var moving = List<Moving>(), teams_ahead = Set<Int>()
@@ -81,19 +93,19 @@ fn ride_kilometer(field: Field, gradient: Gradient, seconds_to_go: Int) -> Field
   regrouped(arrived)
 }
 
-// Brings the next group to the mark, with everyone that it catches, or who closes a small gap to
-// it. Each of them has to pay for reaching the mark at that time. Those who can't stay in `moving`,
-// and set a pace among themselves.
+// Brings the next group to the mark, with those who close a small gap to it, and everyone that any
+// of them catches. Each has to pay for reaching the mark at that time. Those who can't stay in
+// `moving`, and set a pace among themselves.
 fn bring_in_next(edit moving: List<Moving>) -> Group {
   next = moving.find_min_by(each => each.arrival()) else panic("someone is still moving")
   clock = moving[next].arrival()
-  var riders = List<Rider>(), is_attack_over = false
-  for at, edit other in moving {
-    if at > next and other.arrival() > clock + within_reach { continue }
+  rearmost = moving.find_last_where(each => each.can_close_gap(clock))
+    else panic("someone can hold their own group's pace")
 
-    caught_tempo = Tempo { gradient: other.tempo.gradient, pace: clock - other.group.clock }
-    held = other.take_those_who_hold(if at == next { copy other.tempo } else { caught_tempo })
-    if held.is_empty() and at == next { panic("someone can hold their own group's pace") }
+  var riders = List<Rider>(), is_attack_over = false
+  for at in 0..rearmost + 1 {
+    tempo = if at == next { copy moving[at].tempo } else { moving[at].tempo_to_arrive_at(clock) }
+    held = moving[at].take_those_who_hold(tempo)
     if held.is_empty() { continue }
 
     // The last of these to join came from furthest back, so they made the catch.

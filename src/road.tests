@@ -107,6 +107,24 @@ test "closing a gap has to be paid for" {
   expect left.size == 2 and rider_in(left, 21).energy == price - 1
 }
 
+// A fresh rouleur who is working, and would reach the next mark at `arrival`.
+fn worker_due_at(bib: Bib, arrival: Int) -> Group {
+  alone(bib, arrival - ride_kilometer([alone(bib, 0, task: :work)], 0, 3_600)[0].clock, task: :work)
+}
+
+test "a rider who is passed by a group that closes a gap can follow it, and isn't dropped" {
+  field = [alone(11, 0), alone(21, 3_000), worker_due_at(31, easy_km + 1_000)]
+  expect field[2].clock > 3_000
+  expect after_flat_km(field) == [(easy_km, [11, 21, 31])]
+}
+
+test "a failed attacker stays with their group as it closes a gap" {
+  chasers = worker_due_at(31, easy_km + 1_000)
+  spent = alone(21, chasers.clock, 0, :jump)
+  field = [alone(11, 0), Group { ..chasers, riders: spent.riders + chasers.riders }]
+  expect after_flat_km(field) == [(easy_km, [11, 21, 31])]
+}
+
 type Small = Int where 0 <= it < 12
 data DrawnOrder { rider: Small, km: Small, action: Action, leader: Small }
 
