@@ -128,54 +128,137 @@ test "a failed attacker stays with their group as it closes a gap" {
 type Small = Int where 0 <= it < 12
 data DrawnOrder { rider: Small, km: Small, action: Action, leader: Small }
 
-// This judges each kilometer from outside, by the times and the energy at its two ends.
-test "in any race, nobody is lost, rides for nothing, is sheltered from afar or is dropped unfairly" (
-  drawn: [(Style, Energy, Small); 12],
-  gradients: [Gradient; 12],
-  told: List<DrawnOrder>,
-) {
-  starters = List.filled_by(12, i => {
+// Each rider has a style, and an energy that's halved so many times.
+fn drawn_starters(drawn: [(Style, Energy, Small)]) -> List<Rider> {
+  List.filled_by(drawn.size, i => {
     (style, energy, halvings) = drawn[i]
     Rider { bib: i, team: i / 4, style, energy: energy >> halvings }
   })
+}
 
-  orders = told.map(order => Order {
+fn drawn_orders(told: [DrawnOrder]) -> List<Order> {
+  told.map(order => Order {
     rider: order.rider,
     km: order.km,
     action: order.action,
     leader: if order.action is :shelter { order.leader } else { none },
   })
+}
 
+test "in any race, nobody is lost, mischarged, sheltered from afar or dropped unfairly" (
+  drawn: [(Style, Energy, Small); 12],
+  gradients: [Gradient; 12],
+  told: List<DrawnOrder>,
+) {
+  (starters, orders) = (drawn_starters(drawn), drawn_orders(told))
   marks = ride_stage(stage_of(gradients.map(gradient => (1, gradient))), starters, orders)
+  expect marks[0] == [Group { clock: 0, riders: starters }]
   for km, gradient in gradients {
-    (before, after) = (marks[km], marks[km + 1])
-    expect after.flat_map(group => bibs(group)).sorted() == starters.map(rider => rider.bib)
-    for at in 1..after.size { expect after[at - 1].clock < after[at].clock }
-    for bib in 0..12 {
-      jumpers = orders.filter(order => order.km == km and order.action is :attack)
-      check_kilometer(before, after, gradient, bib, jumpers.map(order => order.rider))
-    }
+    check_kilometer(as_told(marks[km], orders, km), marks[km + 1], gradient)
   }
 }
 
-fn check_kilometer(before: Field, after: Field, gradient: Gradient, bib: Bib, jumpers: [Bib]) {
-  (from, to) = (group_of(before, bib), group_of(after, bib))
-  (was, now) = (rider_in(before, bib), rider_in(after, bib))
-  least_wind = if now.place is :sheltered { 40 } else { 65 }
-  expect was.energy - now.energy
-    >= effort.cost(was.style, gradient, least_wind, to.clock - from.clock)
+// The field with the tasks that it has as it leaves the mark at `km`.
+fn as_told(field: Field, orders: [Order], km: Int) -> Field {
+  field.map(group => Group {
+    ..group,
+    riders: group.riders.map(rider => {
+      standing: Task = if rider.task is :jump { :press_on } else { rider.task }
+      order = orders.last_where(order => order.rider == rider.bib and order.km == km)
+      Rider { ..rider, task: order?.task() else standing }
+    }),
+  })
+}
 
-  if now.place is :sheltered {
-    expect to.riders.any(helper => {
-      helper.task == :shelter(bib) and helper.place is :sheltering and bibs(from).has(helper.bib)
-    })
+type Doing = follow | work | chase | jump | press_on | shelter(Small)
+type Tenths = Int where 0 <= it <= 60
+
+// A rider, and the tenths of a second since the one before, if they aren't in the same group.
+data DrawnRider { style: Style, energy: Energy, halvings: Small, doing: Doing, gap: Tenths? }
+
+fn drawn_field(drawn: [DrawnRider]) -> Field {
+  var field = List<Group>(), clock = 0
+  for bib, each in drawn {
+    clock += (each.gap else 0) * 100
+    if field.last()?.clock != clock { field.push(Group { clock, riders: [] }) }
+    task: Task = match each.doing {
+      :follow => :follow
+      :work => :work
+      :chase => :chase
+      :jump => :jump
+      :press_on => :press_on
+      :shelter(leader) => :shelter(leader)
+    }
+
+    energy = each.energy >> each.halvings
+    field[field.size - 1].riders.push(Rider { bib, team: bib % 3, style: each.style, energy, task })
   }
 
-  // Anyone who gained on this rider without attacking went at a pace that they couldn't afford.
-  for other in from.riders {
-    arrival = group_of(after, other.bib).clock
-    if arrival < to.clock and not jumpers.has(other.bib) and not jumpers.has(bib) {
-      expect effort.cost(was.style, gradient, 65, arrival - from.clock) > was.energy
+  field
+}
+
+// A generated race seldom has three groups within a few seconds, which is where they merge.
+test "the same holds when groups are only seconds apart" (
+  drawn: [DrawnRider; 12],
+  gradient: Gradient,
+) {
+  before = drawn_field(drawn)
+  check_kilometer(before, ride_kilometer(before, gradient, 3_600), gradient)
+}
+
+// This judges a kilometer from outside, by the times and the energy at its two ends.
+fn check_kilometer(before: Field, after: Field, gradient: Gradient) {
+  everyone = before.flat_map(group => bibs(group)).sorted()
+  expect after.flat_map(group => bibs(group)).sorted() == everyone
+  for at in 1..after.size { expect after[at - 1].clock < after[at].clock }
+  for bib in everyone {
+    check_price(before, after, gradient, bib)
+    check_shelter(before, after, bib)
+    check_drop(before, after, gradient, bib)
+  }
+}
+
+// A rider pays for their place and their time, to the joule.
+fn check_price(before: Field, after: Field, gradient: Gradient, bib: Bib) {
+  (from, to) = (group_of(before, bib), group_of(after, bib))
+  (was, now) = (rider_in(before, bib), rider_in(after, bib))
+  wind = match now.place {
+    :pulling => [100, 85, 80, 77, 76, 75][to.riders.count(rider => rider.place is :pulling) - 1]
+    :sheltering => 80
+    :following => 65
+    :sheltered => 40
+  }
+
+  expect was.energy - now.energy == effort.cost(was.style, gradient, wind, to.clock - from.clock)
+  expect (now.team, now.style) == (was.team, was.style)
+
+  // Nobody is put in a dearer place than their orders call for.
+  if now.place is :pulling { expect was.task is :work | :chase | :jump | :press_on }
+  if now.place is :sheltering {
+    expect was.task is :shelter(leader) and bibs(from).has(leader)
+  }
+}
+
+fn check_shelter(before: Field, after: Field, bib: Bib) {
+  has_helper = group_of(after, bib).riders
+    .any(helper => { helper.task == :shelter(bib) and helper.place is :sheltering })
+
+  expect (rider_in(after, bib).place is :sheltered) == has_helper
+}
+
+// Anyone who started level or behind and arrived first went at a pace that this rider couldn't
+// afford, even with any shelter that they gave. Only an attack from the same group is let off.
+fn check_drop(before: Field, after: Field, gradient: Gradient, bib: Bib) {
+  (from, was) = (group_of(before, bib), rider_in(before, bib))
+  for group in after {
+    if bibs(group).has(bib) { return }
+    for other in group.riders {
+      lead = from.clock - group_of(before, other.bib).clock
+      has_attacked = rider_in(before, other.bib).task is :jump and was.task is not :jump
+      if lead > 0 or (lead == 0 and has_attacked) { continue }
+
+      wind = if other.task == :shelter(bib) and other.place is :sheltering { 40 } else { 65 }
+      expect effort.cost(was.style, gradient, wind, group.clock - from.clock) > was.energy
     }
   }
 }
