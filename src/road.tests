@@ -154,7 +154,10 @@ test "in any race, nobody is lost, mischarged, sheltered from afar or dropped un
   marks = ride_stage(stage_of(gradients.map(gradient => (1, gradient))), starters, orders)
   expect marks[0] == [Group { clock: 0, riders: starters }]
   for km, gradient in gradients {
-    check_kilometer(as_told(marks[km], orders, km), marks[km + 1], gradient)
+    before = as_told(marks[km], orders, km)
+    check_kilometer(before, marks[km + 1], gradient)
+    ms_to_go = gradients[km..].sum(ahead => effort.easy_pace(:all_rounder, ahead))
+    expect marks[km + 1] == plain_kilometer(before, gradient, ms_to_go / 1_000)
   }
 }
 
@@ -203,7 +206,9 @@ test "the same holds when groups are only seconds apart" (
   gradient: Gradient,
 ) {
   before = drawn_field(drawn)
-  check_kilometer(before, ride_kilometer(before, gradient, 3_600), gradient)
+  after = ride_kilometer(before, gradient, 3_600)
+  check_kilometer(before, after, gradient)
+  expect after == plain_kilometer(before, gradient, 3_600)
 }
 
 // This judges a kilometer from outside, by the times and the energy at its two ends.
@@ -260,5 +265,62 @@ fn check_drop(before: Field, after: Field, gradient: Gradient, bib: Bib) {
       wind = if other.task == :shelter(bib) and other.place is :sheltering { 40 } else { 65 }
       expect effort.cost(was.style, gradient, wind, group.clock - from.clock) > was.energy
     }
+  }
+}
+
+// A rider as they leave a mark. Those with the same `order` leave together, and the lowest leads.
+data Leaver { rider: Rider, order: (Int, Bool) }
+
+// The riders of one group who have yet to reach the next mark, and the tempo that they'd set.
+data Pack { riders: List<Rider>, clock: Int, tempo: Tempo }
+
+fn packs_of(
+  waiting: [Leaver],
+  all: [Leaver],
+  gradient: Gradient,
+  seconds_to_go: Int,
+) -> List<Pack> {
+  var packs = List<Pack>()
+  for order in Set.of(waiting.map(each => each.order)).keys().sorted() {
+    riders = waiting.filter(each => each.order == order).map(each => each.rider)
+    teams_ahead = Set.of(all.filter(each => each.order < order).map(each => each.rider.team))
+    tempo = pace.set_tempo(riders, Outlook { gradient, seconds_to_go, teams_ahead })
+    packs.push(Pack { riders, clock: order.0, tempo })
+  }
+
+  packs
+}
+
+// A slow model of who arrives when, from README.md and NOTES.md. It keeps nothing between arrivals
+// but a list of who is still on the road.
+fn plain_kilometer(before: Field, gradient: Gradient, seconds_to_go: Int) -> Field {
+  all = before.flat_map(group => group.riders.map(rider => {
+    Leaver { rider, order: (group.clock, rider.task is not :jump) }
+  }))
+
+  var waiting = copy all, after = List<Group>()
+  loop {
+    packs = packs_of(waiting, all, gradient, seconds_to_go)
+    first = packs.find_min_by(pack => pack.clock + pack.tempo.pace) else return after
+    clock = packs[first].clock + packs[first].tempo.pace
+
+    // From the back: a pack comes along if it's close enough, or if one behind it is coming.
+    var riders = List<Rider>(), catchers = List<Rider>()
+    for at, pack in reverse packs {
+      if riders.is_empty() and pack.clock + pack.tempo.pace - clock > 2_000 { continue }
+      tempo = if at == first { pack.tempo } else { Tempo { gradient, pace: clock - pack.clock } }
+      held = pack.riders.filter_map(rider => drafting.hold_pace(rider, pack.riders, tempo))
+      if riders.is_empty() { catchers = held }
+      riders = held + riders
+    }
+
+    if catchers.all(rider => rider.task is not :jump | :press_on) {
+      for edit rider in riders {
+        if rider.task is :jump | :press_on { rider.task = :follow }
+      }
+    }
+
+    waiting.retain(each => not riders.any(rider => rider.bib == each.rider.bib))
+    after.push(Group { clock, riders })
   }
 }
