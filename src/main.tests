@@ -1,5 +1,6 @@
 // These tests run the real server on a simulated network, disk and clock. Each begins just after
 // 09:00 UTC on 2027-03-01.
+import json
 import tasks
 import server/access_test { Customer }
 import server/request_search
@@ -7,6 +8,12 @@ import server/scenarios {
   Reply, TestClient, anonymous, as_user, checkpoint, day, kill, start, stored_rows, wait,
 }
 import server/two_worlds
+import ./course { Section, Stage }
+import ./drafting { Rider }
+import ./effort { full_tank }
+import ./plan { Order }
+import ./road
+import ./roster { Style }
 
 fn with_server(scenario: fn()) {
   settings: [Str] = ["ORGANIZER_NAME=workshop", "ORGANIZER_PASSWORD=workshop password"]
@@ -220,6 +227,125 @@ test "a stage is ridden by its orders in the evening, and tiredness carries into
 
     energies.sort()
     expect energies[0] == (11, 1_000 - tiredness)
+  })
+}
+
+// Returns the race's path. Its first stage is this evening.
+fn lay_out(organizer: TestClient, stages: [Stage]) -> Text {
+  race = json.object().put("name", "Week").put("starts_at", "2027-03-01T19:00:00Z")
+  "/races/{organizer.post("/races", race.put("stages", stages).finish()).text_at("id")}"
+}
+
+fn hilly_stage(number: Int) -> Stage {
+  sections: List<Section> = [
+    Section { km: 20 + number, gradient: 0 },
+    Section { km: 3, gradient: number },
+  ]
+
+  Stage { name: "Day {number}", sections }
+}
+
+// These differ from day to day, and from team to team. Everyone rests on the fifth day.
+fn orders_for(team: Int, stage: Int) -> List<Order> {
+  if stage == 5 { return [] }
+  [
+    Order { rider: team * 10 + (stage + team) % 3 + 1, km: stage * team, action: :attack },
+    Order { rider: team * 10 + (stage + team + 1) % 3 + 1, km: 15, action: :work },
+  ]
+}
+
+// The first two teams of `team_called`, as they start a race.
+fn fresh_riders() -> List<Rider> {
+  styles: [Style] = [:climber, :rouleur, :sprinter]
+  List.filled_by(6, i => {
+    team = i / 3 + 1
+    Rider { bib: team * 10 + i % 3 + 1, team, style: styles[i % 3], energy: full_tank }
+  })
+}
+
+// The test rides each stage too, and carries the riders' tiredness by itself.
+test "each stage of a week is ridden on its own road, by its own orders, on yesterday's legs"
+    with scenarios {
+  with_server(() => {
+    (organizer, stages) = (log_in("workshop"), List.filled_by(7, at => hilly_stage(at + 1)))
+    (race, idle_race) = (lay_out(organizer, stages), lay_out(organizer, stages))
+    for at, name in ["ann", "bo"] {
+      manager = enter(race, name)
+      expect manager.post("{idle_race}/teams", team_called(name)).status() == 201
+      for stage in 1..=7 {
+        orders = json.object().put("orders", orders_for(at + 1, stage)).finish()
+        expect manager.put("{race}/stages/{stage}/orders", orders).status() == 200
+      }
+    }
+
+    var riders = fresh_riders(), totals = Map<Int, Int>()
+    for stage in 1..=7 {
+      if stage == 4 {
+        kill()
+        start([])
+      }
+
+      wait(day)
+      result = anonymous().get("{race}/stages/{stage}/result")
+      orders = orders_for(1, stage) + orders_for(2, stage)
+      marks = road.ride_stage(stages[stage - 1], riders, orders)
+      for group in marks[marks.size - 1] {
+        for finisher in group.riders {
+          (bib, seconds) = (finisher.bib, group.clock / 1_000)
+          line = line_for(result, "finishers", bib)
+          rested = finisher.energy + (full_tank - finisher.energy) / 2
+          expect result.int_at("{line}.seconds") == seconds
+          expect result.int_at("{line}.energy_left") == finisher.energy / 1_000
+          expect result.int_at("{line}.tiredness") == 1_000 - rested / 1_000
+
+          bonus = [10, 6, 4, 0, 0, 0][result.int_at("{line}.place") - 1]
+          totals.get_or_insert(bib, 0) += seconds - bonus
+          riders[(bib / 10 - 1) * 3 + bib % 10 - 1].energy = rested
+        }
+      }
+
+      overall = anonymous().get("{race}/standings")
+      for bib, total in totals {
+        expect overall.int_at("{line_for(overall, "standings", bib)}.seconds") == total
+      }
+
+      // The same managers gave no orders in the other race.
+      idle = anonymous().get("{idle_race}/stages/{stage}/result")
+      expect idle.int_at("{line_for(idle, "finishers", 11)}.tiredness") == 0
+    }
+
+    expect riders.all(rider => rider.energy < full_tank)
+    wait(day * 2)
+    expect anonymous().get(race).int_at("stages_ridden") == 7
+  })
+}
+
+// The path to a rider's line in one of a reply's lists.
+fn line_for(reply: Reply, list: Str, bib: Int) -> Text {
+  lines = List.filled_by(reply.int_at("{list}.size"), at => "{list}.{at}")
+  lines.first_where(line => reply.int_at("{line}.bib") == bib) else panic("a rider has no line")
+}
+
+// A fair draw would fail this less than once in a million runs.
+test "a tie is settled by a new draw for each stage of each race" with scenarios {
+  with_server(() => {
+    (organizer, managers) = (log_in("workshop"), [sign_up("ann"), sign_up("bo")])
+    sprint = Stage { name: "Sprint", sections: [Section { km: 1, gradient: 0 }] }
+    weeks = List.filled_by(4, _ => lay_out(organizer, List.filled(7, sprint)))
+    for race in weeks {
+      for at, manager in managers {
+        expect manager.post("{race}/teams", team_called("Team {at}")).status() == 201
+      }
+    }
+
+    wait(day * 7)
+    winners = weeks.map(race => List.filled_by(7, at => {
+      anonymous().get("{race}/stages/{at + 1}/result").int_at("finishers.0.bib")
+    }))
+
+    expect winners.all(week => week.all(bib => bib is 13 | 23))  // the two sprinters
+    expect winners.any(week => week.has(13) and week.has(23))
+    expect winners.any(week => week != winners[0])
   })
 }
 
