@@ -26,12 +26,35 @@ pub fn Order.task(self) -> Task {
 // One team's orders for one stage.
 pub type Plan = List<Order> where it.size <= 120, "must have at most 120 orders"
 
+// Team 3's riders are 31, 32 and so on.
+spec fn rides_for(bib: Bib, team: Team) -> Bool {
+  bib / 10 == team.number and 1 <= bib % 10 <= team.riders.size
+}
+
+spec fn can_be_carried_out(order: Order, team: Team, km: Int) -> Bool {
+  rides_for(order.rider, team)
+    and order.km < km
+    and if order.leader is some(leader) { rides_for(leader, team) and leader != order.rider }
+}
+
+spec fn has_repeat(orders: [Order]) -> Bool {
+  any j in 0..orders.size {
+    any i in 0..j {
+      orders[i].rider == orders[j].rider and orders[i].km == orders[j].km
+    }
+  }
+}
+
 // Fails with 400 unless this team can carry out the orders on a stage of `km` kilometers.
 pub fn check_orders(orders: [Order], team: Team, km: Int) {
   // No manager commands another's rider.
   claim if succeeds {
     every order in orders { order.rider / 10 == team.number }
   }
+
+  // Orders are accepted exactly when each can be carried out, and no rider has two at once.
+  claim succeeds
+    == (not has_repeat(orders) and every order in orders { can_be_carried_out(order, team, km) })
 
   for at, order in orders {
     (rider, mark) = (order.rider, Int(order.km))
