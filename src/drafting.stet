@@ -48,17 +48,53 @@ fn shelters(helper: Rider, leader: Rider, tempo: Tempo) -> Bool {
     and tempo.cost(helper, :sheltering) <= helper.energy
 }
 
+// What a kilometer at this pace takes from a rider who feels this much of the wind.
+pub spec fn price(rider: Rider, gradient: Gradient, wind: Wind, pace: Pace) -> Int {
+  effort.cost(rider.style, gradient, wind, pace)
+}
+
+// The wind in each place, as README.md gives it. `crew` is how many share the turns.
+pub spec fn wind_at(place: Place, crew: Int) -> Wind {
+  match place {
+    :pulling => if 2 <= crew <= 6 { [85, 80, 77, 76, 75][crew - 2] } else { 100 }
+    :sheltering => 80
+    :following => 65
+    :sheltered => 40
+  }
+}
+
+// The helper has been told to shelter this leader and can pay for it, and both are free for it.
+pub spec fn is_helping(helper: Rider, leader: Rider, tempo: Tempo) -> Bool {
+  is_leader_free = leader.task is not :shelter(_) and every bib in tempo.crew { bib != leader.bib }
+  is_helper_free = every bib in tempo.crew { bib != helper.bib }
+  helper.task is :shelter(named)
+    and named == leader.bib
+    and is_leader_free
+    and is_helper_free
+    and price(helper, tempo.gradient, 80, tempo.pace) <= helper.energy
+}
+
 // Returns the rider as they are at the end of the kilometer, or none if they're dropped.
 pub fn hold_pace(rider: Rider, group: [Rider], tempo: Tempo) -> Rider? {
   // They're dropped exactly when the cheapest place that's open to them costs more than they have.
-  spec has_help = any helper in group { shelters(helper, rider, tempo) }
+  spec has_help = any helper in group { is_helping(helper, rider, tempo) }
   claim (result is none)
-    == (tempo.cost(rider, if has_help { :sheltered } else { :following }) > rider.energy)
+    == (price(rider, tempo.gradient, if has_help { 40 } else { 65 }, tempo.pace) > rider.energy)
 
   // Otherwise they pay for their place in full, and nothing else about them changes.
   claim if result is some(after) {
-    after.energy == rider.energy - tempo.cost(rider, after.place)
+    rider.energy - after.energy
+        == price(rider, tempo.gradient, wind_at(after.place, tempo.crew.size), tempo.pace)
       and after == Rider { ..rider, energy: after.energy, place: after.place }
+  }
+
+  // They're in a dearer place only if they were told to be, and they get any shelter that's given.
+  spec takes_turns = tempo.crew.has(rider.bib)
+    and price(rider, tempo.gradient, wind_at(:pulling, tempo.crew.size), tempo.pace) <= rider.energy
+  claim if result is some(after) {
+    (after.place is :pulling) == takes_turns
+      and (after.place is :sheltering) == (any leader in group { is_helping(rider, leader, tempo) })
+      and (after.place is :sheltered) == has_help
   }
 
   // Shelter takes someone else in this group, who was told to give it and can pay for it.
@@ -66,7 +102,7 @@ pub fn hold_pace(rider: Rider, group: [Rider], tempo: Tempo) -> Rider? {
     any helper in group {
       helper.task == :shelter(rider.bib)
         and helper != rider
-        and tempo.cost(helper, :sheltering) <= helper.energy
+        and price(helper, tempo.gradient, 80, tempo.pace) <= helper.energy
     }
   }
 
@@ -88,7 +124,7 @@ pub fn hold_pace(rider: Rider, group: [Rider], tempo: Tempo) -> Rider? {
 // A rider who could hold the pace with no team around them is never dropped, whatever their orders
 // and whoever else is in the group.
 pub proof fn no_order_gets_a_rider_dropped(rider: Rider, group: [Rider], tempo: Tempo) {
-  require tempo.cost(rider, :following) <= rider.energy
+  require price(rider, tempo.gradient, 65, tempo.pace) <= rider.energy
 
   claim hold_pace(rider, group, tempo) is not none
 
