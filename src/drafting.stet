@@ -53,6 +53,11 @@ pub spec fn price(rider: Rider, gradient: Gradient, wind: Wind, pace: Pace) -> I
   effort.cost(rider.style, gradient, wind, pace)
 }
 
+// The rider can afford to sit in on a kilometer that takes `ms` milliseconds.
+pub spec fn can_follow(rider: Rider, gradient: Gradient, ms: Int) -> Bool {
+  30_000 <= ms <= 1_000_000 and price(rider, gradient, 65, ms) <= rider.energy
+}
+
 // The wind in each place, as README.md gives it. `crew` is how many share the turns.
 pub spec fn wind_at(place: Place, crew: Int) -> Wind {
   match place {

@@ -76,3 +76,39 @@ pub proof fn less_wind_never_costs_more(
 
   claim cost(style, gradient, less, pace) <= cost(style, gradient, more, pace)
 }
+
+pub proof fn going_slower_never_costs_more(
+  style: Style,
+  gradient: Gradient,
+  wind: Wind,
+  fast: Pace,
+  slow: Pace,
+) {
+  require fast <= slow
+
+  claim cost(style, gradient, wind, slow) <= cost(style, gradient, wind, fast)
+
+  prove fast * fast <= slow * slow
+
+  a_larger_divisor_gives_less(
+    1_700_000_000_000 * wind,
+    1_700_000_000_000 * wind,
+    fast * fast,
+    slow * slow,
+  )
+  (hard, easy) = (work(style, gradient, wind, fast), work(style, gradient, wind, slow))
+  (little, much) = (style.easy_watts * fast / 1_000, style.easy_watts * slow / 1_000)
+  prove easy <= hard and 0 < little <= much
+  if easy > much {
+    prove (easy - much) * easy <= (hard - little) * hard
+    a_larger_divisor_gives_less((hard - little) * hard, (easy - much) * easy, little, much)
+    prove (easy - much) * easy / much * (4 + max(gradient, 0))
+      <= (hard - little) * hard / little * (4 + max(gradient, 0))
+  }
+}
+
+proof fn a_larger_divisor_gives_less(more: Int, less: Int, small: Int, large: Int) {
+  require 0 <= less <= more and 0 < small <= large
+
+  claim less / large <= more / small
+}

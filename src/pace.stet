@@ -28,11 +28,20 @@ fn offered_watts(rider: Rider, outlook: Outlook) -> Size? {
 
 data Offer { rider: Rider, watts: Size }
 
+spec fn suits_someone(tempo: Tempo, offers: [Offer], gradient: Gradient) -> Bool {
+  tempo.gradient == gradient
+    and any offer in offers { drafting.can_follow(offer.rider, gradient, tempo.pace) }
+}
+
 // A crew goes only as fast as its slowest member can, so the fastest crew may leave some offers
 // out. Of two that are as fast, this returns the larger.
 fn fastest_crew(offers: [Offer], largest: CrewSize, gradient: Gradient) -> Tempo? {
+  claim if result is some(tempo) { suits_someone(tempo, offers, gradient) }
+
   var best: Tempo? = none
-  for size in 1..=min(largest, offers.size) {
+  for size in 1..min(largest, offers.size) + 1 {
+    invariant if best is some(tempo) { suits_someone(tempo, offers, gradient) }
+
     var paces = offers.map(offer => {
       budget = Budget { watts: offer.watts, energy: offer.rider.energy }
       wind = drafting.wind_in_turns(size)
@@ -41,6 +50,24 @@ fn fastest_crew(offers: [Offer], largest: CrewSize, gradient: Gradient) -> Tempo
 
     paces.sort_by(((pace, _)) => pace)
     pace = paces[size - 1].0
+    prove any offer in offers {
+      drafting.price(offer.rider, gradient, drafting.wind_in_turns(size), pace)
+        <= offer.rider.energy
+    }
+
+    prove every offer in offers {
+      drafting.price(offer.rider, gradient, 65, pace)
+        <= drafting.price(offer.rider, gradient, drafting.wind_in_turns(size), pace)
+    } by {
+      effort.less_wind_never_costs_more(
+        offer.rider.style,
+        gradient,
+        65,
+        drafting.wind_in_turns(size),
+        pace,
+      )
+    }
+
     if best is some(smaller) and smaller.pace < pace { continue }
     best = Tempo { gradient, pace, crew: paces[..size].map(((_, bib)) => bib) }
   }
@@ -51,9 +78,12 @@ fn fastest_crew(offers: [Offer], largest: CrewSize, gradient: Gradient) -> Tempo
 // With nobody working, a group still rolls along, as fast as three of it can go for nothing.
 const idle_crew = 3
 
-// At least one of the group can always hold the tempo that this returns.
 pub fn set_tempo(group: [Rider], outlook: Outlook) -> Tempo {
   require not group.is_empty()
+
+  // At least one of the group can always hold the pace, so no group is left stranded.
+  claim result.gradient == outlook.gradient
+  claim any rider in group { drafting.can_follow(rider, outlook.gradient, result.pace) }
 
   everyone = group.map(rider => Offer { rider, watts: 0 })
   idle = fastest_crew(everyone, idle_crew, outlook.gradient) else panic("a group has a rider")
