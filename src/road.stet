@@ -1,6 +1,8 @@
 // Rides a stage, a kilometer at a time, as groups split and merge.
+part fair_road, road_proof
+
 import ./course { Gradient, Stage }
-import ./drafting { Rider, Tempo }
+import ./drafting { can_follow, price, Rider, Task, Tempo, wind_at }
 import ./effort
 import ./pace { Outlook }
 import ./plan { Order }
@@ -23,13 +25,24 @@ const within_reach = 2_000
 
 // Returns the field at each kilometer mark, from the start line to the finish.
 pub fn ride_stage(stage: Stage, starters: [Rider], orders: [Order]) -> List<Field> {
+  claim result.size == stage.gradients().size + 1
+  claim result[0] == if starters.is_empty() { [] } else { [Group { clock: 0, riders: starters }] }
+  claim every km, gradient in stage.gradients() {
+    is_fair_kilometer(with_orders(result[km], orders, km), result[km + 1], gradient)
+  }
+
   gradients = stage.gradients()
   var ms_to_go = gradients.sum(gradient => usual_pace(gradient))
-  var marks: List<Field> = [regrouped([Group { clock: 0, riders: copy starters }])]
+  start: Field = if starters.is_empty() { [] } else { [Group { clock: 0, riders: copy starters }] }
+  spec start_line = start
+  var marks: List<Field> = [start]
   for km, gradient in gradients {
-    var field = copy marks[km]
-    give_orders(edit field, orders.filter(order => order.km == km))
-    marks.push(ride_kilometer(field, gradient, ms_to_go / 1_000))
+    invariant marks.size == km + 1 and marks[0] == start_line and is_in_order(marks[km])
+    invariant every done in 0..km {
+      is_fair_kilometer(with_orders(marks[done], orders, done), marks[done + 1], gradients[done])
+    }
+
+    marks.push(ride_kilometer(with_orders(marks[km], orders, km), gradient, ms_to_go / 1_000))
     ms_to_go -= usual_pace(gradient)
   }
 
@@ -38,23 +51,31 @@ pub fn ride_stage(stage: Stage, starters: [Rider], orders: [Order]) -> List<Fiel
 
 fn usual_pace(gradient: Gradient) -> Int { effort.easy_pace(:all_rounder, gradient) }
 
-fn give_orders(edit field: Field, orders: [Order]) {
-  new_tasks = Map.of(orders, order => (order.rider, order.task()))
-  for edit group in field {
-    for edit rider in group.riders {
-      if rider.task is :jump { rider.task = :press_on }
-      if new_tasks.get(rider.bib) is some(task) { rider.task = task }
-    }
+// The field as it leaves the mark at `km`.
+fn with_orders(field: Field, orders: [Order], km: Int) -> Field {
+  // Nothing changes but the riders' tasks.
+  claim result.size == field.size
+  claim every at, group in field {
+    result[at].clock == group.clock
+      and result[at].riders.size == group.riders.size
+      and every i, rider in group.riders {
+        result[at].riders[i] == Rider { ..rider, task: result[at].riders[i].task }
+      }
   }
+
+  due = orders.filter(order => order.km == km)
+  new_tasks = Map.of(due, order => (order.rider, order.task()))
+  field.map(group => Group {
+    clock: group.clock,
+    riders: group.riders.map(rider => {
+      standing: Task = if rider.task is :jump { :press_on } else { rider.task }
+      Rider { ..rider, task: new_tasks.get(rider.bib) else standing }
+    }),
+  })
 }
 
 // A group that's on its way to the next mark, which it would reach at `arrival` if left to itself.
-data Moving { group: Group, outlook: Outlook, tempo: Tempo }
-
-fn Moving.new(take group: Group, take outlook: Outlook) -> Moving {
-  tempo = pace.set_tempo(group.riders, outlook)
-  Moving { group, outlook, tempo }
-}
+data Moving { group: Group, outlook: Outlook, tempo: Tempo, is_jumping: ProofOnly<Bool> }
 
 fn Moving.arrival(self) -> Int { @group.clock + @tempo.pace }
 
@@ -64,46 +85,153 @@ fn Moving.tempo_to_arrive_at(self, clock: Int) -> Tempo {
 }
 
 fn Moving.can_close_gap(self, clock: Int) -> Bool {
+  claim if @is_sound(@tempo.gradient) and not @group.riders.is_empty() and @due() == clock {
+    result
+  }
+
   if @arrival() > clock + within_reach { return false }
 
   tempo = @tempo_to_arrive_at(clock)
+  prove every rider in @group.riders {
+    if can_follow(rider, tempo.gradient, tempo.pace) {
+      drafting.hold_pace(rider, @group.riders, tempo) is not none
+    }
+  } by {
+    drafting.no_order_gets_a_rider_dropped(rider, @group.riders, tempo)
+  }
+
   @group.riders.any(rider => drafting.hold_pace(rider, @group.riders, tempo) is not none)
 }
 
 // Those who attack from a group leave it together, and count as being ahead of it.
 fn set_off(field: Field, gradient: Gradient, seconds_to_go: Int) -> List<Moving> {
-  var moving = List<Moving>(), teams_ahead = Set<Int>()
-  for group in field {
-    for is_jumping in [true, false] {
-      riders = group.riders.filter(rider => (rider.task is :jump) == is_jumping)
-      if riders.is_empty() { continue }
+  proved require is_in_order(field)
+  claim has_set_off(result, field, gradient)
 
-      outlook = Outlook { gradient, seconds_to_go, teams_ahead }
-      moving.push(Moving(Group { clock: group.clock, riders }, outlook))
-      for rider in riders { teams_ahead.add(rider.team) }
+  var moving = List<Moving>(), teams_ahead = Set<Int>()
+  for at, group in field {
+    invariant is_under_way(moving, gradient)
+    invariant every each in moving { at > 0 and each.rank() <= 2 * field[at - 1].clock + 1 }
+    invariant comes_out_of(moving, field)
+    invariant every i in 0..at {
+      every rider in field[i].riders { is_waiting(moving, field[i].clock, rider) }
     }
+
+    invariant every bib: Bib { times_moving(moving, bib) == times_in(field[..at], bib) }
+
+    add_movers(edit moving, edit teams_ahead, group, true, gradient, seconds_to_go)
+    add_movers(edit moving, edit teams_ahead, group, false, gradient, seconds_to_go)
   }
 
   moving
 }
 
+fn add_movers(
+  edit moving: List<Moving>,
+  edit teams_ahead: Set<Int>,
+  group: Group,
+  is_jumping: Bool,
+  gradient: Gradient,
+  seconds_to_go: Int,
+) {
+  spec rank = 2 * group.clock + if is_jumping { 0 } else { 1 }
+  proved require is_under_way(moving, gradient) and every each in moving { each.rank() < rank }
+  claim is_under_way(moving, gradient) and every each in moving { each.rank() <= rank }
+  claim every each in moving { (old moving).has(each) or is_part_of(each.group, group) }
+  claim every each in old moving { moving.has(each) }
+  claim every rider in group.riders {
+    if (rider.task is :jump) == is_jumping { is_waiting(moving, group.clock, rider) }
+  }
+
+  claim every bib: Bib {
+    times_moving(moving, bib)
+      == times_moving(old moving, bib)
+        + group.riders.count(rider => rider.bib == bib and (rider.task is :jump) == is_jumping)
+  }
+
+  riders = group.riders.filter(rider => (rider.task is :jump) == is_jumping)
+  if riders.is_empty() { return }
+
+  outlook = Outlook { gradient, seconds_to_go, teams_ahead }
+  for rider in riders { teams_ahead.add(rider.team) }
+  tempo = pace.set_tempo(riders, outlook)
+  moving.push(Moving {
+    group: Group { clock: group.clock, riders },
+    outlook,
+    tempo,
+    is_jumping: proof_only(is_jumping),
+  })
+}
+
 fn ride_kilometer(field: Field, gradient: Gradient, seconds_to_go: Int) -> Field {
+  proved require is_in_order(field)
+  claim is_fair_kilometer(field, result, gradient) and is_in_order(result)
+
   var moving = set_off(field, gradient, seconds_to_go), arrived = List<Group>()
-  while not moving.is_empty() { arrived.push(bring_in_next(edit moving)) }
-  regrouped(arrived)
+  while not moving.is_empty() {
+    invariant is_under_way(moving, gradient) and comes_out_of(moving, field)
+    invariant is_in_order(arrived)
+    invariant every group in arrived {
+      every each in moving { group.clock < each.due() }
+    }
+
+    invariant every bib: Bib {
+      times_moving(moving, bib) + times_in(arrived, bib) == times_in(field, bib)
+    }
+
+    invariant is_accounted_for(field, moving, arrived)
+    invariant every group in arrived { has_paid_its_way(group, field, gradient) }
+    invariant every group in arrived { has_its_helpers(group.riders) }
+    invariant every at, group in arrived {
+      leaves_nobody_unfairly(group, arrived[..at], field, gradient)
+    }
+
+    spec were_moving = moving
+    group = bring_in_next(edit moving, gradient)
+    proof arrival_is_fair(field, were_moving, moving, arrived, group, gradient)
+    arrived.push(group)
+  }
+
+  arrived
 }
 
 // Brings the next group to the mark, with those who close a small gap to it, and everyone that any
 // of them catches. Each has to pay for reaching the mark at that time. Those who can't stay in
 // `moving`, and set a pace among themselves.
-fn bring_in_next(edit moving: List<Moving>) -> Group {
+fn bring_in_next(edit moving: List<Moving>, gradient: Gradient) -> Group {
+  proved require is_under_way(moving, gradient)
+  claim is_under_way(moving, gradient) and every each in moving { result.clock < each.due() }
+  claim any each in old moving { each.due() == result.clock }
+  claim every bib: Bib {
+    times_moving(moving, bib) + times_among(result.riders, bib) == times_moving(old moving, bib)
+  }
+
+  claim has_its_helpers(result.riders)
+  claim is_arrival(old moving, moving, result, gradient)
+
+  spec were = moving
   next = moving.find_min_by(each => each.arrival()) else panic("someone is still moving")
   clock = moving[next].arrival()
+  prove every each in moving { clock <= each.due() }
   rearmost = moving.find_last_where(each => each.can_close_gap(clock))
     else panic("someone can hold their own group's pace")
+  prove every i in rearmost + 1..moving.size { clock < moving[i].due() }
 
   var riders = List<Rider>(), is_attack_over = false
   for at in 0..rearmost + 1 {
+    invariant moving.size == were.size
+    invariant every i in at..moving.size { identical(moving[i], were[i]) }
+    invariant every i in 0..at { is_left_of(moving[i], were[i], clock, gradient) }
+    invariant every i in 0..at { has_handed_over(were[i].group, moving[i].group, riders) }
+    invariant every rider in riders {
+      any i in 0..at { came_from(rider, were[i].group, clock, gradient) }
+    }
+
+    invariant has_its_helpers(riders)
+    invariant every bib: Bib {
+      times_moving(moving, bib) + times_among(riders, bib) == times_moving(were, bib)
+    }
+
     tempo = if at == next { copy moving[at].tempo } else { moving[at].tempo_to_arrive_at(clock) }
     held = moving[at].take_those_who_hold(tempo)
     if held.is_empty() { continue }
@@ -113,22 +241,77 @@ fn bring_in_next(edit moving: List<Moving>) -> Group {
     riders.append(held)
   }
 
+  spec left = moving
   moving.retain(each => not each.group.riders.is_empty())
-  if is_attack_over {
-    for edit rider in riders {
-      if is_attacking(rider) { rider.task = :follow }
-    }
-  }
-
+  proof rest_are_under_way(were, left, moving, rearmost, clock, gradient)
+  spec joined = riders
+  if is_attack_over { riders = riders.map(without_attack) }
+  proof attacks_may_end(joined, riders, clock, gradient)
+  proof gathering_is_an_arrival(
+    were,
+    left,
+    moving,
+    rearmost,
+    joined,
+    Group { clock, riders },
+    gradient,
+  )
   Group { clock, riders }
 }
 
-pub fn is_attacking(rider: Rider) -> Bool { rider.task is :jump | :press_on }
+fn is_attacking(rider: Rider) -> Bool { rider.task is :jump | :press_on }
+
+fn without_attack(rider: Rider) -> Rider {
+  if is_attacking(rider) { Rider { ..rider, task: :follow } } else { rider }
+}
 
 // Removes the riders who hold this tempo, and returns them as they are at the mark.
 fn Moving.take_those_who_hold(edit self, tempo: Tempo) -> List<Rider> {
+  spec clock = old @group.clock + tempo.pace
+  proved require @is_sound(tempo.gradient)
+  claim is_left_of(self, old self, clock, tempo.gradient)
+  claim has_handed_over(old @group, @group, result)
+  claim every rider in result { came_from(rider, old @group, clock, tempo.gradient) }
+  claim has_its_helpers(result)
+  claim every bib: Bib {
+    times_among(@group.riders, bib) + times_among(result, bib)
+      == times_among(old @group.riders, bib)
+  }
+
   var held = List<Rider>(), dropped = List<Rider>()
-  for rider in @group.riders {
+  for at, rider in @group.riders {
+    invariant every each in dropped {
+      @group.riders.has(each) and not can_follow(each, tempo.gradient, tempo.pace)
+    }
+
+    invariant every each in held { came_from(each, @group, clock, tempo.gradient) }
+    invariant every i in 0..at {
+      dropped.has(@group.riders[i]) or has_bib(held, @group.riders[i].bib)
+    }
+
+    invariant every each in held {
+      if each.place is :sheltered {
+        any i in 0..@group.riders.size {
+          gives_shelter(@group.riders[i], each.bib, @group.riders, tempo)
+        }
+      }
+    }
+
+    invariant every i in 0..at {
+      every bib: Bib {
+        if gives_shelter(@group.riders[i], bib, @group.riders, tempo) { has_helper(held, bib) }
+      }
+    }
+
+    invariant every bib: Bib {
+      times_among(dropped, bib) + times_among(held, bib) == times_among(@group.riders[..at], bib)
+    }
+
+    proof if can_follow(rider, tempo.gradient, tempo.pace) {
+      drafting.no_order_gets_a_rider_dropped(rider, @group.riders, tempo)
+    }
+
+    proof effort.less_wind_never_costs_more(rider.style, tempo.gradient, 65, 80, tempo.pace)
     match drafting.hold_pace(rider, @group.riders, tempo) {
       some(after) => held.push(after)
       none => dropped.push(rider)
@@ -136,20 +319,7 @@ fn Moving.take_those_who_hold(edit self, tempo: Tempo) -> List<Rider> {
   }
 
   if not held.is_empty() and not dropped.is_empty() { @tempo = pace.set_tempo(dropped, @outlook) }
+  proof dropped_riders_go_slower(dropped, tempo.gradient, tempo.pace, @tempo.pace)
   @group.riders = dropped
   held
-}
-
-// Puts groups in order, and joins those that have the same time.
-fn regrouped(groups: [Group]) -> Field {
-  var field = List<Group>()
-  for group in groups.sorted_by(each => each.clock) {
-    if edit field.last() is some(ahead) and ahead.clock == group.clock {
-      ahead.riders.extend(group.riders)
-    } else if not group.riders.is_empty() {
-      field.push(group)
-    }
-  }
-
-  field
 }
