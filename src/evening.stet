@@ -15,6 +15,13 @@ pub fn add_job(edit router: http.Router<Text>) {
 }
 
 fn ride_next_stage(edit state: State, edit tx: Tx, id: Str) {
+  // The riders start from the result of the race's latest stage.
+  claim before StageResult.of(_, _, riders, _) {
+    (old state).races.row(id) is some(due) and every rider in riders {
+      results.wakes_up_from(rider, (old state).results.row((id, due.stages_ridden)))
+    }
+  }
+
   var race = state.races.get(id) else panic("a race that's due is there")
   number = race.stages_ridden + 1
   stage = race.stage(number) else panic("a race that's due has a stage left")

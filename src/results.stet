@@ -67,6 +67,9 @@ pub fn energy_next_day(energy_left: Energy) -> Energy {
   claim energy_left <= result
   claim (result == full_tank) == (energy_left == full_tank)
 
+  // It gives back half of what's missing, to the joule.
+  claim result == energy_left + (full_tank - energy_left) / 2
+
   (energy_left + full_tank) / 2
 }
 
@@ -76,8 +79,20 @@ pub proof fn a_harder_day_never_leaves_a_rider_fresher(less: Energy, more: Energ
   claim energy_next_day(less) <= energy_next_day(more)
 }
 
+// The rider has a full tank on the first day, and after that their own from last night, rested.
+pub spec fn wakes_up_from(rider: Rider, yesterday: StageResult?) -> Bool {
+  match yesterday {
+    some(stage) => any finisher in stage.finishers {
+      finisher.bib == rider.bib and rider.energy == energy_next_day(finisher.energy_left)
+    }
+    none => rider.energy == full_tank
+  }
+}
+
 // `yesterday` is the last stage's result, or none for the first stage.
 pub fn starters(teams: [Team], yesterday: StageResult?) -> List<Rider> {
+  claim every rider in result { wakes_up_from(rider, yesterday) }
+
   var riders = List<Rider>()
   for team in teams {
     for position, entrant in team.riders {
