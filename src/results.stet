@@ -4,7 +4,7 @@ import ./course { Gradient, Stage }
 import ./drafting { Rider }
 import ./effort { Budget, Energy, full_tank, Pace }
 import ./plan { Order }
-import ./road { Field }
+import ./road { Field, Group }
 import ./roster { Bib, StartList, Team }
 
 pub data Finisher { bib: Bib, seconds: Size, bonus: Size, energy_left: Energy }
@@ -121,11 +121,34 @@ fn sprint_pace(rider: Rider, gradient: Gradient) -> Pace {
   effort.fastest_pace(rider.style, max(gradient, 0), 100, Budget { watts, energy: rider.energy })
 }
 
+spec fn is_timed_with(finisher: Finisher, group: Group) -> Bool {
+  finisher.seconds == group.clock / 1_000 and any rider in group.riders {
+    rider.bib == finisher.bib and rider.energy == finisher.energy_left
+  }
+}
+
 // Returns the riders in the order that they cross the line. A group shares one time, without its
 // fraction of a second. Of two equal sprinters, the one who is earlier in `draw` wins.
 fn finishers(finish: Field, last_gradient: Gradient, draw: [Bib]) -> List<Finisher> {
+  // Everyone gets one place, with their own group's time and the energy that they have left.
+  claim every bib: Bib {
+    result.count(finisher => finisher.bib == bib) == road.times_in(finish, bib)
+  }
+
+  claim every finisher in result {
+    any group in finish { is_timed_with(finisher, group) }
+  }
+
   var placed = List<Finisher>()
-  for group in finish {
+  for at, group in finish {
+    invariant every bib: Bib {
+      placed.count(finisher => finisher.bib == bib) == road.times_in(finish[..at], bib)
+    }
+
+    invariant every finisher in placed {
+      any from in finish { is_timed_with(finisher, from) }
+    }
+
     sprinters = group.riders.sorted_by(rider => {
       (
         sprint_pace(rider, last_gradient),
@@ -133,7 +156,17 @@ fn finishers(finish: Field, last_gradient: Gradient, draw: [Bib]) -> List<Finish
       )
     })
 
-    for rider in sprinters {
+    for done, rider in sprinters {
+      invariant every bib: Bib {
+        placed.count(finisher => finisher.bib == bib)
+          == road.times_in(finish[..at], bib) + road.times_among(sprinters[..done], bib)
+      }
+
+      invariant every finisher in placed {
+        any from in finish { is_timed_with(finisher, from) }
+      }
+
+      prove group.riders.has(rider)
       placed.push(Finisher {
         bib: rider.bib,
         seconds: group.seconds(),

@@ -1,4 +1,3 @@
-import ./road { Group }
 import ./roster { Entrant, Style }
 
 fn rider(bib: Bib, style: Style, energy: Energy = full_tank) -> Rider {
