@@ -94,7 +94,6 @@ pub State is saved_state.Stored {
     guard_teams(before, after, edit tx)
     guard_plans(before, after, edit tx)
 
-    // A rule that is proved has to be written here, and not in a helper.
     results_final = after.results.all_old_rows(before.results, _ => false)
     kept_results_final = tx.keeps_rule("a result never changes", results_final)
     proved require kept_results_final
@@ -117,12 +116,14 @@ fn is_before_start(race: Race, now: Moment) -> Bool {
   race.stages_ridden == 0 and now < race.starts_at
 }
 
-fn guard_races(before: State, after: State, edit tx: Tx) {
+// A helper with a proved rule has to be `inline`.
+inline fn guard_races(before: State, after: State, edit tx: Tx) {
   by_organizer = after.races.all_changes(before.races, (_, was, now) => {
     (was is not none and now is not none) or tx.role >= organizer_role
   })
 
-  tx.guard_rule("only an organizer lays out or cancels a race", by_organizer)
+  kept_by_organizer = tx.keeps_rule("only an organizer lays out or cancels a race", by_organizer)
+  proved require kept_by_organizer
 
   only_advances = after.races.all_changes(before.races, (id, was, now) => match (was, now) {
     (some(old_race), some(race)) => {
@@ -132,7 +133,9 @@ fn guard_races(before: State, after: State, edit tx: Tx) {
     _ => true
   })
 
-  tx.guard_rule("a race changes only by having its next stage ridden", only_advances)
+  kept_only_advances =
+    tx.keeps_rule("a race changes only by having its next stage ridden", only_advances)
+  proved require kept_only_advances
 
   canceled_in_time = after.races.all_changes(before.races, (id, was, now) => match (was, now) {
     (some(race), none) => is_before_start(race, tx.now) and after.teams.count_under(id) == 0
@@ -142,36 +145,57 @@ fn guard_races(before: State, after: State, edit tx: Tx) {
   tx.guard_rule("a race is canceled before its start, along with its teams", canceled_in_time)
 }
 
-fn guard_teams(before: State, after: State, edit tx: Tx) {
+inline fn guard_teams(before: State, after: State, edit tx: Tx) {
   own_team = after.teams.all_changes(before.teams, ((_, manager), _, new) => {
     manager == tx.user_id or (new is none and tx.role >= organizer_role)
   })
 
-  tx.guard_rule("only its manager enters a team", own_team)
+  kept_own_team = tx.keeps_rule("only its manager enters a team", own_team)
+  proved require kept_own_team
 
   before_start = after.teams.all_changes(before.teams, ((id, _), _, _) => {
     before.races.get(id) is some(race) and is_before_start(race, tx.now)
   })
 
-  tx.guard_rule("the start list is fixed once a race starts", before_start)
+  kept_before_start = tx.keeps_rule("the start list is fixed once a race starts", before_start)
+  proved require kept_before_start
 }
 
-fn guard_plans(before: State, after: State, edit tx: Tx) {
+inline fn guard_plans(before: State, after: State, edit tx: Tx) {
   own_orders = after.plans.all_changes(before.plans, ((manager, id, _), _, new) => match new {
     some(stored) => manager == tx.user_id and stored.owner == manager
     none => manager == tx.user_id or not after.teams.has((id, manager))
   })
 
-  tx.guard_rule("only its manager gives a team orders", own_orders)
+  kept_own_orders = tx.keeps_rule("only its manager gives a team orders", own_orders)
+  proved require kept_own_orders
 
   in_time = after.plans.all_changes(before.plans, ((_, id, stage), _, new) => {
     if new is none { return true }  // A member who leaves takes their orders with them.
     before.races.get(id) is some(race)
-      and not before.results.has((id, stage))
+      and stage > race.stages_ridden
       and tx.now < race.stage_starts_at(stage)
   })
 
-  tx.guard_rule("no orders are given once a stage starts", in_time)
+  kept_in_time = tx.keeps_rule("no orders are given once a stage starts", in_time)
+  proved require kept_in_time
+
+  unridden = after.plans.all_changes(before.plans, ((_, id, stage), _, new) => {
+    new is none or not before.results.has((id, stage))
+  })
+
+  tx.guard_rule("no orders are given for a stage that has a result", unridden)
+
+  // A team's number is reused, so orders that outlived it could command a rival's riders.
+  left_none = after.teams.all_changes(before.teams, ((id, manager), was, _) => {
+    was is none or after.plans.count_under((manager, id)) == 0
+  })
+
+  has_team = after.plans.all_changes(before.plans, ((manager, id, _), _, new) => {
+    new is none or after.teams.has((id, manager))
+  })
+
+  tx.guard_rule("orders are kept only for the team that they were given to", left_none and has_team)
 }
 
 fn guard_finishers(before: State, after: State, edit tx: Tx) {

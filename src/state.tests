@@ -110,3 +110,20 @@ test "only the organizer removes another's team or a race, and only before the s
   expect broken_rule(ordered, "workshop", early, state => state.plans.remove(("ann", "r", 1)))
     == "only its manager gives a team orders"
 }
+
+test "orders don't outlive their team, or come before it" {
+  var ordered = entered()
+  give_orders(edit ordered, "ann", 2)
+  (early, rule) = (first_evening - 1ms, "orders are kept only for the team that they were given to")
+  expect broken_rule(ordered, "ann", early, state => state.withdraw("r", "ann")) is none
+  expect broken_rule(ordered, "ann", early, state => state.teams.remove(("r", "ann"))) == rule
+  expect broken_rule(ordered, "ann", early, state => state.teams.put(("r", "ann"), team(2))) == rule
+  expect broken_rule(ordered, "bo", early, state => give_orders(edit state, "bo", 1)) == rule
+}
+
+test "a result closes a stage's orders, even if the race didn't count it" {
+  var odd = entered()
+  odd.results.put(("r", 1), StageResult { finishers: [] })
+  expect broken_rule(odd, "ann", first_evening - 1h, state => give_orders(edit state, "ann", 1))
+    == "no orders are given for a stage that has a result"
+}
