@@ -193,6 +193,68 @@ test "nobody else, even the organizer, can tell that Ann has given orders" with 
   })
 }
 
+// These are refused once a race has started, so two_worlds wouldn't find them by itself.
+fn try_removals(race: Str, outsiders: [TestClient]) {
+  for outsider in outsiders {
+    for path in ["", "/my-team", "/teams/1"] {
+      expect outsider.delete("{race}{path}").status() != 204
+    }
+  }
+}
+
+test "once a race is under way, nobody can tell what Ann has planned for tomorrow" with scenarios {
+  set_time_limit(120s)
+  two_worlds.run(with_server, worlds => {
+    race = lay_out_tour()
+    (ann, bo) = (enter(race, "ann"), enter(race, "bo"))
+    outsiders = [bo, log_in("workshop"), anonymous()]
+    wait(11h)
+    expect bo.put("{race}/stages/2/orders", attack.replace("11", "21")).status() == 200
+    _ = worlds.secretly_either(
+      owner: ann,
+      outsiders: outsiders,
+      () => ann.put("{race}/stages/2/orders", attack),
+      () => ann.put("{race}/stages/2/orders", attack.replace("11", "12").replace("35", "36")),
+    )
+
+    try_removals(race, outsiders)
+    worlds.also_get(["{race}/stages/2/orders", "{race}/stages/2/commentary"])
+  })
+}
+
+test "an order that came to nothing stays secret after the stage" with scenarios {
+  set_time_limit(120s)
+  two_worlds.run(with_server, worlds => {
+    race = lay_out_tour()
+    (ann, bo) = (enter(race, "ann"), enter(race, "bo"))
+    outsiders = [bo, log_in("workshop"), anonymous()]
+    _ = worlds.secretly(
+      owner: ann,
+      outsiders: outsiders,
+      () => ann.put("{race}/stages/1/orders", attack.replace("attack", "chase")),
+    )
+
+    wait(11h)
+    expect bo.get("{race}/stages/1/commentary").status() == 200
+    try_removals(race, outsiders)
+    worlds.also_get(["orders", "result", "gaps"].map(page => "{race}/stages/1/{page}"))
+  })
+}
+
+test "no page shows a manager's account name" with scenarios {
+  with_server(() => {
+    (race, manager) = (lay_out_tour(), sign_up("annabel"))
+    expect manager.post("{race}/teams", team_called("Red")).status() == 201
+    expect manager.put("{race}/stages/1/orders", attack).status() == 200
+    wait(11h)
+    reports = ["result", "gaps", "commentary"].map(page => "{race}/stages/1/{page}")
+    for path in reports + ["/races", race, "{race}/teams", "{race}/standings"] {
+      page = anonymous().get(path)
+      expect page.status() == 200 and not page.contains("annabel")
+    }
+  })
+}
+
 test "a stage is ridden by its orders in the evening, and tiredness carries into the next"
     with scenarios {
   with_server(() => {
@@ -316,7 +378,9 @@ test "each stage of a week is ridden on its own road, by its own orders, on yest
 
     expect riders.all(rider => rider.energy < full_tank)
     wait(day * 2)
-    expect anonymous().get(race).int_at("stages_ridden") == 7
+    shown = anonymous().get(race)
+    expect shown.int_at("stages_ridden") == 7
+    expect shown.text_at("stages.6.starts_at") == "2027-03-07T19:00:00.000Z"
   })
 }
 

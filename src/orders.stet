@@ -6,7 +6,7 @@ import server/private_rows { Private }
 import server/verbs { Verbs }
 import ./access
 import ./plan { Plan }
-import ./state { database }
+import ./state { database, State }
 
 pub fn add_routes(edit router: http.Router<Text>) {
   // allow(mass-assignment): every field of an order is the manager's to set
@@ -33,9 +33,41 @@ fn give(caller: SignedIn<Text>, request: Request, race: Str, stage: Int, new: Or
 }
 
 fn show(caller: SignedIn<Text>, request: Request, race: Str, stage: Int) -> Orders {
-  database.read(request, state => {
-    _ = error.found(state.races.get(race)?.stage(stage))
-    _ = error.found(state.teams.get((race, caller.id)))
-    Orders { orders: access.own_plan(state, caller, race, stage) }
-  })
+  database.read(request, state => shown_to(caller, state, race, stage))
+}
+
+fn shown_to(caller: SignedIn<Text>, state: State, race: Str, stage: Int) -> Orders {
+  _ = error.found(state.races.get(race)?.stage(stage))
+  _ = error.found(state.teams.get((race, caller.id)))
+  Orders { orders: access.own_plan(state, caller, race, stage) }
+}
+
+type Outcome = shown(Orders) | refused(error.Error)
+
+fn outcome_for(caller: SignedIn<Text>, state: State, race: Str, stage: Int) -> Outcome {
+  :shown(shown_to(caller, state, race, stage) catch failure { return :refused(failure) })
+}
+
+// Whatever orders a rival gives or takes back, a manager who asks for their own gets the same reply
+// or the same refusal. Nothing calls this, and it's only here to be proved.
+pub fn hides_a_rivals_orders(
+  edit state: State,
+  caller: SignedIn<Text>,
+  race: Str,
+  stage: Int,
+  rivals_key: (Text, Text, Int),
+  rivals_plan: Plan?,
+) -> ProofOnly<Bool> fails nothing {
+  claim result
+
+  if rivals_key.0 == caller.id { return proof_only(true) }
+
+  before = outcome_for(caller, state, race, stage)
+  match rivals_plan {
+    some(orders) => state.plans.put(rivals_key, Private(rivals_key.0, orders))
+    none => state.plans.remove(rivals_key)
+  }
+
+  after = outcome_for(caller, state, race, stage)
+  proof_only(identical(before, after))
 }
