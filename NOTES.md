@@ -5,6 +5,9 @@
   when the server starts. Any customer may sign up and manage a team.
 - **When is "evening"?** The organizer gives the time of the first stage, and the rest follow 24
   hours apart. So in a week when the clocks change, the local hour changes too.
+- **What does closing a gap cost?** Here a rider who closes a gap, or is caught, pays as a follower
+  for that whole kilometer, even if they began it alone or on the front. Read strictly, "shelter
+  helps only riders in the same group" would have them pay for more of the wind.
 - **What earns a bonus?** Here it's 10, 6 and 4 seconds for the first three on each stage.
 
 ## Rules that must always hold
@@ -29,12 +32,11 @@
   draw, which is the only chance in a stage. A sprint costs no energy.
 - An overall tie goes to the lower sum of stage places, and then to the better place in the last stage.
 - A group that would reach a kilometer mark within two seconds of another closes the gap if it can
-  pay, and anyone that it passes on the way may follow it. A rider who closes a gap or is caught pays
-  as a follower, for the whole kilometer.
+  pay, and anyone that it passes on the way may follow it.
 - Nobody sets a pace of over 80 km/h, so an attack on a steep descent fails.
 - A helper doesn't wait for a dropped leader, and follows when they can't pay for sheltering. A rider
   who is taking turns, or has been told to shelter someone, can't be sheltered. A second helper adds
-  nothing, but still pays.
+  nothing, but still pays, and so does a helper in the kilometer where their leader is dropped.
 - Two orders for one rider at the same kilometer are refused. Orders don't carry over to the next stage.
 - Names have 1 to 60 characters. Team names in a race have to differ by more than case.
 - A team gets the lowest free number, and team 3's bibs are 31, 32 and so on.

@@ -79,24 +79,53 @@ go together, and one who then follows gets a free ride. A group that's caught jo
 apart from anyone who can't pay for their pace. A sprint goes by style, slope and energy left.
 
 ## What's proved, and what's tested
-**Proved:**
+A proof covers the calls that return. That a stage is ridden to its end without a panic is only
+tested.
+
+**Proved on the road,** for every kilometer of every stage, as groups split and merge
+(src/fair_road.stet):
+- No rider is lost or doubled, and groups reach each mark in order.
+- Each rider pays exactly what their place costs at the time that they're given. One who takes turns
+  pays the price for some crew of one to six, and that it's their own crew's is only tested.
+- A sheltered rider arrives with a helper who paid for it, and who left the last mark in their group.
+- A rider who can afford to follow isn't left behind by anyone who began the kilometer level with
+  them or behind them, unless that's an attack from their own group.
+- At the finish, each rider gets one place, with their own group's time and the energy they have left.
+
+These take the formula for a kilometer's cost as given. It's proved only that less wind or a slower
+pace never costs more, and that someone in a group can afford the pace that it sets. Which pace that
+is, the two seconds for closing a gap, which task an order gives, and that shelter keeps a leader
+who can't afford to follow in their helper's group, are only tested.
+
+**Also proved:**
 - Given a group and its pace, a rider is dropped exactly when the cheapest place that's open to them
-  costs more than they have, and otherwise pays for their place in full. One who can afford to
-  follow is never dropped, whatever their orders. Being sheltered takes a helper in that group who
-  can pay for it. What a place costs, and which group and pace a rider meets, are only tested.
+  costs more than they have. They take turns, shelter or are sheltered exactly when the crew or the
+  orders call for it and whoever does the work can pay.
 - The standings that are worked out from a list of stage results have everyone who finished the last
   one, in order of time, and each time is exactly the sum of stage times less bonuses. Fetching the
-  results and sending the standings are only tested.
-- A night never fully makes up for an effort, and a harder day never leaves a rider fresher. That
-  each rider starts with their own tiredness is only tested.
-- No change to the stored data alters a result, or saves one early or out of order.
-- Orders that pass the check on their way in command only that team's riders.
+  results, breaking ties and sending the standings are only tested.
+- Each rider starts a stage with their own energy from the race's latest result, plus half of what
+  was missing, or with a full tank if there's no result. A night never fully makes up for an effort,
+  and a harder day never leaves a rider fresher.
+- The check on a team's orders passes exactly when every rider and leader is in the team, nobody
+  shelters themselves, every kilometer is before the finish, and no rider has two orders at once.
+  That the route makes this check is only tested.
+- No route or job changes a result, or saves one early or out of order. None gives orders for anyone
+  but the caller, or once the stage has started, or enters a team for anyone else, or changes a start
+  list once the race has started. Only the organizer lays out or cancels a race, or removes another's
+  team, and a race changes only by having its next stage ridden. These rely on the library's store
+  and sign-in. When each stage starts, and that a valid request is accepted, are only tested.
 - Saved orders are opened in just two functions, and one opens only the caller's. The other is for
-  riding the stage, and checks on every call that the orders have closed.
+  riding the stage, and checks on every call that the orders have closed. What a manager gets when
+  they ask for their orders, even a refusal, doesn't depend on a rival's. That no other reply gives
+  orders away is only tested.
 
-**Checked on every change to the data:** only a manager gives their team orders, and only before the
-stage starts; the start list is fixed once a race starts; every rider gets exactly one time.
+**Checked on every change to the data:** a result has everyone on the start list exactly once; a race
+is canceled only before its start, along with its teams; orders don't outlive their team; and none
+are given for a stage that has a result.
 
-**Tested:** the physics and the tactics, by examples and by generated races that are judged
-kilometer by kilometer; the commentary; who may use each route; crashes and disk faults as a stage
-starts; and the largest stage on the built server, where 300 riders over 300 km take about 0.2 s.
+**Tested:** the physics and the tactics, by examples and by generated races that are judged to the
+joule and compared with a slow model; a whole week on the service, with each day's orders, tiredness,
+bonuses and standings; sprints and the draw; the commentary; who may use each route; that outsiders
+can't tell what orders were given; crashes and disk faults as a stage starts; and the largest stage
+on the built server, where 300 riders over 300 km take about 0.2 s.
