@@ -91,6 +91,7 @@ tested.
 - A rider who can afford to follow isn't left behind by anyone who began the kilometer level with
   them or behind them, unless that's an attack from their own group.
 - At the finish, each rider gets one place, with their own group's time and the energy they have left.
+  That the saved result is made from the last mark is only tested.
 
 These take the formula for a kilometer's cost as given. It's proved only that less wind or a slower
 pace never costs more, and that someone in a group can afford the pace that it sets. Which pace that

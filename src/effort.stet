@@ -88,8 +88,6 @@ pub proof fn going_slower_never_costs_more(
 
   claim cost(style, gradient, wind, slow) <= cost(style, gradient, wind, fast)
 
-  prove fast * fast <= slow * slow
-
   a_larger_divisor_gives_less(
     1_700_000_000_000 * wind,
     1_700_000_000_000 * wind,
@@ -100,10 +98,7 @@ pub proof fn going_slower_never_costs_more(
   (little, much) = (style.easy_watts * fast / 1_000, style.easy_watts * slow / 1_000)
   prove easy <= hard and 0 < little <= much
   if easy > much {
-    prove (easy - much) * easy <= (hard - little) * hard
     a_larger_divisor_gives_less((hard - little) * hard, (easy - much) * easy, little, much)
-    prove (easy - much) * easy / much * (4 + max(gradient, 0))
-      <= (hard - little) * hard / little * (4 + max(gradient, 0))
   }
 }
 

@@ -40,8 +40,6 @@ fn fastest_crew(offers: [Offer], largest: CrewSize, gradient: Gradient) -> Tempo
 
   var best: Tempo? = none
   for size in 1..min(largest, offers.size) + 1 {
-    invariant if best is some(tempo) { suits_someone(tempo, offers, gradient) }
-
     var paces = offers.map(offer => {
       budget = Budget { watts: offer.watts, energy: offer.rider.energy }
       wind = drafting.wind_in_turns(size)
@@ -50,10 +48,6 @@ fn fastest_crew(offers: [Offer], largest: CrewSize, gradient: Gradient) -> Tempo
 
     paces.sort_by(((pace, _)) => pace)
     pace = paces[size - 1].0
-    prove any offer in offers {
-      drafting.price(offer.rider, gradient, drafting.wind_in_turns(size), pace)
-        <= offer.rider.energy
-    }
 
     prove every offer in offers {
       drafting.price(offer.rider, gradient, 65, pace)

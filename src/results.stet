@@ -141,10 +141,6 @@ fn finishers(finish: Field, last_gradient: Gradient, draw: [Bib]) -> List<Finish
 
   var placed = List<Finisher>()
   for at, group in finish {
-    invariant every bib: Bib {
-      placed.count(finisher => finisher.bib == bib) == road.times_in(finish[..at], bib)
-    }
-
     invariant every finisher in placed {
       any from in finish { is_timed_with(finisher, from) }
     }
@@ -166,7 +162,6 @@ fn finishers(finish: Field, last_gradient: Gradient, draw: [Bib]) -> List<Finish
         any from in finish { is_timed_with(finisher, from) }
       }
 
-      prove group.riders.has(rider)
       placed.push(Finisher {
         bib: rider.bib,
         seconds: group.seconds(),

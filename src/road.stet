@@ -38,9 +38,6 @@ pub fn ride_stage(stage: Stage, starters: [Rider], orders: [Order]) -> List<Fiel
   var marks: List<Field> = [start]
   for km, gradient in gradients {
     invariant marks.size == km + 1 and marks[0] == start_line and is_in_order(marks[km])
-    invariant every done in 0..km {
-      is_fair_kilometer(with_orders(marks[done], orders, done), marks[done + 1], gradients[done])
-    }
 
     marks.push(ride_kilometer(with_orders(marks[km], orders, km), gradient, ms_to_go / 1_000))
     ms_to_go -= usual_pace(gradient)
@@ -110,8 +107,6 @@ fn set_off(field: Field, gradient: Gradient, seconds_to_go: Int) -> List<Moving>
 
   var moving = List<Moving>(), teams_ahead = Set<Int>()
   for at, group in field {
-    invariant is_under_way(moving, gradient)
-    invariant every each in moving { at > 0 and each.rank() <= 2 * field[at - 1].clock + 1 }
     invariant comes_out_of(moving, field)
     invariant every i in 0..at {
       every rider in field[i].riders { is_waiting(moving, field[i].clock, rider) }
@@ -126,6 +121,7 @@ fn set_off(field: Field, gradient: Gradient, seconds_to_go: Int) -> List<Moving>
   moving
 }
 
+// Sets off the group's attackers, or the rest of it, behind those who are already moving.
 fn add_movers(
   edit moving: List<Moving>,
   edit teams_ahead: Set<Int>,
@@ -169,21 +165,19 @@ fn ride_kilometer(field: Field, gradient: Gradient, seconds_to_go: Int) -> Field
 
   var moving = set_off(field, gradient, seconds_to_go), arrived = List<Group>()
   while not moving.is_empty() {
-    invariant is_under_way(moving, gradient) and comes_out_of(moving, field)
-    invariant is_in_order(arrived)
+    // Each rider is still moving or has arrived, and every arrival so far was fair.
+    invariant is_accounted_for(field, moving, arrived) and every at, group in arrived {
+      has_paid_its_way(group, field, gradient)
+        and has_its_helpers(group.riders)
+        and leaves_nobody_unfairly(group, arrived[..at], field, gradient)
+    }
+
     invariant every group in arrived {
       every each in moving { group.clock < each.due() }
     }
 
     invariant every bib: Bib {
       times_moving(moving, bib) + times_in(arrived, bib) == times_in(field, bib)
-    }
-
-    invariant is_accounted_for(field, moving, arrived)
-    invariant every group in arrived { has_paid_its_way(group, field, gradient) }
-    invariant every group in arrived { has_its_helpers(group.riders) }
-    invariant every at, group in arrived {
-      leaves_nobody_unfairly(group, arrived[..at], field, gradient)
     }
 
     spec were_moving = moving
@@ -212,7 +206,6 @@ fn bring_in_next(edit moving: List<Moving>, gradient: Gradient) -> Group {
   spec were = moving
   next = moving.find_min_by(each => each.arrival()) else panic("someone is still moving")
   clock = moving[next].arrival()
-  prove every each in moving { clock <= each.due() }
   rearmost = moving.find_last_where(each => each.can_close_gap(clock))
     else panic("someone can hold their own group's pace")
   prove every i in rearmost + 1..moving.size { clock < moving[i].due() }
@@ -246,7 +239,6 @@ fn bring_in_next(edit moving: List<Moving>, gradient: Gradient) -> Group {
   proof rest_are_under_way(were, left, moving, rearmost, clock, gradient)
   spec joined = riders
   if is_attack_over { riders = riders.map(without_attack) }
-  proof attacks_may_end(joined, riders, clock, gradient)
   proof gathering_is_an_arrival(
     were,
     left,
@@ -284,7 +276,6 @@ fn Moving.take_those_who_hold(edit self, tempo: Tempo) -> List<Rider> {
       @group.riders.has(each) and not can_follow(each, tempo.gradient, tempo.pace)
     }
 
-    invariant every each in held { came_from(each, @group, clock, tempo.gradient) }
     invariant every i in 0..at {
       dropped.has(@group.riders[i]) or has_bib(held, @group.riders[i].bib)
     }

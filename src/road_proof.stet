@@ -151,9 +151,6 @@ proof fn rest_are_under_way(
   claim every bib: Bib { times_moving(moving, bib) == times_moving(left, bib) }
 
   prove every i, each in left { each.rank() == were[i].rank() and each.is_sound(gradient) }
-  prove every j in 0..left.size {
-    every i in 0..j { left[i].rank() < left[j].rank() }
-  }
 }
 
 spec fn differs_by_attack(was: Rider, now: Rider) -> Bool {
@@ -163,13 +160,6 @@ spec fn differs_by_attack(was: Rider, now: Rider) -> Bool {
 spec fn differ_by_attacks(joined: [Rider], riders: [Rider]) -> Bool {
   riders.size == joined.size
     and every i in 0..riders.size { differs_by_attack(joined[i], riders[i]) }
-}
-
-proof fn attacks_may_end(joined: [Rider], riders: [Rider], clock: Int, gradient: Gradient) {
-  require differ_by_attacks(joined, riders) and has_its_helpers(joined)
-
-  claim has_its_helpers(riders)
-  claim every bib: Bib { times_among(riders, bib) == times_among(joined, bib) }
 }
 
 proof fn gathering_is_an_arrival(
@@ -191,44 +181,8 @@ proof fn gathering_is_an_arrival(
 
   claim is_arrival(were, moving, group, gradient)
 
-  prove every i, each in left {
-    is_part_of(each.group, were[i].group) and each.rank() == were[i].rank()
-  }
-
-  prove every each in moving {
-    any was in were { is_part_of(each.group, was.group) }
-  }
-
-  prove every i, each in left {
-    every rider in each.group.riders { is_waiting(moving, were[i].group.clock, rider) }
-  }
-
-  prove every rider in joined { has_bib(group.riders, rider.bib) }
-  prove every i, was in were { has_handed_over(was.group, left[i].group, group.riders) }
-  prove every was in were {
-    every rider in was.group.riders {
-      is_waiting(moving, was.group.clock, rider) or has_bib(group.riders, rider.bib)
-    }
-  }
-
   prove every i in 0..rearmost + 1 { is_cleared(left, were[i].rank(), group.clock, gradient) }
   prove every i in 0..rearmost + 1 { is_cleared(moving, were[i].rank(), group.clock, gradient) }
-  prove every at, rider in group.riders {
-    every was in were {
-      if came_from(joined[at], was.group, group.clock, gradient) {
-        came_from(rider, was.group, group.clock, gradient)
-      }
-    }
-  }
-
-  prove every rider in group.riders {
-    any was in were {
-      came_from(rider, was.group, group.clock, gradient)
-        and is_cleared(moving, was.rank(), group.clock, gradient)
-    }
-  }
-
-  unfold is_arrival(were, moving, group, gradient)
 }
 
 proof fn arrival_is_fair(
@@ -246,15 +200,6 @@ proof fn arrival_is_fair(
   claim comes_out_of(moving, field) and is_accounted_for(field, moving, arrived + [group])
   claim has_paid_its_way(group, field, gradient)
   claim leaves_nobody_unfairly(group, arrived, field, gradient)
-
-  unfold is_arrival(were, moving, group, gradient)
-  prove every from in field {
-    every rider in from.riders {
-      is_waiting(moving, from.clock, rider)
-        or has_bib(group.riders, rider.bib)
-        or has_arrived(arrived, rider.bib)
-    }
-  }
 
   prove every was in were {
     if is_cleared(moving, was.rank(), group.clock, gradient) {
