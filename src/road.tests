@@ -107,6 +107,21 @@ test "closing a gap has to be paid for" {
   expect left.size == 2 and rider_in(left, 21).energy == price - 1
 }
 
+test "a rider who bridges a gap alone pays for all of the wind" {
+  orders = tell([12], 0, :attack) + tell([12], 1, :work) + tell([22], 1, :attack)
+  marks = ride_stage(stage_of([(2, 0)]), peloton(), orders)
+  expect marks[1][1].clock - marks[1][0].clock > 15_000
+  expect bibs(marks[2][0]) == [12, 22]
+
+  ms = marks[2][0].clock - marks[1][1].clock
+  expect full_tank - rider_in(marks[2], 22).energy == effort.cost(:rouleur, 0, 100, ms)
+}
+
+test "a lone rider with an empty tank can't speed up to close a gap" {
+  expect after_flat_km([alone(11, 0), alone(21, 2_000, 0, :work)])
+    == [(easy_km, [11]), (easy_km + 2_000, [21])]
+}
+
 // A fresh rouleur who is working, and would reach the next mark at `arrival`.
 fn worker_due_at(bib: Bib, arrival: Int) -> Group {
   alone(bib, arrival - ride_kilometer([alone(bib, 0, task: :work)], 0, 3_600)[0].clock, task: :work)
