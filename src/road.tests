@@ -231,11 +231,26 @@ fn check_kilometer(before: Field, after: Field, gradient: Gradient) {
   everyone = before.flat_map(group => bibs(group)).sorted()
   expect after.flat_map(group => bibs(group)).sorted() == everyone
   for at in 1..after.size { expect after[at - 1].clock < after[at].clock }
+  for group in after { check_wind(before, group, gradient) }
   for bib in everyone {
     check_price(before, after, gradient, bib)
     check_shelter(before, after, bib)
     check_drop(before, after, gradient, bib)
   }
+}
+
+// Those of a group who left the last mark last had nobody else to follow. So one of them paid for
+// being on the front, unless they went no faster than up to three of them can for nothing.
+fn check_wind(before: Field, group: Group, gradient: Gradient) {
+  left_at = group.riders.map(rider => group_of(before, rider.bib).clock).max() else panic("empty")
+  last_away = group.riders.filter(rider => group_of(before, rider.bib).clock == left_at)
+  is_easy = [(1, 100), (2, 85), (3, 80)].any(((crew, wind)) => {
+    crew <= last_away.count(rider => {
+      effort.cost(rider.style, gradient, wind, group.clock - left_at) == 0
+    })
+  })
+
+  expect is_easy or last_away.any(rider => rider.place is :pulling)
 }
 
 // A rider pays for their place and their time, to the joule.
