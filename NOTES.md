@@ -5,9 +5,12 @@
   when the server starts. Any customer may sign up and manage a team.
 - **When is "evening"?** The organizer gives the time of the first stage, and the rest follow 24
   hours apart. So in a week when the clocks change, the local hour changes too.
-- **What does closing a gap cost?** Here a rider who closes a gap, or is caught, pays as a follower
-  for that whole kilometer, even if they began it alone or on the front. Read strictly, "shelter
-  helps only riders in the same group" would have them pay for more of the wind.
+- **What does being caught cost?** The road is worked out a kilometer at a time. A rider who is
+  caught, and so gains over two seconds, pays as a follower for that whole kilometer, though they
+  began it in the wind. Read strictly, "shelter helps only riders in the same group" would have them
+  pay for the part before the catch.
+- **Should a group close a small gap if nobody in it works?** Here it doesn't, so two such groups can
+  stay a second apart. Otherwise someone would have to spend energy on the front without an order.
 - **What earns a bonus?** Here it's 10, 6 and 4 seconds for the first three on each stage.
 
 ## Rules that must always hold
@@ -31,9 +34,10 @@
 - A group shares one time, with the fraction of a second dropped. Equal sprinters are separated by a
   draw, which is the only chance in a stage. A sprint costs no energy.
 - An overall tie goes to the lower sum of stage places, and then to the better place in the last stage.
-- A group that would reach a kilometer mark within two seconds of another closes the gap if it can
-  pay, and anyone that it passes on the way may follow it.
-- Nobody sets a pace of over 80 km/h, so an attack on a steep descent fails.
+- A group that would reach a kilometer mark within two seconds of another closes the gap if those who
+  are taking turns can all pay for the faster pace, even past their order's usual cost. Anyone that it
+  passes on the way may follow it. An attack that would gain two seconds or less is simply followed.
+- Nobody sets a pace of over 80 km/h, except to close such a gap, so an attack on a steep descent fails.
 - A helper doesn't wait for a dropped leader, and follows when they can't pay for sheltering. A rider
   who is taking turns, or has been told to shelter someone, can't be sheltered. A second helper adds
   nothing, but still pays, and so does a helper in the kilometer where their leader is dropped.

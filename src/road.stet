@@ -76,19 +76,30 @@ data Moving { group: Group, outlook: Outlook, tempo: Tempo, is_jumping: ProofOnl
 
 fn Moving.arrival(self) -> Int { @group.clock + @tempo.pace }
 
-// The tempo of a group that's carried along by another, and so takes no turns.
+// A crew goes on taking turns if `clock` is within its reach, and they can all pay for that pace.
+// Otherwise the group has no crew, and needs someone else's wheel to follow.
 fn Moving.tempo_to_arrive_at(self, clock: Int) -> Tempo {
-  Tempo { gradient: @tempo.gradient, pace: clock - @group.clock }
+  hurried = Tempo { ..@tempo, pace: clock - @group.clock }
+  keeps_crew = @arrival() <= clock + within_reach and @group.riders.all(rider => {
+    not hurried.crew.has(rider.bib) or hurried.cost(rider, :pulling) <= rider.energy
+  })
+
+  if keeps_crew { hurried } else { Tempo { ..hurried, crew: [] } }
 }
 
-fn Moving.can_close_gap(self, clock: Int) -> Bool {
-  claim if @is_sound(@tempo.gradient) and not @group.riders.is_empty() and @due() == clock {
+// Whether any of this group can reach the mark with `first`, without being caught from behind.
+fn Moving.can_close_gap(self, first: Moving) -> Bool {
+  claim if @is_sound(@tempo.gradient) and not @group.riders.is_empty() and @due() == first.due() {
     result
   }
 
-  if @arrival() > clock + within_reach { return false }
+  gap = @arrival() - first.arrival()
+  if gap > within_reach { return false }
 
-  tempo = @tempo_to_arrive_at(clock)
+  // To speed up, it needs a crew in the wind, or the wheel of an attack that left the mark with it.
+  tempo = @tempo_to_arrive_at(first.arrival())
+  if gap > 0 and tempo.crew.is_empty() and @group.clock != first.group.clock { return false }
+
   prove every rider in @group.riders {
     if can_follow(rider, tempo.gradient, tempo.pace) {
       drafting.hold_pace(rider, @group.riders, tempo) is not none
@@ -206,7 +217,7 @@ fn bring_in_next(edit moving: List<Moving>, gradient: Gradient) -> Group {
   spec were = moving
   next = moving.find_min_by(each => each.arrival()) else panic("someone is still moving")
   clock = moving[next].arrival()
-  rearmost = moving.find_last_where(each => each.can_close_gap(clock))
+  rearmost = moving.find_last_where(each => each.can_close_gap(moving[next]))
     else panic("someone can hold their own group's pace")
   prove every i in rearmost + 1..moving.size { clock < moving[i].due() }
 
@@ -225,7 +236,7 @@ fn bring_in_next(edit moving: List<Moving>, gradient: Gradient) -> Group {
       times_moving(moving, bib) + times_among(riders, bib) == times_moving(were, bib)
     }
 
-    tempo = if at == next { copy moving[at].tempo } else { moving[at].tempo_to_arrive_at(clock) }
+    tempo = moving[at].tempo_to_arrive_at(clock)
     held = moving[at].take_those_who_hold(tempo)
     if held.is_empty() { continue }
 

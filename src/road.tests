@@ -90,21 +90,43 @@ fn after_flat_km(field: Field) -> List<(Int, List<Bib>)> {
   ride_kilometer(field, 0, 3_600).map(group => (group.clock, bibs(group)))
 }
 
+const work_km = ride_kilometer([alone(11, 0, task: :work)], 0, 3_600)[0].clock
+
+// A rouleur who is working, and would reach the next mark at `arrival`.
+fn worker_due_at(bib: Bib, arrival: Int, energy: Energy = full_tank) -> Group {
+  alone(bib, arrival - work_km, energy, :work)
+}
+
 test "a gap of two seconds is closed, and one of a millisecond more isn't" {
-  expect after_flat_km([alone(11, 0), alone(21, 2_000)]) == [(easy_km, [11, 21])]
-  expect after_flat_km([alone(11, 0), alone(21, 2_001)])
+  expect after_flat_km([alone(11, 0), worker_due_at(21, easy_km + 2_000)]) == [(easy_km, [11, 21])]
+  expect after_flat_km([alone(11, 0), worker_due_at(21, easy_km + 2_001)])
     == [(easy_km, [11]), (easy_km + 2_001, [21])]
 }
 
 test "closing a gap has to be paid for" {
-  // On a climb, following saves less than the two seconds cost.
-  price = effort.cost(:rouleur, 10, 65, effort.easy_pace(:rouleur, 10) - 2_000)
-  expect price > 0
-
-  closed = ride_kilometer([alone(11, 0), alone(21, 2_000, price)], 10, 3_600)
+  price = effort.cost(:rouleur, 0, 100, work_km - 2_000)
+  closed = ride_kilometer([alone(11, 0), worker_due_at(21, easy_km + 2_000, price)], 0, 3_600)
   expect closed.size == 1 and rider_in(closed, 21).energy == 0
-  left = ride_kilometer([alone(11, 0), alone(21, 2_000, price - 1)], 10, 3_600)
-  expect left.size == 2 and rider_in(left, 21).energy == price - 1
+
+  left = ride_kilometer([alone(11, 0), worker_due_at(21, easy_km + 2_000, price - 1)], 0, 3_600)
+  expect left.size == 2
+  expect rider_in(left, 21).energy == price - 1 - effort.cost(:rouleur, 0, 100, work_km)
+}
+
+test "a group in which nobody works closes no gap, except to its own attacker" {
+  expect after_flat_km([alone(11, 0), alone(21, 1)]) == [(easy_km, [11]), (easy_km + 1, [21])]
+
+  weak_attack = alone(11, 0, effort.cost(:rouleur, 0, 100, easy_km - 1_000), :jump)
+  together = Group { clock: 0, riders: weak_attack.riders + alone(21, 0).riders }
+  expect after_flat_km([together]) == [(easy_km - 1_000, [11, 21])]
+}
+
+test "a worker who is caught on the line has paid for the wind" {
+  caught = alone(11, 0, task: :work)
+  jump_km = ride_kilometer([alone(21, 0, task: :jump)], 0, 3_600)[0].clock
+  after = ride_kilometer([caught, alone(21, work_km - jump_km - 1, task: :jump)], 0, 3_600)
+  expect after.size == 1
+  expect full_tank - rider_in(after, 11).energy == effort.cost(:rouleur, 0, 100, work_km - 1)
 }
 
 test "a rider who bridges a gap alone pays for all of the wind" {
@@ -120,11 +142,6 @@ test "a rider who bridges a gap alone pays for all of the wind" {
 test "a lone rider with an empty tank can't speed up to close a gap" {
   expect after_flat_km([alone(11, 0), alone(21, 2_000, 0, :work)])
     == [(easy_km, [11]), (easy_km + 2_000, [21])]
-}
-
-// A fresh rouleur who is working, and would reach the next mark at `arrival`.
-fn worker_due_at(bib: Bib, arrival: Int) -> Group {
-  alone(bib, arrival - ride_kilometer([alone(bib, 0, task: :work)], 0, 3_600)[0].clock, task: :work)
 }
 
 test "a rider who is passed by a group that closes a gap can follow it, and isn't dropped" {
@@ -257,8 +274,15 @@ fn check_wind(before: Field, group: Group, gradient: Gradient) {
 fn check_price(before: Field, after: Field, gradient: Gradient, bib: Bib) {
   (from, to) = (group_of(before, bib), group_of(after, bib))
   (was, now) = (rider_in(before, bib), rider_in(after, bib))
+
+  // Turns are shared only with those who left the mark together.
+  crew = from.riders.count(mate => {
+    (mate.task is :jump) == (was.task is :jump)
+      and to.riders.any(rider => rider.bib == mate.bib and rider.place is :pulling)
+  })
+
   wind = match now.place {
-    :pulling => [100, 85, 80, 77, 76, 75][to.riders.count(rider => rider.place is :pulling) - 1]
+    :pulling => [100, 85, 80, 77, 76, 75][crew - 1]
     :sheltering => 80
     :following => 65
     :sheltered => 40
@@ -334,11 +358,20 @@ fn plain_kilometer(before: Field, gradient: Gradient, seconds_to_go: Int) -> Fie
     first = packs.find_min_by(pack => pack.clock + pack.tempo.pace) else return after
     clock = packs[first].clock + packs[first].tempo.pace
 
-    // From the back: a pack comes along if it's close enough, or if one behind it is coming.
+    // From the back: a pack comes along if one behind it is coming. Or else it has to be close
+    // enough, and be on time, work its way there or follow its own attackers.
     var riders = List<Rider>(), catchers = List<Rider>()
-    for at, pack in reverse packs {
-      if riders.is_empty() and pack.clock + pack.tempo.pace - clock > 2_000 { continue }
-      tempo = if at == first { pack.tempo } else { Tempo { gradient, pace: clock - pack.clock } }
+    for pack in reverse packs {
+      (late, ms) = (pack.clock + pack.tempo.pace - clock, clock - pack.clock)
+      crew = pack.riders.filter(rider => pack.tempo.crew.has(rider.bib))
+      is_working = late <= 2_000 and not crew.is_empty() and crew.all(rider => {
+        wind = [100, 85, 80, 77, 76, 75][crew.size - 1]
+        effort.cost(rider.style, gradient, wind, ms) <= rider.energy
+      })
+
+      follows_attack = late <= 2_000 and pack.clock == packs[first].clock
+      if riders.is_empty() and not (late == 0 or is_working or follows_attack) { continue }
+      tempo = Tempo { gradient, pace: ms, crew: if is_working { copy pack.tempo.crew } else { [] } }
       held = pack.riders.filter_map(rider => drafting.hold_pace(rider, pack.riders, tempo))
       if riders.is_empty() { catchers = held }
       riders = held + riders
