@@ -54,6 +54,34 @@ test "an attack on a steep descent goes nowhere" {
     .contains("0: Ada (Red) tries to attack, but can't get clear.")
 }
 
+// Six climbers, and a sprinter who can't stay with them for long.
+fn climbers_and_sprinter() -> List<Team> {
+  names: [Str] = ["Ada", "Bea", "Cal", "Dot", "Eve", "Fay"]
+  [team(1, "Red", names.map(name => (name, Style.climber))), team(2, "Blue", [("Gus", :sprinter)])]
+}
+
+test "a spent rider who is told to attack is said to be dropped" {
+  orders = [Order { rider: 11, km: 0, action: :work }, Order { rider: 21, km: 9, action: :attack }]
+  expect story(climbers_and_sprinter(), [(12, 8)], orders).contains("""
+    9: Gus (Blue) tries to attack, but can't get clear.
+    10: Gus (Blue) is dropped from the bunch.
+    """)
+}
+
+test "a leader who can't stay with those who catch them is said to be passed" {
+  attacks = List.filled_by(20, at => Order { rider: 21, km: 20 + at, action: :attack })
+  orders = attacks + [Order { rider: 11, km: 40, action: :work }]
+  told = story(climbers_and_sprinter(), [(40, 0), (12, 8)], orders)
+  expect told.contains("40: Gus (Blue) leads the bunch by 5:55.")
+  expect told.contains("Gus (Blue) is passed by the bunch.")
+}
+
+test "a worker who has been dropped isn't said to set the pace" {
+  told = story(climbers_and_sprinter(), [(25, 8)], [Order { rider: 21, km: 0, action: :work }])
+  expect told.contains("Gus (Blue) is dropped from the bunch.")
+  expect not told.contains("The pace is being set")
+}
+
 expect story([], [(5, 0)], []) == "0: Nobody takes the start."
 
 expect story([team(1, "Red", [("Ada", :climber)])], [(5, 0)], [])
