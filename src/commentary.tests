@@ -1,4 +1,5 @@
 import ./course { Section, Stage }
+import ./effort { full_tank }
 import ./results { StageResult }
 import ./roster { Entrant, Style, Team }
 
@@ -86,3 +87,86 @@ expect story([], [(5, 0)], []) == "0: Nobody takes the start."
 
 expect story([team(1, "Red", [("Ada", :climber)])], [(5, 0)], [])
   .ends_with("5: Ada (Red) wins unopposed.")
+
+// A rider's group at each end of a kilometer, where 0 is the front, and what they did in it.
+type Position = Int where 0 <= it <= 3
+type Doing = follow | work | attack
+data Move { from: Position, to: Position, doing: Doing }
+
+// Each rider is alone in a team, and rider 2 is "R2 (T2)".
+fn bib_of(number: Int) -> Bib { number * 10 + 11 }
+
+fn field_of(moves: [Move], position: fn(Move) -> Int) -> Field {
+  var field = List.filled_by(4, at => Group { clock: at * 10_000, riders: [] })
+  for number, move in moves {
+    field[position(move)].riders.push(Rider {
+      bib: bib_of(number),
+      team: number + 1,
+      style: :rouleur,
+      energy: full_tank,
+      task: if move.doing is :work { :work } else { :follow },
+      place: if move.doing is :follow { :following } else { :pulling },
+    })
+  }
+
+  field.filter(group => not group.riders.is_empty())
+}
+
+// What's said of the kilometer, without the finish.
+fn remarks_on(moves: [Move]) -> List<Text> {
+  marks = [field_of(moves, move => move.from), field_of(moves, move => move.to)]
+  teams = List.filled_by(moves.size, at => team(at + 1, "T{at}", [("R{at}", :rouleur)]))
+  var orders = List<Order>()
+  for number, move in moves {
+    if move.doing is :attack {
+      orders.push(Order { rider: bib_of(number), km: 0, action: :attack })
+    }
+  }
+
+  told = tell(marks, [0], orders, marks[1].flat_map(group => group.bibs()), StartList { teams })
+  told[..told.size - 1].map(remark => remark.text)
+}
+
+test "however riders move, what's said is true, and a change at the front is told" (
+  moves: [Move; 6],
+) {
+  remarks = remarks_on(moves)
+  front = moves.map(move => move.from).min() else panic("no riders")
+  new_front = moves.map(move => move.to).min() else panic("no riders")
+  is_lead_lost = not moves.any(move => move.from == front and move.to == new_front)
+  sizes = List.filled_by(4, at => moves.count(move => move.to == at))
+  for number, move in moves {
+    named_in = remarks.filter(text => text.contains("R{number}"))
+    covered_by = named_in + remarks.filter(text => text.contains(" others"))
+    stayers = moves.filter(mate => mate.from == move.from and mate.doing is not :attack)
+
+    is_clear = move.doing is :attack and stayers.all(mate => move.to < mate.to)
+    if is_clear { expect covered_by.any(is_attack) } else { expect not named_in.any(is_attack) }
+
+    // Whoever loses the lead, other than to an attack from their own group, is told of.
+    if move.from == front and stayers.any(mate => mate.to < move.to) {
+      expect covered_by.any(text => text.contains("dropped from"))
+    }
+
+    if move.from == front and is_lead_lost {
+      expect covered_by.any(text => text.contains("passed by"))
+    }
+
+    if named_in.any(text => text.contains("dropped from")) {
+      expect moves.any(mate => mate.from == move.from and mate.to < move.to)
+    }
+
+    // So is whoever reaches it.
+    if move.from != front and move.to == new_front {
+      expect remarks.any(text => text.ends_with(" by the bunch."))
+        or covered_by.any(text => ["across", "caught", "passed"].any(word => text.contains(word)))
+    }
+
+    // Nobody sets the pace from behind the largest group.
+    is_off_the_back = sizes[..move.to].has(sizes.max() else panic("no groups"))
+    expect remarks.any(text => text.starts_with("The pace") and text.contains("T{number}"))
+      == (move.doing is :work and not is_off_the_back)
+  }
+}
+
+fn is_attack(text: Text) -> Bool { text.ends_with(" attack.") or text.ends_with(" attacks.") }
