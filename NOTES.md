@@ -26,6 +26,8 @@
 ## Other rules that a user would notice
 - Everything but orders is public, and needs no account. Orders stay private after the stage, though
   the commentary shows what came of them. Managers' account names are never shown.
+- The commentary follows the front of the race and the bunch, which is the largest group if it has
+  five riders or more. Drops and catches elsewhere show only in the gaps.
 - A course can't be edited. The organizer cancels the race and lays it out again, and teams have to
   enter again. A race starts within ten years of being laid out.
 - Stages that were missed while the server was down are ridden as soon as it's back, with the orders

@@ -40,6 +40,7 @@ pub fn tell(
     voice.note_team_work(km, after)
     voice.note_drops(km + 1, attackers, before, after)
     voice.note_catches(km + 1, before, after)
+    voice.note_lost_lead(km + 1, before, after)
     if (km + 1) % km_between_gaps == 0 and km + 1 < gradients.size { voice.note_gap(km + 1, after) }
   }
 
@@ -114,8 +115,8 @@ fn Commentator.note_attacks(edit self, km: Int, attackers: [Bib], before: Field,
   (was, now, attacking) = (positions(before), positions(after), Set.of(attackers))
   var clear = List<Bib>(), held = List<Bib>()
   for bib in attackers {
-    is_held = after[now[bib]].riders.any(other => {
-      was[other.bib] == was[bib] and not attacking.has(other.bib)
+    is_held = before[was[bib]].riders.any(other => {
+      now[other.bib] <= now[bib] and not attacking.has(other.bib)
     })
 
     if is_held { held.push(bib) } else { clear.push(bib) }
@@ -125,10 +126,12 @@ fn Commentator.note_attacks(edit self, km: Int, attackers: [Bib], before: Field,
   @report(km, held, "tries", "try", " to attack, but can't get clear")
 }
 
-// Each team's work and each leader's shelter is mentioned once, when it begins.
+// Each team's work and each leader's shelter is mentioned once, when it begins. Those who work
+// behind the largest group set nobody's pace but their own.
 fn Commentator.note_team_work(edit self, km: Int, field: Field) {
   riders = field.flat_map(group => group.riders)
-  @note_turns(km, riders, :work, "The pace is being set by")
+  leading = field[..bunch_in(field) + 1].flat_map(group => group.riders)
+  @note_turns(km, leading, :work, "The pace is being set by")
   @note_turns(km, riders, :chase, "The chase is taken up by")
 
   sheltered = riders.filter_map(rider => {
@@ -155,31 +158,41 @@ fn Commentator.note_drops(edit self, km: Int, attackers: [Bib], before: Field, a
   now = positions(after)
   for at, group in before {
     from = title(before, at) else continue
+
+    // An attack drops nobody but attackers.
     stayed = group.bibs().filter(bib => not attackers.has(bib))
-    best = stayed.map(bib => now[bib]).min() else continue
-    @report(km, stayed.filter(bib => now[bib] > best), "is", "are", " dropped from {from}")
+    kept_on = if stayed.is_empty() { group.bibs() } else { stayed }
+    best = kept_on.map(bib => now[bib]).min() else panic("a group has a rider")
+    @report(km, group.bibs().filter(bib => now[bib] > best), "is", "are", " dropped from {from}")
   }
 }
 
+// Where groups have merged, the largest has caught those ahead, and those behind have come across.
 fn Commentator.note_catches(edit self, km: Int, before: Field, after: Field) {
   was = positions(before)
   for at, group in after {
     joined_group = title(after, at) else continue
-    rearmost = group.riders.map(rider => was[rider.bib]).max() else panic("a group has a rider")
-    caught = group.bibs().filter(bib => was[bib] < rearmost)
-    catchers = group.bibs().filter(bib => was[bib] == rearmost)
-    if catchers.size <= caught.size {
-      @report(km, catchers, "makes", "make", " it across to {joined_group}")
-    } else {
-      by = if catchers.size > 4 and joined_group == "the bunch" {
-        "the bunch"
-      } else {
-        @names(catchers)
-      }
-
-      @report(km, caught, "is", "are", " caught by {by}")
-    }
+    parts =
+      group.bibs().sorted_by(bib => was[bib]).chunks_by(bib => was[bib]).map(part => copy part)
+    main = parts.find_max_by(part => part.size) else panic("a group has a rider")
+    catchers = @catchers(parts[main], joined_group)
+    @report(km, parts[..main].join([]), "is", "are", " caught by {catchers}")
+    @report(km, parts[main + 1..].join([]), "makes", "make", " it across to {joined_group}")
   }
+}
+
+// What to call these riders, who are now in the group that has this title.
+fn Commentator.catchers(self, bibs: [Bib], group_title: Str) -> Text {
+  if bibs.size > 4 and group_title == "the bunch" { "the bunch" } else { @names(bibs) }
+}
+
+// Leaders who can't stay with those who catch them are never seen in the same group.
+fn Commentator.note_lost_lead(edit self, km: Int, before: Field, after: Field) {
+  (were_leading, leading) = (before[0].bibs(), after[0].bibs())
+  if leading.any(bib => were_leading.has(bib)) { return }
+
+  catchers = @catchers(leading, title(after, 0) else panic("the first group has a title"))
+  @report(km, were_leading, "is", "are", " passed by {catchers}")
 }
 
 fn Commentator.note_gap(edit self, km: Int, field: Field) {
