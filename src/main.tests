@@ -307,6 +307,16 @@ fn hilly_stage(number: Int) -> Stage {
   Stage { name: "Day {number}", sections }
 }
 
+test "the most detailed course that's allowed is accepted, even as indented JSON" with scenarios {
+  run_as_written()
+  with_server(() => {
+    stage = Stage { name: "Rough", sections: List.filled(300, Section { km: 1, gradient: -10 }) }
+    race = json.object().put("name", "Week").put("starts_at", "2027-03-01T19:00:00Z")
+    indented = json.pretty(race.put("stages", List.filled(7, stage)).finish())
+    expect log_in("workshop").post("/races", indented).status() == 201
+  })
+}
+
 // These differ from day to day, and from team to team. Everyone rests on the fifth day.
 fn orders_for(team: Int, stage: Int) -> List<Order> {
   if stage == 5 { return [] }
