@@ -7,7 +7,8 @@ import ./course { Name, Section, Week }
 import ./state { database, Race, State }
 
 pub fn add_routes(edit router: http.Router<Text>) {
-  router.write("POST /races", create)
+  // A week can have 2,100 sections, which come to over 200 KB if they're indented.
+  router.with(http.Options { max_body: 1 << 20 }, group => group.write("POST /races", create))
   router.read("GET /races", list)
   router.read("GET /races/:race", show)
   router.write("DELETE /races/:race", cancel)
