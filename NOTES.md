@@ -12,6 +12,10 @@
 - **Should a group close a small gap if nobody in it works?** Here it doesn't, so two such groups can
   stay a second apart. Otherwise someone would have to spend energy on the front without an order.
 - **What earns a bonus?** Here it's 10, 6 and 4 seconds for the first three on each stage.
+- **Should a second helper pay?** Here they add nothing and pay in full, which can cost most of a
+  tank. They could follow until the first helper is spent, or such orders could be refused.
+- **How alike may names be?** Here a name may have invisible characters, so a team can look nameless
+  or just like another, and only the organizer's removing it stops that.
 
 ## Rules that must always hold
 1. My rider is dropped when holding the group's pace would take more energy than they have, and
@@ -41,8 +45,8 @@
   passes on the way may follow it. An attack that would gain two seconds or less is simply followed.
 - Nobody sets a pace of over 80 km/h, except to close such a gap, so an attack on a steep descent fails.
 - A helper doesn't wait for a dropped leader, and follows when they can't pay for sheltering. A rider
-  who is taking turns, or has been told to shelter someone, can't be sheltered. A second helper adds
-  nothing, but still pays, and so does a helper in the kilometer where their leader is dropped.
+  who is taking turns, or has been told to shelter someone, can't be sheltered. A helper still pays in
+  the kilometer where their leader is dropped.
 - Two orders for one rider at the same kilometer are refused. Orders don't carry over to the next stage.
 - Names have 1 to 60 characters. Team names in a race have to differ by more than case.
 - A team gets the lowest free number, and team 3's bibs are 31, 32 and so on.

@@ -14,8 +14,9 @@ Each evening the service rides the stage, and publishes times, gaps and a commen
     stet build
     ORGANIZER_NAME=workshop ORGANIZER_PASSWORD='spokes and sprockets' tmp/main
 
-It listens on 127.0.0.1:8080 (`HOST`, `PORT`) and keeps its data in data/ (`DATA`). This runs a race
-that starts in a minute:
+It listens on 127.0.0.1:8080 (`HOST`, `PORT`) and keeps its data in data/ (`DATA`). The organizer's
+account is made only once for each name, so if it's deleted or its password is lost, start the server
+with a new `ORGANIZER_NAME`. This runs a race that starts in a minute:
 
 ```sh
 api=127.0.0.1:8080
@@ -73,10 +74,11 @@ An order names a rider by their bib, and stands from its `km` until that rider's
 | `attack` | Jumps for a kilometer, then spreads what's left over the rest of the stage. Goes back to following if caught by a group with no attackers | Up to 42, then up to 20 |
 | `shelter` | Feels 80% of the wind so that `leader` feels 40%, while they're in the same group | What the pace demands |
 
-Up to six willing riders, from any teams, share a group's turns, and each one makes it faster. If
-nobody works, it rolls along at an easy pace. Riders who attack from a group at the same kilometer
-go together, and one who then follows gets a free ride. A group that's caught joins its catchers,
-apart from anyone who can't pay for their pace. A sprint goes by style, slope and energy left.
+Up to six willing riders, from any teams, share a group's turns. More of them go faster, and one who
+would slow the others just follows. If nobody works, the group rolls along at an easy pace. Riders
+who attack from a group at the same kilometer go together, and one who then follows gets a free ride.
+A group that's caught joins its catchers, apart from anyone who can't pay for their pace. A sprint
+goes by style, slope and energy left.
 
 ## What's proved, and what's tested
 A proof covers the calls that return. That a stage is ridden to its end without a panic is only
@@ -85,18 +87,19 @@ tested.
 **Proved on the road,** for every kilometer of every stage, as groups split and merge
 (src/fair_road.stet):
 - No rider is lost or doubled, and groups reach each mark in order.
-- Each rider pays exactly what their place costs at the time that they're given. One who takes turns
-  pays the price for some crew of one to six, and that it's their own crew's is only tested.
+- Each rider pays exactly what their place costs at the time that they're given. That a follower has
+  someone to follow, and that those who take turns pay for a crew of the right size, are only tested.
 - A sheltered rider arrives with a helper who paid for it, and who left the last mark in their group.
 - A rider who can afford to follow isn't left behind by anyone who began the kilometer level with
   them or behind them, unless that's an attack from their own group.
 - At the finish, each rider gets one place, with their own group's time and the energy they have left.
-  That the saved result is made from the last mark is only tested.
+  The order of the places, who gets the bonuses, and that the saved result is made from the last mark
+  are only tested.
 
 These take the formula for a kilometer's cost as given. It's proved only that less wind or a slower
 pace never costs more, and that someone in a group can afford the pace that it sets. Which pace that
-is, the two seconds for closing a gap, which task an order gives, and that shelter keeps a leader
-who can't afford to follow in their helper's group, are only tested.
+is, when a gap is closed, which task an order gives, and that shelter keeps a leader who can't
+afford to follow in their helper's group, are only tested.
 
 **Also proved:**
 - Given a group and its pace, a rider is dropped exactly when the cheapest place that's open to them
@@ -129,4 +132,4 @@ are given for a stage that has a result.
 joule and compared with a slow model; a whole week on the service, with each day's orders, tiredness,
 bonuses and standings; sprints and the draw; the commentary; who may use each route; that outsiders
 can't tell what orders were given; crashes and disk faults as a stage starts; and the largest stage
-on the built server, where 300 riders over 300 km take about 0.2 s.
+on the built server, where 300 riders over 300 km take 0.2 to 0.4 s.
