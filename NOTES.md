@@ -1,17 +1,6 @@
 # Notes
 
 ## Open questions
-- **Who is the organizer?** The spec doesn't say. Here it's the workshop's own account, which is set
-  when the server starts. Any customer may sign up and manage a team.
-- **When is "evening"?** The organizer gives the time of the first stage, and the rest follow 24
-  hours apart. So in a week when the clocks change, the local hour changes too.
-- **What does being caught cost?** The road is worked out a kilometer at a time. A rider who is
-  caught, and so gains over two seconds, pays as a follower for that whole kilometer, though they
-  began it in the wind. Read strictly, "shelter helps only riders in the same group" would have them
-  pay for the part before the catch.
-- **Should a group close a small gap if nobody in it works?** Here it doesn't, so two such groups can
-  stay a second apart. Otherwise someone would have to spend energy on the front without an order.
-- **What earns a bonus?** Here it's 10, 6 and 4 seconds for the first three on each stage.
 - **Should a second helper pay?** Here they add nothing and pay in full, which can cost most of a
   tank. They could follow until the first helper is spent, or such orders could be refused.
 - **How alike may names be?** Here a name may have invisible characters, so a team can look nameless
@@ -24,10 +13,16 @@
 3. Overall times are exactly the sum of stage times in whole seconds, less any bonuses.
 4. Tiredness carries into the next stage, and a harder day never leaves a rider fresher.
 5. Nobody else can read or write my orders, and nobody can give orders once a stage has started.
-6. Each stage is ridden once, in order, and never early. Every rider gets a time, and a result never
-   changes.
+6. Each stage is ridden once, in order, and never early. Every rider gets a time, and saved results
+   and commentaries never change.
+7. Only a stage's first three finishers get a bonus.
 
 ## Other rules that a user would notice
+- The organizer is the workshop's account, which is set when the server starts. Any customer may
+  sign up and manage a team.
+- The organizer gives the time of the first stage, and stages are exactly 24 hours apart. So in a
+  week when the clocks change, the local hour changes too.
+- Bonuses are 10, 6 and 4 seconds.
 - Everything but orders is public, and needs no account. Orders stay private after the stage, though
   the commentary shows what came of them. Managers' account names are never shown.
 - The commentary follows the front of the race and the bunch, which is the largest group if it has
@@ -43,6 +38,9 @@
 - A group that would reach a kilometer mark within two seconds of another closes the gap if those who
   are taking turns can all pay for the faster pace, even past their order's usual cost. Anyone that it
   passes on the way may follow it. An attack that would gain two seconds or less is simply followed.
+- A group in which nobody works closes no gap, except to its own attackers. So two such groups can
+  stay a second apart.
+- A caught rider who gains over two seconds pays as a follower for that whole kilometer.
 - Nobody sets a pace of over 80 km/h, except to close such a gap, so an attack on a steep descent fails.
 - A helper doesn't wait for a dropped leader, and follows when they can't pay for sheltering. A rider
   who is taking turns, or has been told to shelter someone, can't be sheltered. A helper still pays in
