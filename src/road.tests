@@ -75,6 +75,63 @@ test "a helper gives no shelter to a leader who is up the road" {
   }
 }
 
+// Blue's six rouleurs work all day, and `helpers` shelter Red's sprinter, who is 11. The riders
+// line up with the highest bib first, so that a tie can't go to the lower bib by luck.
+fn sheltered_finish(km: Int, helpers: [Bib]) -> Field {
+  riders = [26, 25, 24, 23, 22, 21, 14, 13, 12, 11].map(bib => {
+    style: Style = if bib == 11 { :sprinter } else { :rouleur }
+    Rider { bib, team: bib / 10, style, energy: full_tank }
+  })
+
+  shelter = helpers.map(rider => Order { rider, km: 0, action: :shelter, leader: 11 })
+  ride_stage(stage_of([(km, 0)]), riders, tell([21, 22, 23, 24, 25, 26], 0, :work) + shelter)[km]
+}
+
+fn kilojoules(field: Field, riders: [Bib]) -> List<Int> {
+  riders.map(bib => rider_in(field, bib).energy / 1_000)
+}
+
+test "two helpers share the job, and both last the day" {
+  finish = sheltered_finish(150, [12, 13])
+  expect finish.map(group => (group.seconds(), group.riders.size)) == [(11_447, 10)]
+  expect kilojoules(finish, [11, 12, 13, 14]) == [1_000, 109, 108, 568]
+}
+
+test "the helper with more energy shelters, and a tie goes to the lower bib" {
+  expect kilojoules(sheltered_finish(1, [12, 13]), [12, 13]) == [989, 996]
+  expect kilojoules(sheltered_finish(3, [12, 13]), [12, 13]) == [976, 983]
+}
+
+test "a lone helper does the whole job" {
+  expect kilojoules(sheltered_finish(100, [12]), [11, 12, 13]) == [993, 4, 673]
+}
+
+// On a hard climb, 11 is dropped along with one helper, 13. The other, 12, stays with the pace.
+fn split_helpers(energy_ahead: Energy, energy_behind: Energy) -> Field {
+  riders: List<Rider> = [
+    Rider { bib: 11, team: 1, style: :sprinter, energy: 1_000 },
+    Rider { bib: 12, team: 1, style: :climber, energy: energy_ahead, task: :shelter(11) },
+    Rider { bib: 13, team: 1, style: :sprinter, energy: energy_behind, task: :shelter(11) },
+    Rider { bib: 21, team: 2, style: :climber, energy: full_tank, task: :work },
+  ]
+
+  before: Field = [Group { clock: 0, riders }]
+  after = ride_kilometer(before, 8, 3_600)
+  expect after.map(bibs) == [[12, 21], [11, 13]]
+  check_kilometer(before, after, 8)
+  after
+}
+
+test "only the fresher helper pays, even if the group splits between them" {
+  fresher_ahead = split_helpers(40_000, 39_999)
+  expect [11, 12, 13].map(bib => rider_in(fresher_ahead, bib).place)
+    == [:following, :sheltering, :following]
+
+  fresher_behind = split_helpers(40_000, 40_001)
+  expect [11, 12, 13].map(bib => rider_in(fresher_behind, bib).place)
+    == [:sheltered, :following, :sheltering]
+}
+
 test "a stage with no starters is empty" {
   expect ride_stage(stage_of([(2, 0)]), [], []).all(field => field.is_empty())
 }
