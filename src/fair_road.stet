@@ -71,6 +71,24 @@ spec fn has_helper(riders: [Rider], leader: Bib) -> Bool {
   }
 }
 
+// In the whole field, no two riders paid to shelter the same leader.
+pub spec fn has_no_second_helper(field: Field) -> Bool {
+  opaque
+  every group in field {
+    every helper in group.riders {
+      if helper.place is :sheltering { is_only_helper(helper, field) }
+    }
+  }
+}
+
+spec fn is_only_helper(helper: Rider, field: Field) -> Bool {
+  every group in field {
+    every other in group.riders {
+      if other.place is :sheltering and other.task == helper.task { other.bib == helper.bib }
+    }
+  }
+}
+
 // Where a rider leaves a mark, with the lowest in front. An attacker leaves just before their
 // group.
 spec fn rank_of(rider: Rider, clock: Int) -> Int {

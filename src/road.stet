@@ -31,6 +31,8 @@ pub fn ride_stage(stage: Stage, starters: [Rider], orders: [Order]) -> List<Fiel
     is_fair_kilometer(with_orders(result[km], orders, km), result[km + 1], gradient)
   }
 
+  claim every km in 1..result.size { has_no_second_helper(result[km]) }
+
   gradients = stage.gradients()
   var ms_to_go = gradients.sum(gradient => usual_pace(gradient))
   start: Field = if starters.is_empty() { [] } else { [Group { clock: 0, riders: copy starters }] }
@@ -173,6 +175,7 @@ fn add_movers(
 fn ride_kilometer(field: Field, gradient: Gradient, seconds_to_go: Int) -> Field {
   proved require is_in_order(field)
   claim is_fair_kilometer(field, result, gradient) and is_in_order(result)
+  claim has_no_second_helper(result)
 
   var moving = set_off(field, gradient, seconds_to_go), arrived = List<Group>()
   while not moving.is_empty() {

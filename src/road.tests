@@ -300,6 +300,33 @@ test "the same holds when groups are only seconds apart" (
   expect after == plain_kilometer(before, gradient, 3_600)
 }
 
+type Climb = Int where 0 <= it <= 8
+type Reserve = Int where 0 <= it <= 15
+type Leader = Int where 0 <= it <= 1
+
+// Nor does it often have several tired helpers for one leader. Here riders 0 and 1 are the leaders,
+// and a fresh rider sets a pace that splits them from some of their helpers.
+test "the same holds when tired helpers share two leaders" (
+  leaders: [(Style, Reserve); 2],
+  helpers: [(Style, Reserve, Leader); 8],
+  gradient: Climb,
+) {
+  tired = leaders.map(((style, reserve)) => (style, reserve * 500, Task.follow))
+    + helpers.map(((style, reserve, leader)) => (style, reserve * 5_000, Task.shelter(leader)))
+
+  var riders: List<Rider> = [
+    Rider { bib: 10, team: 1, style: :climber, energy: full_tank, task: :work },
+  ]
+  for bib, (style, energy, task) in reverse tired {
+    riders.push(Rider { bib, team: 0, style, energy, task })
+  }
+
+  before: Field = [Group { clock: 0, riders }]
+  after = ride_kilometer(before, gradient, 3_600)
+  check_kilometer(before, after, gradient)
+  expect after == plain_kilometer(before, gradient, 3_600)
+}
+
 // This judges a kilometer from outside, by the times and the energy at its two ends.
 fn check_kilometer(before: Field, after: Field, gradient: Gradient) {
   everyone = before.flat_map(group => bibs(group)).sorted()
@@ -360,6 +387,10 @@ fn check_shelter(before: Field, after: Field, bib: Bib) {
     .any(helper => { helper.task == :shelter(bib) and helper.place is :sheltering })
 
   expect (rider_in(after, bib).place is :sheltered) == has_helper
+
+  // Wherever they end the kilometer, at most one rider has paid.
+  helpers = after.flat_map(group => group.riders).filter(rider => rider.task == :shelter(bib))
+  expect helpers.count(helper => helper.place is :sheltering) <= 1
 }
 
 // Anyone who started level or behind and arrived first went at a pace that this rider couldn't
