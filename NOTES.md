@@ -1,8 +1,6 @@
 # Notes
 
 ## Open questions
-- **Should a second helper pay?** Here they add nothing and pay in full, which can cost most of a
-  tank. They could follow until the first helper is spent, or such orders could be refused.
 - **How alike may names be?** Here a name may have invisible characters, so a team can look nameless
   or just like another, and only the organizer's removing it stops that.
 
@@ -16,6 +14,8 @@
 6. Each stage is ridden once, in order, and never early. Every rider gets a time, and saved results
    and commentaries never change.
 7. Only a stage's first three finishers get a bonus.
+8. In any kilometer, at most one rider pays to shelter a given leader, and they began it in that
+   leader's group.
 
 ## Other rules that a user would notice
 - The organizer is the workshop's account, which is set when the server starts. Any customer may
@@ -45,6 +45,8 @@
 - A helper doesn't wait for a dropped leader, and follows when they can't pay for sheltering. A rider
   who is taking turns, or has been told to shelter someone, can't be sheltered. A helper still pays in
   the kilometer where their leader is dropped.
+- One helper has the job for a whole kilometer, even if the group splits between helpers. So if the
+  freshest stays with the pace and the leader is dropped, another takes over only at the next mark.
 - Two orders for one rider at the same kilometer are refused. Orders don't carry over to the next stage.
 - Names have 1 to 60 characters. Team names in a race have to differ by more than case.
 - A team gets the lowest free number, and team 3's bibs are 31, 32 and so on.

@@ -74,6 +74,9 @@ An order names a rider by their bib, and stands from its `km` until that rider's
 | `attack` | Jumps for a kilometer, then spreads what's left over the rest of the stage. Goes back to following if caught by a group with no attackers | Up to 42, then up to 20 |
 | `shelter` | Feels 80% of the wind so that `leader` feels 40%, while they're in the same group | What the pace demands |
 
+Helpers share the job. In each kilometer, of those who could shelter a leader, only the one with the
+most energy left does, with ties to the lower bib. The others pay as followers, and their orders stand.
+
 Up to six willing riders, from any teams, share a group's turns. More of them go faster, and one who
 would slow the others just follows. If nobody works, the group rolls along at an easy pace. Riders
 who attack from a group at the same kilometer go together, and one who then follows gets a free ride.
@@ -90,6 +93,9 @@ tested.
 - Each rider pays exactly what their place costs at the time that they're given. That a follower has
   someone to follow, and that those who take turns pay for a crew of the right size, are only tested.
 - A sheltered rider arrives with a helper who paid for it, and who left the last mark in their group.
+- At most one rider pays to shelter a given leader, and they began the kilometer in that leader's
+  group. The first half is checked on every kilometer, which is ridden again if a split left two
+  helpers paying. That the fresher of those two keeps the job is only tested.
 - A rider who can afford to follow isn't left behind by anyone who began the kilometer level with
   them or behind them, unless that's an attack from their own group.
 - At the finish, each rider gets one place, with their own group's time and the energy they have left.
@@ -104,7 +110,8 @@ afford to follow in their helper's group, are only tested.
 **Also proved:**
 - Given a group and its pace, a rider is dropped exactly when the cheapest place that's open to them
   costs more than they have. They take turns, shelter or are sheltered exactly when the crew or the
-  orders call for it and whoever does the work can pay.
+  orders call for it and whoever does the work can pay. Of the helpers there who could shelter a
+  leader, the one who does has the most energy, and then the lowest bib.
 - The standings that are worked out from a list of stage results have everyone who finished the last
   one, in order of time, and each time is exactly the sum of stage times less bonuses. Fetching the
   results, breaking ties and sending the standings are only tested.

@@ -26,7 +26,8 @@ pub fn wind_in_turns(crew: CrewSize) -> Wind { 70 + 30 / crew }
 pub type Crew = List<Bib> where it.size <= max_crew
 
 // How a group rides one kilometer. `crew` is those who set the pace, if anyone agreed to.
-pub data Tempo { gradient: Gradient, pace: Pace, crew: Crew = [] }
+// `relieved` is helpers whose job has gone to someone else for this kilometer.
+pub data Tempo { gradient: Gradient, pace: Pace, crew: Crew = [], relieved: List<Bib> = [] }
 
 pub fn Tempo.cost(self, rider: Rider, place: Place) -> Int {
   wind: Wind = match place {
@@ -40,12 +41,22 @@ pub fn Tempo.cost(self, rider: Rider, place: Place) -> Int {
 }
 
 // A leader who is taking turns, or has been told to shelter someone else, can't be sheltered.
-fn shelters(helper: Rider, leader: Rider, tempo: Tempo) -> Bool {
+fn can_shelter(helper: Rider, leader: Rider, tempo: Tempo) -> Bool {
   helper.task == :shelter(leader.bib)
     and leader.task is not :shelter(_)
     and not tempo.crew.has(leader.bib)
     and not tempo.crew.has(helper.bib)
+    and not tempo.relieved.has(helper.bib)
     and tempo.cost(helper, :sheltering) <= helper.energy
+}
+
+// Helpers share the job. It goes to the one with the most energy left, and then to the lower bib.
+pub fn helper_rank(helper: Rider) -> (Int, Bib) { (-helper.energy, helper.bib) }
+
+fn shelters(helper: Rider, leader: Rider, group: [Rider], tempo: Tempo) -> Bool {
+  can_shelter(helper, leader, tempo) and not group.any(other => {
+    can_shelter(other, leader, tempo) and helper_rank(other) < helper_rank(helper)
+  })
 }
 
 // What a kilometer at this pace takes from a rider who feels this much of the wind.
@@ -69,9 +80,10 @@ pub spec fn wind_at(place: Place, crew: Int) -> Wind {
 }
 
 // The helper has been told to shelter this leader and can pay for it, and both are free for it.
-pub spec fn is_helping(helper: Rider, leader: Rider, tempo: Tempo) -> Bool {
+pub spec fn can_help(helper: Rider, leader: Rider, tempo: Tempo) -> Bool {
   is_leader_free = leader.task is not :shelter(_) and every bib in tempo.crew { bib != leader.bib }
-  is_helper_free = every bib in tempo.crew { bib != helper.bib }
+  is_helper_free = not tempo.relieved.has(helper.bib)
+    and every bib in tempo.crew { bib != helper.bib }
   helper.task is :shelter(named)
     and named == leader.bib
     and is_leader_free
@@ -79,10 +91,19 @@ pub spec fn is_helping(helper: Rider, leader: Rider, tempo: Tempo) -> Bool {
     and price(helper, tempo.gradient, 80, tempo.pace) <= helper.energy
 }
 
+// Of those in the group who can help, nobody has more energy, or as much and a lower bib.
+pub spec fn is_helping(helper: Rider, leader: Rider, group: [Rider], tempo: Tempo) -> Bool {
+  can_help(helper, leader, tempo) and every other in group {
+    if can_help(other, leader, tempo) {
+      other.energy < helper.energy or (other.energy == helper.energy and other.bib >= helper.bib)
+    }
+  }
+}
+
 // Returns the rider as they are at the end of the kilometer, or none if they're dropped.
 pub fn hold_pace(rider: Rider, group: [Rider], tempo: Tempo) -> Rider? {
   // They're dropped exactly when the cheapest place that's open to them costs more than they have.
-  spec has_help = any helper in group { is_helping(helper, rider, tempo) }
+  spec has_help = any helper in group { can_help(helper, rider, tempo) }
   claim (result is none)
     == (price(rider, tempo.gradient, if has_help { 40 } else { 65 }, tempo.pace) > rider.energy)
 
@@ -98,7 +119,8 @@ pub fn hold_pace(rider: Rider, group: [Rider], tempo: Tempo) -> Rider? {
     and price(rider, tempo.gradient, wind_at(:pulling, tempo.crew.size), tempo.pace) <= rider.energy
   claim if result is some(after) {
     (after.place is :pulling) == takes_turns
-      and (after.place is :sheltering) == (any leader in group { is_helping(rider, leader, tempo) })
+      and (after.place is :sheltering)
+        == (any leader in group { is_helping(rider, leader, group, tempo) })
       and (after.place is :sheltered) == has_help
   }
 
@@ -111,19 +133,35 @@ pub fn hold_pace(rider: Rider, group: [Rider], tempo: Tempo) -> Rider? {
     }
   }
 
-  is_sheltered = group.any(helper => shelters(helper, rider, tempo))
+  // The job always goes to someone, if anyone can do it.
+  claim if result is some(after) and after.place is :sheltered {
+    any helper in group { is_helping(helper, rider, group, tempo) }
+  }
+
+  proof someone_takes_the_job(rider, group, tempo)
+  is_sheltered = group.any(helper => can_shelter(helper, rider, tempo))
   cheapest: Place = if is_sheltered { :sheltered } else { :following }
   if tempo.cost(rider, cheapest) > rider.energy { return none }
 
   place: Place = if tempo.crew.has(rider.bib) and tempo.cost(rider, :pulling) <= rider.energy {
     :pulling
-  } else if group.any(leader => shelters(rider, leader, tempo)) {
+  } else if group.any(leader => shelters(rider, leader, group, tempo)) {
     :sheltering
   } else {
     cheapest
   }
 
   Rider { ..rider, energy: rider.energy - tempo.cost(rider, place), place }
+}
+
+proof fn someone_takes_the_job(leader: Rider, group: [Rider], tempo: Tempo) {
+  claim if any helper in group { can_help(helper, leader, tempo) } {
+    any helper in group { is_helping(helper, leader, group, tempo) }
+  }
+
+  if not group.is_empty() {
+    someone_takes_the_job(leader, group[..group.size - 1], tempo)
+  }
 }
 
 // A rider who could hold the pace with no team around them is never dropped, whatever their orders

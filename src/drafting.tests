@@ -45,3 +45,16 @@ test "a leader who takes turns isn't sheltered" {
   expect hold_pace(pair[0], pair, tempo)?.place == :pulling
   expect hold_pace(pair[1], pair, tempo)?.place == :following
 }
+
+test "a fresher helper who can't pay for shelter leaves the job to one who can" {
+  weak = Rider { ..helper_with(0), bib: 13, style: :climber }
+  group = [
+    leader_with(0),
+    helper_with(fast.cost(helper_with(0), :sheltering)),
+    Rider { ..weak, energy: fast.cost(weak, :sheltering) - 1 },
+  ]
+
+  expect group[2].energy > group[1].energy
+  expect group.filter_map(rider => hold_pace(rider, group, fast)?.place)
+    == [:sheltered, :sheltering, :following]
+}

@@ -177,6 +177,34 @@ fn ride_kilometer(field: Field, gradient: Gradient, seconds_to_go: Int) -> Field
   claim is_fair_kilometer(field, result, gradient) and is_in_order(result)
   claim has_no_second_helper(result)
 
+  // A group picks one helper for each leader, but a leader who is dropped may find another among
+  // those who are dropped with them. Which of the two has the job is only known afterwards, so the
+  // kilometer is then ridden again.
+  var relieved = List<Bib>()
+  loop {
+    arrived = bring_in_all(field, gradient, seconds_to_go, relieved)
+    helpers = arrived.flat_map(group => group.riders.filter(rider => rider.place is :sheltering))
+    by_task = Map.of(helpers, helper => (helper.task, helper.bib))
+    if helpers.all(helper => by_task.get(helper.task) == helper.bib) { return arrived }
+
+    relieved.extend(spare_helpers(field, Set.of(helpers.map(helper => helper.bib))))
+  }
+}
+
+// Of those who `paid` to shelter a leader, one keeps the job. Returns that leader's other helpers.
+fn spare_helpers(field: Field, paid: Set<Bib>) -> List<Bib> {
+  riders = field.flat_map(group => group.riders)
+  payers = riders.filter(rider => paid.has(rider.bib)).sorted_by(drafting.helper_rank)
+  riders.filter_map(rider => {
+    chosen = try payers.first_where(payer => payer.task == rider.task)
+    if chosen.bib == rider.bib { none } else { rider.bib }
+  })
+}
+
+fn bring_in_all(field: Field, gradient: Gradient, seconds_to_go: Int, relieved: [Bib]) -> Field {
+  proved require is_in_order(field)
+  claim is_fair_kilometer(field, result, gradient) and is_in_order(result)
+
   var moving = set_off(field, gradient, seconds_to_go), arrived = List<Group>()
   while not moving.is_empty() {
     // Each rider is still moving or has arrived, and every arrival so far was fair.
@@ -195,7 +223,7 @@ fn ride_kilometer(field: Field, gradient: Gradient, seconds_to_go: Int) -> Field
     }
 
     spec were_moving = moving
-    group = bring_in_next(edit moving, gradient)
+    group = bring_in_next(edit moving, gradient, relieved)
     proof arrival_is_fair(field, were_moving, moving, arrived, group, gradient)
     arrived.push(group)
   }
@@ -206,7 +234,7 @@ fn ride_kilometer(field: Field, gradient: Gradient, seconds_to_go: Int) -> Field
 // Brings the next group to the mark, with those who close a small gap to it, and everyone that any
 // of them catches. Each has to pay for reaching the mark at that time. Those who can't stay in
 // `moving`, and set a pace among themselves.
-fn bring_in_next(edit moving: List<Moving>, gradient: Gradient) -> Group {
+fn bring_in_next(edit moving: List<Moving>, gradient: Gradient, relieved: [Bib]) -> Group {
   proved require is_under_way(moving, gradient)
   claim is_under_way(moving, gradient) and every each in moving { result.clock < each.due() }
   claim any each in old moving { each.due() == result.clock }
@@ -239,7 +267,7 @@ fn bring_in_next(edit moving: List<Moving>, gradient: Gradient) -> Group {
       times_moving(moving, bib) + times_among(riders, bib) == times_moving(were, bib)
     }
 
-    tempo = moving[at].tempo_to_arrive_at(clock)
+    tempo = Tempo { ..moving[at].tempo_to_arrive_at(clock), relieved: copy relieved }
     held = moving[at].take_those_who_hold(tempo)
     if held.is_empty() { continue }
 

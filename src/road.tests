@@ -433,9 +433,35 @@ fn packs_of(
   packs
 }
 
-// A slow model of who arrives when, from README.md and NOTES.md. It keeps nothing between arrivals
-// but a list of who is still on the road.
+// A slow model of a kilometer, from README.md and NOTES.md. It first lets every helper shelter who
+// can. Wherever several do, only the one with the most energy is left with the job.
 fn plain_kilometer(before: Field, gradient: Gradient, seconds_to_go: Int) -> Field {
+  riders = before.flat_map(group => group.riders)
+  var idle = Set<Bib>()
+  loop {
+    after = plain_arrivals(before, gradient, seconds_to_go, idle)
+    able = riders.filter(rider => rider_in(after, rider.bib).place is :sheltering)
+    best = able.filter(helper => able.all(other => {
+      other.task != helper.task
+        or other.energy < helper.energy
+        or (other.energy == helper.energy and other.bib >= helper.bib)
+    }))
+
+    if best.size == able.size { return after }
+    for rider in riders {
+      if best.any(helper => helper.task == rider.task and helper != rider) { idle.add(rider.bib) }
+    }
+  }
+}
+
+// Whom a rider's place depends on, if no helper gives way to another.
+fn company_of(rider: Rider, pack: Pack, idle: Set<Bib>) -> List<Rider> {
+  if idle.has(rider.bib) { return [rider] }
+  pack.riders.filter(mate => mate == rider or (mate.task != rider.task and not idle.has(mate.bib)))
+}
+
+// Who arrives when. It keeps nothing between arrivals but a list of who is still on the road.
+fn plain_arrivals(before: Field, gradient: Gradient, seconds_to_go: Int, idle: Set<Bib>) -> Field {
   all = before.flat_map(group => group.riders.map(rider => {
     Leaver { rider, order: (group.clock, rider.task is not :jump) }
   }))
@@ -460,7 +486,10 @@ fn plain_kilometer(before: Field, gradient: Gradient, seconds_to_go: Int) -> Fie
       follows_attack = late <= 2_000 and pack.clock == packs[first].clock
       if riders.is_empty() and not (late == 0 or is_working or follows_attack) { continue }
       tempo = Tempo { gradient, pace: ms, crew: if is_working { copy pack.tempo.crew } else { [] } }
-      held = pack.riders.filter_map(rider => drafting.hold_pace(rider, pack.riders, tempo))
+      held = pack.riders.filter_map(rider => {
+        drafting.hold_pace(rider, company_of(rider, pack, idle), tempo)
+      })
+
       if riders.is_empty() { catchers = held }
       riders = held + riders
     }

@@ -57,7 +57,7 @@ spec fn has_set_off(moving: [Moving], field: Field, gradient: Gradient) -> Bool 
 
 spec fn gives_shelter(helper: Rider, bib: Bib, riders: [Rider], tempo: Tempo) -> Bool {
   any leader in riders {
-    leader.bib == bib and drafting.is_helping(helper, leader, tempo)
+    leader.bib == bib and drafting.is_helping(helper, leader, riders, tempo)
   }
 }
 
