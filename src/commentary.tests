@@ -83,6 +83,29 @@ test "a worker who has been dropped isn't said to set the pace" {
   expect not told.contains("The pace is being set")
 }
 
+test "one rider's lead over another is given every 20 km" {
+  teams = [team(1, "Red", [("Ada", :rouleur)]), team(2, "Blue", [("Fay", :rouleur)])]
+  expect story(teams, [(50, 0)], [Order { rider: 11, km: 0, action: :attack }]).contains("""
+    20: Ada (Red) leads by 4:31.
+    40: Ada (Red) leads by 9:10.
+    """)
+  expect not story(teams, [(50, 0)], []).contains("lead")
+}
+
+test "the bunch's lead is given when it's in front" {
+  names: [Str] = ["Bea", "Cal", "Dot", "Eve", "Fay", "Gus"]
+  teams = [
+    team(1, "Red", [("Ada", :rouleur)]),
+    team(2, "Blue", names.map(name => (name, Style.rouleur))),
+  ]
+
+  orders = teams[1].bibs().map(rider => Order { rider, km: 0, action: :attack })
+  expect story(teams, [(50, 0)], orders).contains("""
+    20: The bunch leads Ada (Red) by 6:49.
+    40: The bunch leads Ada (Red) by 13:54.
+    """)
+}
+
 expect story([], [(5, 0)], []) == "0: Nobody takes the start."
 
 expect story([team(1, "Red", [("Ada", :climber)])], [(5, 0)], [])
