@@ -119,6 +119,12 @@ data Move { from: Position, to: Position, doing: Doing }
 // Each rider is alone in a team, and rider 2 is "R2 (T2)".
 fn bib_of(number: Int) -> Bib { number * 10 + 11 }
 
+fn start_list_of(moves: [Move]) -> StartList {
+  StartList {
+    teams: List.filled_by(moves.size, at => team(at + 1, "T{at}", [("R{at}", :rouleur)])),
+  }
+}
+
 fn field_of(moves: [Move], position: fn(Move) -> Int) -> Field {
   var field = List.filled_by(4, at => Group { clock: at * 10_000, riders: [] })
   for number, move in moves {
@@ -138,7 +144,6 @@ fn field_of(moves: [Move], position: fn(Move) -> Int) -> Field {
 // What's said of the kilometer, without the finish.
 fn remarks_on(moves: [Move]) -> List<Text> {
   marks = [field_of(moves, move => move.from), field_of(moves, move => move.to)]
-  teams = List.filled_by(moves.size, at => team(at + 1, "T{at}", [("R{at}", :rouleur)]))
   var orders = List<Order>()
   for number, move in moves {
     if move.doing is :attack {
@@ -146,7 +151,7 @@ fn remarks_on(moves: [Move]) -> List<Text> {
     }
   }
 
-  told = tell(marks, [0], orders, marks[1].flat_map(group => group.bibs()), StartList { teams })
+  told = tell(marks, [0], orders, marks[1].flat_map(group => group.bibs()), start_list_of(moves))
   told[..told.size - 1].map(remark => remark.text)
 }
 
@@ -193,3 +198,35 @@ test "however riders move, what's said is true, and a change at the front is tol
 }
 
 fn is_attack(text: Text) -> Bool { text.ends_with(" attack.") or text.ends_with(" attacks.") }
+
+type GroupSize = Int where 1 <= it <= 7
+type Groups = List<GroupSize> where 1 <= it.size <= 4
+type Gap = Int where 0 <= it < 1_000
+
+test "whatever the groups, the lead is given at every 20th km before the finish" (
+  sizes: Groups,
+  seconds_apart: Gap,
+) {
+  moves = List
+    .filled_by(sizes.size, at => {
+      List.filled(sizes[at], Move { from: at, to: at, doing: :follow })
+    })
+    .join([])
+
+  var field = field_of(moves, move => move.to)
+  for at in 0..field.size { field[at].clock = at * (seconds_apart * 1_000 + 1) }
+  placings = field.flat_map(group => group.bibs())
+  told = tell(List.filled(61, field), List.filled(60, 0), [], placings, start_list_of(moves))
+
+  // Nobody changes groups, so there's nothing else to say between the start and the finish.
+  leads = told[1..told.size - 1]
+  expect leads.map(remark => remark.km) == if sizes.size > 1 { [20, 40] } else { [] }
+  for remark in leads {
+    is_bunch_in_front = sizes[0] >= 5 and sizes.max() == sizes[0]
+    opening = if is_bunch_in_front { "The bunch leads R{sizes[0]} (" } else { "R0 (" }
+    expect remark.text.starts_with(opening)
+    expect remark.text.contains(" by {seconds_apart / 60}:{(seconds_apart % 60).zero_pad(2)}")
+    expect remark.text.contains("the bunch")
+      == (not is_bunch_in_front and sizes.any(size => size >= 5))
+  }
+}
