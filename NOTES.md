@@ -27,6 +27,8 @@
   the commentary shows what came of them. Managers' account names are never shown.
 - The commentary follows the front of the race and the bunch, which is the largest group if it has
   five riders or more. Drops and catches elsewhere show only in the gaps.
+- At every 20th km before the finish, the commentary gives the front group's lead over the next, if
+  there's more than one group. A lead of under a second can be given as 0:00.
 - A course can't be edited. The organizer cancels the race and lays it out again, and teams have to
   enter again. A race starts within ten years of being laid out.
 - Stages that were missed while the server was down are ridden as soon as it's back, with the orders

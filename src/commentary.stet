@@ -196,9 +196,12 @@ fn Commentator.note_lost_lead(edit self, km: Int, before: Field, after: Field) {
 }
 
 fn Commentator.note_gap(edit self, km: Int, field: Field) {
-  bunch = bunch_in(field)
-  if bunch == 0 { return }
+  if field.size == 1 { return }
+  if title(field, 0) == "the bunch" {
+    return @say(km, "The bunch leads {@names(field[1].bibs())} by {gap_to(field, 1)}.")
+  }
 
+  bunch = bunch_in(field)
   var gaps = " by {gap_to(field, 1)}"
   if title(field, bunch) == "the bunch" {
     gaps = if bunch == 1 {
