@@ -560,6 +560,26 @@ test "an old session needs the password to delete the account" with scenarios {
   })
 }
 
+test "the organizer can't delete the workshop's account" with scenarios {
+  with_server(() => {
+    organizer = log_in("workshop")
+    for pause in [0s, day] {  // A new session needs no password, and an old one does.
+      wait(pause)
+      for body in ["", `{"password":"workshop password"}`, `{"password":"a wrong one"}`] {
+        refused = organizer.call("DELETE", "/me", body)
+        expect refused.status() == 409 and refused.text_at("error") == "is_organizer"
+      }
+    }
+
+    expect organizer.post("/races", tour.replace("03-01", "04-01")).status() == 201
+    expect anonymous().post("/join", "name=workshop&password=a+new+password", :form).status() == 409
+
+    kill()
+    start([])
+    expect log_in("workshop").post("/races", tour.replace("03-01", "04-01")).status() == 201
+  })
+}
+
 // The next tests find each route by themselves.
 fn set_up_customer(name: Str) -> Customer {
   (manager, spare, organizer) = (sign_up(name), log_in(name), log_in("workshop"))
