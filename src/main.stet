@@ -22,6 +22,10 @@ import ./teams
 // Saved orders can only be read through access.stet.
 claim never uses private_rows.read_as except [access.own_plan, access.closed_orders]
 
+// An organizer's account is made only once, so nothing may remove it.
+claim before members.delete_account(_, caller, _, _, _) { caller.role < organizer_role }
+claim never uses members.remove_account except [accounts.leave]
+
 fn add_routes(edit router: http.Router<Text>) {
   accounts.add_routes(edit router)
   races.add_routes(edit router)
