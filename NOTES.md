@@ -19,7 +19,8 @@
 
 ## Other rules that a user would notice
 - The organizer is the workshop's account, which is set when the server starts. Any customer may
-  sign up and manage a team.
+  sign up and manage a team. An account that was made under an earlier `ORGANIZER_NAME` is still an
+  organizer's, so it can't be deleted either.
 - The organizer gives the time of the first stage, and stages are exactly 24 hours apart. So in a
   week when the clocks change, the local hour changes too.
 - Bonuses are 10, 6 and 4 seconds.

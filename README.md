@@ -15,8 +15,8 @@ Each evening the service rides the stage, and publishes times, gaps and a commen
     ORGANIZER_NAME=workshop ORGANIZER_PASSWORD='spokes and sprockets' tmp/main
 
 It listens on 127.0.0.1:8080 (`HOST`, `PORT`) and keeps its data in data/ (`DATA`). The organizer's
-account is made only once for each name, so if it's deleted or its password is lost, start the server
-with a new `ORGANIZER_NAME`. This runs a race that starts in a minute:
+account is made only once for each name, so if its password is lost, start the server with a new
+`ORGANIZER_NAME`. This runs a race that starts in a minute:
 
 ```sh
 api=127.0.0.1:8080
@@ -43,7 +43,7 @@ curl $race/standings
 | Route | Who | What |
 |-|-|-|
 | `POST /join`, `/login` | anyone | Returns a bearer token |
-| `POST /logout`, `DELETE /me` | member | Ends the session, or the account |
+| `POST /logout`, `DELETE /me` | member | Ends the session, or the account. An organizer can't delete theirs, and gets 409 `is_organizer` |
 | `POST /races` | organizer | 1 to 7 stages of up to 300 km, with gradients from -20 to 20% |
 | `DELETE /races/:race`, `…/teams/:number` | organizer | Cancels a race or removes a team, before the start |
 | `GET /races`, `/races/:race`, `…/teams` | anyone | The races (`?limit=`, and `?from=` a page's `next`), a course, a start list |
@@ -126,6 +126,8 @@ afford to follow in their helper's group, are only tested.
   list once the race has started. Only the organizer lays out or cancels a race, or removes another's
   team, and a race changes only by having its next stage ridden. These rely on the library's store
   and sign-in. When each stage starts, and that a valid request is accepted, are only tested.
+- Only `DELETE /me` removes an account, and it never asks the library to delete an organizer's. That
+  other members can leave is only tested.
 - Saved orders are opened in just two functions, and one opens only the caller's. The other is for
   riding the stage, and checks on every call that the orders have closed. What a manager gets when
   they ask for their orders, even a refusal, doesn't depend on a rival's. That no other reply gives

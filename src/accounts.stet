@@ -1,9 +1,10 @@
 // Signing up, logging in and leaving.
+import error
 import server/account
 import server/http { Anyone, NoLimit, Request, Response, SignedIn }
 import server/members
 import server/verbs { Verbs }
-import ./state { database, State }
+import ./state { database, organizer_role, State }
 
 pub fn add_routes(edit router: http.Router<Text>) {
   router.write("POST /logout", log_out)
@@ -33,6 +34,10 @@ fn log_out(caller: SignedIn<Text>, request: Request) -> Response {
 
 // Ten minutes after logging in, a member has to send their password to do this.
 fn leave(caller: SignedIn<Text>, request: Request) -> Response {
+  if caller.role >= organizer_role {
+    fail error.conflict("an organizer's account can't be deleted", code: "is_organizer")
+  }
+
   password = account.password_if_sent(request)
   members.delete_account(request, caller, password, database, password_grace: 600s)
 }

@@ -193,12 +193,14 @@ test "nobody else, even the organizer, can tell that Ann has given orders" with 
   })
 }
 
-// These are refused once a race has started, so two_worlds wouldn't find them by itself.
+// These are refused by the time that a race has started, so two_worlds wouldn't find them itself.
 fn try_removals(race: Str, outsiders: [TestClient]) {
   for outsider in outsiders {
     for path in ["", "/my-team", "/teams/1"] {
       expect outsider.delete("{race}{path}").status() != 204
     }
+
+    expect outsider.delete("/me").status() != 204
   }
 }
 
