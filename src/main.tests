@@ -8,17 +8,21 @@ import server/scenarios {
   Reply, TestClient, anonymous, as_user, checkpoint, day, kill, start, stored_rows, wait,
 }
 import server/two_worlds
+import server/verbs { Verbs }
 import ./course { Section, Stage }
 import ./drafting { Rider }
 import ./effort { full_tank }
 import ./plan { Order }
 import ./road
-import ./roster { Style }
+import ./roster { Entrant, Style, Team }
+import ./state { Race }
 
-fn with_server(scenario: fn()) {
-  settings: [Str] = ["ORGANIZER_NAME=workshop", "ORGANIZER_PASSWORD=workshop password"]
-  scenarios.run(main, settings: settings, scenario)
-}
+const organizer_settings: [Str] = [
+  "ORGANIZER_NAME=workshop",
+  "ORGANIZER_PASSWORD=workshop password",
+]
+
+fn with_server(scenario: fn()) { scenarios.run(main, settings: organizer_settings, scenario) }
 
 fn sign_up(name: Str) -> TestClient {
   as_user(name).with_login(anonymous().post("/join", "name={name}&password={name}+password", :form))
@@ -121,6 +125,117 @@ test "a manager enters one team, with a name of its own, before the start" with 
     wait(10h)
     expect cy.post("{race}/teams", team_called("cy")).contains("started")
     expect anonymous().get("{race}/teams").int_at("teams.size") == 2
+  })
+}
+
+fn team_of(name: Str, riders: [Str]) -> Text {
+  entrants = riders.map(rider => Entrant { name: rider, style: :rouleur })
+  json.object().put("name", name).put("riders", entrants).finish()
+}
+
+test "a team can't pass for a rival" with scenarios {
+  with_server(() => {
+    (race, cy) = (lay_out_tour(), sign_up("cy"))
+    expect sign_up("ann").post("{race}/teams", team_of("Red", ["Ada"])).status() == 201
+    expect sign_up("bo").post("{race}/teams", team_of("Les Bleus", ["Ada"])).status() == 201
+    for name in ["Red\u{200b}", "Re\u{ad}d", "les  bleus"] {
+      refused = cy.post("{race}/teams", team_of(name, ["Cal"]))
+      expect refused.status() == 409 and refused.text_at("error") == "name_taken"
+    }
+
+    // The joiner and the selector in this emoji are invisible characters.
+    typed = "Team \u{1f6b4}\u{200d}\u{2640}\u{fe0f}"
+    expect cy.post("{race}/teams", team_of(typed, ["Cal  Mac\u{ad}Rae"])).status() == 201
+    shown = anonymous().get("{race}/teams")
+    expect shown.text_at("teams.2.name") == typed
+    expect shown.text_at("teams.2.riders.0.name") == "Cal  Mac\u{ad}Rae"
+  })
+}
+
+test "no race, stage, team or rider can look nameless" with scenarios {
+  with_server(() => {
+    (race, organizer, ann) = (lay_out_tour(), log_in("workshop"), sign_up("ann"))
+    for name in ["\u{200b}", "\u{3164}", "\u{2800}"] {
+      expect organizer.post("/races", tour.replace("Spring Tour", name)).status() == 400
+      expect organizer.post("/races", tour.replace("Beacon Hill", name)).status() == 400
+      expect ann.post("{race}/teams", team_of(name, ["Ada"])).status() == 400
+      expect ann.post("{race}/teams", team_of("Red", ["Ada", name])).status() == 400
+    }
+  })
+}
+
+test "two riders of one team can't share a name" with scenarios {
+  with_server(() => {
+    race = lay_out_tour()
+    expect sign_up("ann").post("{race}/teams", team_of("Red", ["Ada", "Bea", "ada"])).status()
+      == 400
+  })
+}
+
+// These two routes save names that used to be accepted.
+fn save_old_race(caller: http.Staff<Text>, request: http.Request) -> http.Response {
+  database.write(request, caller, (state, tx) => {
+    stage = Stage { name: "\u{3164}", sections: [Section { km: 5, gradient: 0 }] }
+    state.races.insert("old", Race { name: "\u{2800}", starts_at: tx.now + 1h, stages: [stage] })
+    http.empty(204)
+  })
+}
+
+fn save_old_team(caller: http.SignedIn<Text>, request: http.Request) -> http.Response {
+  database.write(request, caller, (state, tx) => {
+    riders = List.filled(2, Entrant { name: "Ada", style: :rouleur })
+    state.teams.insert(("old", tx.user_id), Team { number: 1, name: "\u{200b}", riders })
+    http.empty(204)
+  })
+}
+
+// Stands in for an earlier release.
+fn old_main() {
+  with saved_state.Store = database.open() {
+    members.add_admin_from_env("ORGANIZER_NAME", "ORGANIZER_PASSWORD", database, organizer_role)
+    http_config = http.Config { staff_role: organizer_role }
+    http.serve(
+      "127.0.0.1",
+      8090,
+      http_config,
+      sign_in,
+      http.coded_errors,
+      add_old_routes,
+      store: database.upkeep(),
+    )
+  }
+}
+
+fn old_or_new_main() -> u8 {
+  if Env.get("BUILD") == "new" { return main() }
+  old_main() catch _ { return 1 }
+  0
+}
+
+fn add_old_routes(edit router: http.Router<Text>) {
+  accounts.add_routes(edit router)
+  router.write("POST /old-race", save_old_race)
+  router.write("POST /old-team", save_old_team)
+}
+
+test "a race that was saved with names that are now refused still opens, and is ridden"
+    with scenarios {
+  scenarios.run(old_or_new_main, settings: organizer_settings, () => {
+    expect log_in("workshop").post("/old-race", "").status() == 204
+    expect sign_up("bo").post("/old-team", "").status() == 204
+    kill()
+    start(["BUILD=new"])
+
+    race = "/races/old"
+    expect anonymous().get(race).text_at("stages.0.name") == "\u{3164}"
+    _ = enter(race, "ann")
+
+    wait(2h)
+    result = anonymous().get("{race}/stages/1/result")
+    for bib in [11, 12] {
+      line = line_for(result, "finishers", bib)
+      expect (result.text_at("{line}.rider"), result.text_at("{line}.team")) == ("Ada", "\u{200b}")
+    }
   })
 }
 
