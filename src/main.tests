@@ -1,6 +1,7 @@
 // These tests run the real server on a simulated network, disk and clock. Each begins just after
 // 09:00 UTC on 2027-03-01.
 import json
+import sim
 import tasks
 import server/access_test { Customer }
 import server/request_search
@@ -169,6 +170,79 @@ test "two riders of one team can't share a name" with scenarios {
     race = lay_out_tour()
     expect sign_up("ann").post("{race}/teams", team_of("Red", ["Ada", "Bea", "ada"])).status()
       == 400
+  })
+}
+
+// What a reader sees in a name. Each can be typed in several ways.
+type Glyph = r | e_acute | sigma | seven | dash | space
+type Look = List<Glyph> where it.size <= 3
+
+fn typed_as(glyph: Glyph) -> List<Str> {
+  match glyph {
+    :r => ["r", "R"]
+    :e_acute => ["\u{e9}", "\u{c9}", "e\u{301}", "E\u{34f}\u{301}"]
+    :sigma => ["\u{3c3}", "\u{3a3}", "\u{3c2}"]
+    :seven => ["7"]
+    :dash => ["-"]
+    :space => [" ", "  ", "\u{a0}", "\u{3000}", " \u{200b} "]
+  }
+}
+
+// Some of these count as letters, and some as marks.
+const invisibles: [Str] = [
+  "\u{ad}",
+  "\u{34f}",
+  "\u{115f}",
+  "\u{180e}",
+  "\u{200b}",
+  "\u{200d}",
+  "\u{2060}",
+  "\u{3164}",
+  "\u{fe0f}",
+  "\u{feff}",
+  "\u{ffa0}",
+  "\u{e0041}",
+]
+
+// One way to type a name with this look. It has an invisible character at each end.
+fn disguised(look: Look) -> Text {
+  glyphs = look.map(glyph => sim.one_of(typed_as(glyph)))
+  between = sim.one_of(["", sim.one_of(invisibles)])
+  "{sim.one_of(invisibles)}{glyphs.join(between)}{sim.one_of(invisibles)}"
+}
+
+fn is_readable(look: Look) -> Bool { look.any(glyph => glyph is not :dash | :space) }
+
+fn words_in(look: Look) -> List<List<Glyph>> {
+  look
+    .split_where(glyph => glyph is :space)
+    .filter(word => not word.is_empty())
+    .map(word => copy word)
+}
+
+test "however names are typed, they're refused exactly when they look nameless or alike" (
+  look: Look,
+  other: Look?,
+) with scenarios {
+  run_as_written()
+  with_server(() => {
+    (race, organizer, ann, bo) = (lay_out_tour(), log_in("workshop"), sign_up("ann"), sign_up("bo"))
+    status = if is_readable(look) { 201 } else { 400 }
+    for name in ["Spring Tour", "The Levels", "Beacon Hill"] {
+      expect organizer.post("/races", tour.replace(name, disguised(look))).status() == status
+    }
+
+    expect ann.post("{race}/teams", team_of(disguised(look), ["Ada"])).status() == status
+    expect bo.post("{race}/teams", team_of("Blue", ["Ada", disguised(look)])).status() == status
+    second = other else look
+    if not is_readable(look) or not is_readable(second) { return }
+
+    (cy, di, is_alike) = (sign_up("cy"), sign_up("di"), words_in(look) == words_in(second))
+    expect cy.post("{race}/teams", team_of(disguised(second), ["Ada"])).status()
+      == if is_alike { 409 } else { 201 }
+    expect di.post("{race}/teams", team_of("Green", [disguised(look), "Ada", disguised(second)]))
+        .status()
+      == if is_alike { 400 } else { 201 }
   })
 }
 
