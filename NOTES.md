@@ -1,8 +1,7 @@
 # Notes
 
 ## Open questions
-- **How alike may names be?** Here a name may have invisible characters, so a team can look nameless
-  or just like another, and only the organizer's removing it stops that.
+None.
 
 ## Rules that must always hold
 1. My rider is dropped when holding the group's pace would take more energy than they have, and
@@ -51,7 +50,9 @@
 - One helper has the job for a whole kilometer, even if the group splits between helpers. So if the
   freshest stays with the pace and the leader is dropped, another takes over only at the next mark.
 - Two orders for one rider at the same kilometer are refused. Orders don't carry over to the next stage.
-- Names have 1 to 60 characters. Team names in a race have to differ by more than case.
+- Names have 1 to 60 characters, counting invisible ones. A digit is 0 to 9 in any script, so a name
+  that's only an emoji, "²" or "Ⅷ" is refused.
+- Names that were saved before README.md's rules for names stay as they are, and those races run.
 - A team gets the lowest free number, and team 3's bibs are 31, 32 and so on.
 - When a member deletes their account, their orders go, and so do their teams in races that haven't
   started. In other races their team stays, and rides on without orders.

@@ -57,6 +57,16 @@ curl $race/standings
 
 Times are in seconds, and energy is in kilojoules.
 
+A new name for a race, a stage, a team or a rider needs a letter or a digit that isn't invisible, or
+gets 400. "Invisible" means Unicode's default ignorable characters. Two names are the same if they
+differ only in case, in how an accent was typed, in invisible characters, or in the kind or
+length of a run of white space. A team with a rival's name gets 409 `name_taken`, and one with two
+riders of the same name gets 400. Riders of different teams may share one. Names are kept and shown
+as typed.
+
+Look-alikes are still allowed, so a team can pass for another by using Cyrillic е for e, or by adding
+a blank symbol such as U+2800. The organizer can remove it before the start.
+
 ## How to race
 A `climber` is best uphill, a `rouleur` is best on the flat, and a `sprinter` is fastest in a flat
 finish but the first to be dropped on a hill. An `all_rounder` is second best at each.
@@ -139,6 +149,6 @@ are given for a stage that has a result.
 
 **Tested:** the physics and the tactics, by examples and by generated races that are judged to the
 joule and compared with a slow model; a whole week on the service, with each day's orders, tiredness,
-bonuses and standings; sprints and the draw; the commentary; who may use each route; that outsiders
+bonuses and standings; sprints and the draw; the commentary; names, however they're typed; who may use each route; that outsiders
 can't tell what orders were given; crashes and disk faults as a stage starts; and the largest stage
 on the built server, where 300 riders over 300 km take 0.2 to 0.4 s.

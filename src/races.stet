@@ -4,6 +4,7 @@ import json { Json }
 import server/http { Anyone, Created, Reply, Request, Response, Staff }
 import server/verbs { Verbs }
 import ./course { Name, Section, Week }
+import ./names
 import ./state { database, Race, State }
 
 pub fn add_routes(edit router: http.Router<Text>) {
@@ -42,6 +43,8 @@ fn view(id: Str, race: Race) -> RaceView {
 }
 
 data NewRace is Json { name: Name, starts_at: Moment, stages: Week }
+  where names.is_readable(name) and stages.all(stage => names.is_readable(stage.name)),
+    "needs a letter or a digit in its name, and in each stage's"
 
 const max_notice = 24h * 3_653
 

@@ -1,10 +1,10 @@
 // The routes for entering and withdrawing a team, and the start list.
 import error
 import json { Json }
-import unicode
 import server/http { Anyone, Created, Reply, Request, Response, SignedIn, Staff }
 import server/verbs { Verbs }
 import ./course { Name }
+import ./names
 import ./races
 import ./roster { Bib, Entrants, max_teams, Style, Team, TeamNumber }
 import ./state { database }
@@ -38,6 +38,10 @@ fn lowest_free_number(teams: [Team]) -> TeamNumber? {
 }
 
 data NewTeam is Json { name: Name, riders: Entrants }
+  where names.is_readable(name) and riders.all(rider => names.is_readable(rider.name)),
+    "needs a letter or a digit in its name, and in each rider's",
+    Set.of(riders.map(rider => names.key(rider.name))).size == riders.size,
+    "can't have two riders of the same name"
 
 fn enter(caller: SignedIn<Text>, request: Request, race: Str, new: NewTeam) -> Response {
   database.write(request, caller, (state, tx) => {
@@ -47,7 +51,7 @@ fn enter(caller: SignedIn<Text>, request: Request, race: Str, new: NewTeam) -> R
     }
 
     rivals = state.teams_in(race)
-    if rivals.any(rival => unicode.name_key(rival.name) == unicode.name_key(new.name)) {
+    if rivals.any(rival => names.key(rival.name) == names.key(new.name)) {
       fail error.conflict("another team has that name", code: "name_taken")
     }
 
