@@ -26,6 +26,8 @@ pub fn StageResult.of(
   riders: [Rider],
   orders: [Order],
 ) -> StageResult {
+  claim has_right_bonuses(result.finishers)
+
   marks = road.ride_stage(stage, riders, orders)
   gradients = stage.gradients()
   placed = finishers(marks[stage.km()], gradients[stage.km() - 1], riders.map(rider => rider.bib))
@@ -127,6 +129,13 @@ spec fn is_timed_with(finisher: Finisher, group: Group) -> Bool {
   }
 }
 
+// The first three get 10, 6 and 4 seconds, and nobody else gets anything.
+spec fn has_right_bonuses(placed: [Finisher]) -> Bool {
+  every at, finisher in placed {
+    finisher.bonus == if at < 3 { [10, 6, 4][at] } else { 0 }
+  }
+}
+
 // Returns the riders in the order that they cross the line. A group shares one time, without its
 // fraction of a second. Of two equal sprinters, the one who is earlier in `draw` wins.
 fn finishers(finish: Field, last_gradient: Gradient, draw: [Bib]) -> List<Finisher> {
@@ -138,6 +147,8 @@ fn finishers(finish: Field, last_gradient: Gradient, draw: [Bib]) -> List<Finish
   claim every finisher in result {
     any group in finish { is_timed_with(finisher, group) }
   }
+
+  claim has_right_bonuses(result)
 
   var placed = List<Finisher>()
   for at, group in finish {

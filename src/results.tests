@@ -1,3 +1,5 @@
+import random
+import ./course { Section }
 import ./roster { Entrant, Style }
 
 fn rider(bib: Bib, style: Style, energy: Energy = full_tank) -> Rider {
@@ -27,6 +29,31 @@ test "a sprint goes by the road, by freshness, and then by the draw" {
   expect (sprint_winner(fresh, 4), sprint_winner(fresh, 7)) == (12, 11)
   expect sprint_winner([rider(11, :sprinter, full_tank / 2), rider(12, :rouleur)], 0) == 12
   expect sprint_winner([rider(11, :sprinter), rider(12, :sprinter)], 0, [12, 11]) == 12
+}
+
+// Four teams of six ride 10 flat km with no orders. All are climbers but 44, 45 and 46.
+fn bunch_sprint(seed: Int) -> List<Finisher> {
+  var teams = List.filled_by(4, at => Team {
+    number: at + 1,
+    name: "Team {at}",
+    riders: List.filled(6, Entrant { name: "A", style: :climber }),
+  })
+
+  for at, style in [Style.rouleur, :all_rounder, :sprinter] {
+    teams[3].riders[3 + at].style = style
+  }
+
+  var riders = starters(teams, none), draw = random.new(seed)
+  draw.shuffle(edit riders)
+  stage = Stage { name: "Flat", sections: [Section { km: 10, gradient: 0 }] }
+  StageResult.of(stage, StartList { teams }, riders, []).finishers
+}
+
+test "whatever the draw, only the three best sprinters in a bunch of 24 get bonuses" (seed: u32) {
+  placed = bunch_sprint(seed)
+  expect placed.map(each => each.seconds) == List.filled(24, 876)
+  expect placed[..3].map(each => each.bib) == [46, 45, 44]
+  expect placed.map(each => each.bonus) == [10, 6, 4] + List.filled(21, 0)
 }
 
 test "each rider starts with half of their own tiredness from the day before" {
