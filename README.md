@@ -109,7 +109,8 @@ tested.
 - A rider who can afford to follow isn't left behind by anyone who began the kilometer level with
   them or behind them, unless that's an attack from their own group.
 - At the finish, each rider gets one place, with their own group's time and the energy they have left.
-  The order of the places, and that the saved result is made from the last mark, are only tested.
+  Places go by group, then by the faster sprint, and then by the draw, in a field of any size. How
+  fast each rider sprints, and that the saved result is made from the last mark, are only tested.
 - The first three in a stage's result get bonuses of 10, 6 and 4 seconds, and nobody else gets one.
 
 These take the formula for a kilometer's cost as given. It's proved only that less wind or a slower

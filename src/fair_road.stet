@@ -131,6 +131,6 @@ spec fn all_kept_up(
   }
 }
 
-spec fn has_arrived(field: [Group], bib: Bib) -> Bool {
+pub spec fn has_arrived(field: [Group], bib: Bib) -> Bool {
   any group in field { has_bib(group.riders, bib) }
 }

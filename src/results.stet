@@ -136,6 +136,52 @@ spec fn has_right_bonuses(placed: [Finisher]) -> Bool {
   }
 }
 
+// `first` has the faster sprint, or one that's as fast and the better draw.
+spec fn outsprints(first: Rider, second: Rider, gradient: Gradient, draw: [Bib]) -> Bool {
+  opaque
+  (ms, other_ms) = (sprint_pace(first, gradient), sprint_pace(second, gradient))
+  draw.find(first.bib) is some(drawn)
+    and draw.find(second.bib) is some(other_drawn)
+    and (ms < other_ms or (ms == other_ms and drawn <= other_drawn))
+}
+
+fn sprint_order(riders: [Rider], gradient: Gradient, draw: [Bib]) -> List<Rider> {
+  claim every bib: Bib {
+    road.times_among(result, bib) == road.times_among(riders, bib)
+  }
+
+  claim every rider in result { riders.has(rider) }
+  claim result.size == riders.size
+  claim every at in 1..result.size { outsprints(result[at - 1], result[at], gradient, draw) }
+
+  riders.sorted_by(rider => {
+    (sprint_pace(rider, gradient), draw.find(rider.bib) else panic("everyone is in the draw"))
+  })
+}
+
+// `first` is in an earlier group than `second`, or in the same one and outsprints them.
+spec fn beats(first: Bib, second: Bib, finish: Field, gradient: Gradient, draw: [Bib]) -> Bool {
+  any at, group in finish {
+    any rider in group.riders {
+      rider.bib == second
+        and (road.has_arrived(finish[..at], first) or any mate in group.riders {
+          mate.bib == first and outsprints(mate, rider, gradient, draw)
+        })
+    }
+  }
+}
+
+spec fn is_in_finishing_order(
+  placed: [Finisher],
+  finish: Field,
+  gradient: Gradient,
+  draw: [Bib],
+) -> Bool {
+  every at in 1..placed.size {
+    beats(placed[at - 1].bib, placed[at].bib, finish, gradient, draw)
+  }
+}
+
 // Returns the riders in the order that they cross the line. A group shares one time, without its
 // fraction of a second. Of two equal sprinters, the one who is earlier in `draw` wins.
 fn finishers(finish: Field, last_gradient: Gradient, draw: [Bib]) -> List<Finisher> {
@@ -149,20 +195,22 @@ fn finishers(finish: Field, last_gradient: Gradient, draw: [Bib]) -> List<Finish
   }
 
   claim has_right_bonuses(result)
+  claim is_in_finishing_order(result, finish, last_gradient, draw)
 
   var placed = List<Finisher>()
   for at, group in finish {
+    invariant every bib: Bib {
+      placed.count(finisher => finisher.bib == bib) == road.times_in(finish[..at], bib)
+    }
+
     invariant every finisher in placed {
       any from in finish { is_timed_with(finisher, from) }
     }
 
-    sprinters = group.riders.sorted_by(rider => {
-      (
-        sprint_pace(rider, last_gradient),
-        draw.find(rider.bib) else panic("everyone is in the draw"),
-      )
-    })
+    invariant is_in_finishing_order(placed, finish, last_gradient, draw)
+    invariant placed.is_empty() or road.has_arrived(finish[..at], placed[placed.size - 1].bib)
 
+    sprinters = sprint_order(group.riders, last_gradient, draw)
     for done, rider in sprinters {
       invariant every bib: Bib {
         placed.count(finisher => finisher.bib == bib)
@@ -171,6 +219,13 @@ fn finishers(finish: Field, last_gradient: Gradient, draw: [Bib]) -> List<Finish
 
       invariant every finisher in placed {
         any from in finish { is_timed_with(finisher, from) }
+      }
+
+      invariant is_in_finishing_order(placed, finish, last_gradient, draw)
+      invariant if done == 0 {
+        placed.is_empty() or road.has_arrived(finish[..at], placed[placed.size - 1].bib)
+      } else {
+        not placed.is_empty() and placed[placed.size - 1].bib == sprinters[done - 1].bib
       }
 
       placed.push(Finisher {

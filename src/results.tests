@@ -56,6 +56,31 @@ test "whatever the draw, only the three best sprinters in a bunch of 24 get bonu
   expect placed.map(each => each.bonus) == [10, 6, 4] + List.filled(21, 0)
 }
 
+type GroupSize = Int where 1 <= it <= 100
+
+// This doesn't use `sprint_pace`, which the claims share with the code.
+test "in a field of up to 300, places go by group, then by sprint, and then by the draw" (
+  sizes: [GroupSize; 3],
+  seed: u32,
+) {
+  fastest_first: [Style] = [:sprinter, :all_rounder, :rouleur, :climber]
+  var rng = random.new(seed)
+  var finish = List<Group>()
+  for at, size in sizes {
+    riders = List.filled_by(size, i => rider(at * 100 + i, fastest_first[rng.below(4)]))
+    finish.push(Group { clock: 60_000 + at * 300, riders })
+  }
+
+  var draw = finish.flat_map(group => group.bibs())
+  rng.shuffle(edit draw)
+  expected = finish.flat_map(group => fastest_first.flat_map(style => {
+    alike = Set.of(group.riders.filter(each => each.style == style).map(each => each.bib))
+    draw.filter(bib => alike.has(bib))
+  }))
+
+  expect finishers(finish, 0, draw).map(each => each.bib) == expected
+}
+
 test "each rider starts with half of their own tiredness from the day before" {
   riders: List<Entrant> = [
     Entrant { name: "A", style: :climber },
