@@ -208,7 +208,6 @@ fn finishers(finish: Field, last_gradient: Gradient, draw: [Bib]) -> List<Finish
     }
 
     invariant is_in_finishing_order(placed, finish, last_gradient, draw)
-    invariant placed.is_empty() or road.has_arrived(finish[..at], placed[placed.size - 1].bib)
 
     sprinters = sprint_order(group.riders, last_gradient, draw)
     for done, rider in sprinters {
@@ -217,11 +216,6 @@ fn finishers(finish: Field, last_gradient: Gradient, draw: [Bib]) -> List<Finish
           == road.times_in(finish[..at], bib) + road.times_among(sprinters[..done], bib)
       }
 
-      invariant every finisher in placed {
-        any from in finish { is_timed_with(finisher, from) }
-      }
-
-      invariant is_in_finishing_order(placed, finish, last_gradient, draw)
       invariant if done == 0 {
         placed.is_empty() or road.has_arrived(finish[..at], placed[placed.size - 1].bib)
       } else {

@@ -262,7 +262,6 @@ fn bring_in_next(edit moving: List<Moving>, gradient: Gradient, relieved: [Bib])
       any i in 0..at { came_from(rider, were[i].group, clock, gradient) }
     }
 
-    invariant has_its_helpers(riders)
     invariant every bib: Bib {
       times_moving(moving, bib) + times_among(riders, bib) == times_moving(were, bib)
     }

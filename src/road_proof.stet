@@ -181,7 +181,6 @@ proof fn gathering_is_an_arrival(
 
   claim is_arrival(were, moving, group, gradient)
 
-  prove every i in 0..rearmost + 1 { is_cleared(left, were[i].rank(), group.clock, gradient) }
   prove every i in 0..rearmost + 1 { is_cleared(moving, were[i].rank(), group.clock, gradient) }
 }
 
@@ -204,19 +203,6 @@ proof fn arrival_is_fair(
   prove every was in were {
     if is_cleared(moving, was.rank(), group.clock, gradient) {
       all_kept_up(was.rank(), group, arrived, field, gradient)
-    }
-  }
-
-  prove every rider in group.riders {
-    any from in field { came_from(rider, from, group.clock, gradient) }
-  }
-
-  prove every rider in group.riders {
-    any from in field {
-      any was in from.riders {
-        was.bib == rider.bib
-          and all_kept_up(rank_of(was, from.clock), group, arrived, field, gradient)
-      }
     }
   }
 }
