@@ -110,7 +110,8 @@ tested.
   them or behind them, unless that's an attack from their own group.
 - At the finish, each rider gets one place, with their own group's time and the energy they have left.
   Places go by group, then by the faster sprint, and then by the draw, in a field of any size. How
-  fast each rider sprints, and that the saved result is made from the last mark, are only tested.
+  fast each rider sprints, and that the saved result is made from the last mark, its slope and the
+  stage's draw, are only tested.
 - The first three in a stage's result get bonuses of 10, 6 and 4 seconds, and nobody else gets one.
 
 These take the formula for a kilometer's cost as given. It's proved only that less wind or a slower
@@ -122,7 +123,8 @@ afford to follow in their helper's group, are only tested.
 - Given a group and its pace, a rider is dropped exactly when the cheapest place that's open to them
   costs more than they have. They take turns, shelter or are sheltered exactly when the crew or the
   orders call for it and whoever does the work can pay. Of the helpers there who could shelter a
-  leader, the one who does has the most energy, and then the lowest bib.
+  leader, the one who does has the most energy, and then the lowest bib. This leaves out helpers
+  whose job has gone to someone else after a split, and who those are is only tested.
 - The standings that are worked out from a list of stage results have everyone who finished the last
   one, in order of time, and each time is exactly the sum of stage times less bonuses. Fetching the
   results, breaking ties and sending the standings are only tested.
@@ -137,8 +139,8 @@ afford to follow in their helper's group, are only tested.
   list once the race has started. Only the organizer lays out or cancels a race, or removes another's
   team, and a race changes only by having its next stage ridden. These rely on the library's store
   and sign-in. When each stage starts, and that a valid request is accepted, are only tested.
-- Only `DELETE /me` removes an account, and it never asks the library to delete an organizer's. That
-  other members can leave is only tested.
+- Only `DELETE /me` removes an account, and an organizer never reaches the library's
+  `delete_account`. That they get 409, and that other members can leave, are only tested.
 - Saved orders are opened in just two functions, and one opens only the caller's. The other is for
   riding the stage, and checks on every call that the orders have closed. What a manager gets when
   they ask for their orders, even a refusal, doesn't depend on a rival's. That no other reply gives
@@ -150,6 +152,7 @@ are given for a stage that has a result.
 
 **Tested:** the physics and the tactics, by examples and by generated races that are judged to the
 joule and compared with a slow model; a whole week on the service, with each day's orders, tiredness,
-bonuses and standings; sprints and the draw; the commentary; names, however they're typed; who may use each route; that outsiders
-can't tell what orders were given; crashes and disk faults as a stage starts; and the largest stage
-on the built server, where 300 riders over 300 km take 0.2 to 0.4 s.
+bonuses and standings; sprints and the draw; the commentary; names, however they're typed, and races
+that were saved with older ones; who may use each route; that outsiders can't tell what orders were
+given; crashes and disk faults as a stage starts; and the largest stage on the built server, where
+300 riders over 300 km take 0.2 to 0.4 s.
