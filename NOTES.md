@@ -15,6 +15,11 @@ None.
 7. Only a stage's first three finishers get a bonus.
 8. In any kilometer, at most one rider pays to shelter a given leader, and they began it in that
    leader's group.
+9. A marker joins an attack only when a rider whom they mark leaves the same group in it, and pays
+   in full to follow.
+10. A chaser takes no turn in a kilometer that began with nobody whom they chase at least `gap` ahead.
+11. Saved orders still open, and orders without `mark`, `rivals` or `gap` give the same race as they
+    did before there were any.
 
 ## Other rules that a user would notice
 - The organizer is the workshop's account, which is set when the server starts. Any customer may
@@ -49,6 +54,18 @@ None.
   the kilometer where their leader is dropped.
 - One helper has the job for a whole kilometer, even if the group splits between helpers. So if the
   freshest stays with the pace and the leader is dropped, another takes over only at the next mark.
+- Whether markers go is judged with only the attackers up the road. Chasers are then judged again, so
+  a marker who goes can start a chase, or stop their own team's, in that same kilometer.
+- A marker who goes has no shelter in that kilometer, even if the attack is caught before the next mark.
+- A marker who can't pay draws nobody, and gets no second try until a rival attacks again.
+- An attack counts as clear in the commentary if only markers who went with it stay with it, and those
+  that it leaves aren't said to be dropped. One that's too feeble to draw a marker isn't clear if they
+  simply follow it.
+- Straight after a kilometer's lines on attacks, the commentary names the markers who went and got
+  clear, and then those who would have gone but couldn't pay, each by bib. One who went and was caught
+  in the same kilometer gets neither line.
+- A team's chase is mentioned once in a stage, however often it stops and starts, and whoever it's after.
+- A null `leader`, `rivals` or `gap` is the same as leaving it out, and isn't shown back.
 - Two orders for one rider at the same kilometer are refused. Orders don't carry over to the next stage.
 - Names have 1 to 60 characters, counting invisible ones. A digit is 0 to 9 in any script, so a name
   that's only an emoji, "²" or "Ⅷ" is refused.
