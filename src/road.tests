@@ -1,3 +1,4 @@
+import random
 import ./course { Section }
 import ./drafting { Place, Task }
 import ./effort { Energy, full_tank }
@@ -212,6 +213,43 @@ test "a failed attacker stays with their group as it closes a gap" {
   spent = alone(21, chasers.clock, 0, :jump)
   field = [alone(11, 0), Group { ..chasers, riders: spent.riders + chasers.riders }]
   expect after_flat_km(field) == [(easy_km, [11, 21, 31])]
+}
+
+// Sixty riders over 60 km of rolling road, with 300 orders of the first five kinds.
+fn busy_race(seed: Int) -> List<Field> {
+  var rng = random.new(seed)
+  stage = stage_of(List.filled_by(20, _ => (3, rng.below(13) - 5)))
+  riders = List.filled_by(60, i => {
+    team = i / 6 + 1
+    Rider { bib: team * 10 + i % 6 + 1, team, style: Style.all[rng.below(4)], energy: full_tank }
+  })
+
+  actions: [Action] = [:follow, :work, :chase, :chase, :chase, :attack, :shelter]
+  orders = List.filled_by(300, i => {
+    (rider, action) = (riders[i % 60], actions[rng.below(actions.size)])
+    leader = if action is :shelter { rider.team * 10 + rider.bib % 10 % 6 + 1 } else { none }
+    Order { rider: rider.bib, km: i / 60 * 12 + rng.below(12), action, leader }
+  })
+
+  ride_stage(stage, riders, orders)
+}
+
+// Every rider's time and energy at every mark, as one number.
+fn checksum(marks: [Field]) -> Int {
+  var sum = 0
+  for group in marks.join([]) {
+    for rider in group.riders {
+      for part in [rider.bib, group.clock, rider.energy] { sum = (sum * 31 + part) % 1_000_000_007 }
+    }
+  }
+
+  sum
+}
+
+// These numbers come from the last release that had no `mark`, `rivals` or `gap`.
+test "orders that name no rivals and no gap give the race that they always did" {
+  expect [1, 2, 3, 4].map(seed => checksum(busy_race(seed)))
+    == [52_686_087, 725_002_300, 745_693_139, 26_919_557]
 }
 
 type Small = Int where 0 <= it < 12
