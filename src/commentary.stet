@@ -1,7 +1,7 @@
 // Tells the story of a stage, by comparing the field at each kilometer mark with the next.
 import ./course { Gradient }
-import ./drafting { Rider, Task }
-import ./plan { Order }
+import ./drafting { Rider }
+import ./plan { Action, Order }
 import ./road { Field, Group }
 import ./roster { Bib, StartList }
 
@@ -13,7 +13,7 @@ const km_between_gaps = 20
 type Commentator {
   start_list: StartList,
   remarks: List<Remark> = [],
-  teams_seen_working: Set<(Int, Task)> = Set(),
+  teams_seen_working: Set<(Int, Action)> = Set(),
   seen_sheltered: Set<Bib> = Set(),
 }
 
@@ -142,12 +142,12 @@ fn Commentator.note_team_work(edit self, km: Int, field: Field) {
   @report(km, sheltered, "is", "are", " being kept out of the wind")
 }
 
-fn Commentator.note_turns(edit self, km: Int, riders: [Rider], task: Task, opening: Str) {
+fn Commentator.note_turns(edit self, km: Int, riders: [Rider], action: Action, opening: Str) {
   var teams = List<Text>()
   for rider in riders {
-    if rider.place is not :pulling or rider.task != task { continue }
-    if @teams_seen_working.has((rider.team, task)) { continue }
-    @teams_seen_working.add((rider.team, task))
+    if rider.place is not :pulling or plan.action_of(rider.task) != action { continue }
+    if @teams_seen_working.has((rider.team, action)) { continue }
+    @teams_seen_working.add((rider.team, action))
     teams.push(@start_list.team_name(rider.bib))
   }
 

@@ -4,7 +4,10 @@ import ./effort { Energy, Pace, Wind }
 import ./roster { Bib, Style }
 
 // An attack is one kilometer of `jump`, and then `press_on`.
-pub type Task = follow | work | chase | jump | press_on | shelter(Bib)
+pub type Task = follow | work | chase(Pursuit) | jump | press_on | shelter(Bib)
+
+// Whether a chaser has anyone to chase in this kilometer.
+pub type Pursuit = on | off
 
 pub type Place = pulling | sheltering | following | sheltered
 
@@ -16,6 +19,9 @@ pub data Rider {
   task: Task = :follow,
   place: Place = :following,  // in the last kilometer
 }
+
+// Whether the rider leaves their group at this mark.
+pub fn is_leaving(rider: Rider) -> Bool { rider.task is :jump }
 
 pub const max_crew = 6
 pub type CrewSize = Int where 1 <= it <= max_crew

@@ -4,7 +4,7 @@ import ./drafting { Crew, CrewSize, max_crew, Rider, Tempo }
 import ./effort { Budget, Pace }
 
 // What a group knows as it starts a kilometer. `seconds_to_go` is an estimate.
-pub data Outlook { gradient: Gradient, seconds_to_go: Int, teams_ahead: Set<Int> }
+pub data Outlook { gradient: Gradient, seconds_to_go: Int }
 
 // What each task takes from the tank, in joules a second.
 const work_watts = 100
@@ -15,12 +15,9 @@ const max_press_on_watts = 330
 // Returns what the rider will spend on the front, or none if they won't work.
 fn offered_watts(rider: Rider, outlook: Outlook) -> Size? {
   match rider.task {
-    :follow | :shelter(_) => none
+    :follow | :chase(:off) | :shelter(_) => none
     :work => work_watts
-    :chase => {
-      has_quarry = not outlook.teams_ahead.is_empty() and not outlook.teams_ahead.has(rider.team)
-      if has_quarry { chase_watts } else { none }
-    }
+    :chase(:on) => chase_watts
     :jump => jump_watts
     :press_on => min(rider.energy / outlook.seconds_to_go, max_press_on_watts)
   }

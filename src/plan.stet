@@ -17,10 +17,19 @@ pub fn Order.task(self) -> Task {
   match @action {
     :follow => :follow
     :work => :work
-    :chase => :chase
+    :chase => :chase(:off)
     :attack => :jump
     :shelter => :shelter(@leader else panic("an order to shelter names a leader"))
   }
+}
+
+// The kind of order that gives a rider this task.
+pub table action_of(task: Task) -> Action {
+  :follow            => :follow
+  :work              => :work
+  :chase(_)          => :chase
+  :jump or :press_on => :attack
+  :shelter(_)        => :shelter
 }
 
 // One team's orders for one stage.

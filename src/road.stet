@@ -2,10 +2,11 @@
 part fair_road, road_proof
 
 import ./course { Gradient, Stage }
-import ./drafting { can_follow, price, Rider, Task, Tempo, wind_at }
+import ./drafting { can_follow, is_leaving, price, Rider, Task, Tempo, wind_at }
 import ./effort
 import ./pace { Outlook }
 import ./plan { Order }
+import ./reactions
 import ./roster { Bib }
 
 // Riders who pass a kilometer mark together, `clock` milliseconds after the start.
@@ -28,7 +29,11 @@ pub fn ride_stage(stage: Stage, starters: [Rider], orders: [Order]) -> List<Fiel
   claim result.size == stage.gradients().size + 1
   claim result[0] == if starters.is_empty() { [] } else { [Group { clock: 0, riders: starters }] }
   claim every km, gradient in stage.gradients() {
-    is_fair_kilometer(with_orders(result[km], orders, km), result[km + 1], gradient)
+    is_fair_kilometer(
+      reactions.react(with_orders(result[km], orders, km)),
+      result[km + 1],
+      gradient,
+    )
   }
 
   claim every km in 1..result.size { has_no_second_helper(result[km]) }
@@ -41,7 +46,8 @@ pub fn ride_stage(stage: Stage, starters: [Rider], orders: [Order]) -> List<Fiel
   for km, gradient in gradients {
     invariant marks.size == km + 1 and marks[0] == start_line and is_in_order(marks[km])
 
-    marks.push(ride_kilometer(with_orders(marks[km], orders, km), gradient, ms_to_go / 1_000))
+    leaving = reactions.react(with_orders(marks[km], orders, km))
+    marks.push(ride_kilometer(leaving, gradient, ms_to_go / 1_000))
     ms_to_go -= usual_pace(gradient)
   }
 
@@ -50,7 +56,7 @@ pub fn ride_stage(stage: Stage, starters: [Rider], orders: [Order]) -> List<Fiel
 
 fn usual_pace(gradient: Gradient) -> Int { effort.easy_pace(:all_rounder, gradient) }
 
-// The field as it leaves the mark at `km`.
+// The field with the orders that stand at `km`.
 fn with_orders(field: Field, orders: [Order], km: Int) -> Field {
   // Nothing changes but the riders' tasks.
   claim result.size == field.size
@@ -118,7 +124,7 @@ fn set_off(field: Field, gradient: Gradient, seconds_to_go: Int) -> List<Moving>
   proved require is_in_order(field)
   claim has_set_off(result, field, gradient)
 
-  var moving = List<Moving>(), teams_ahead = Set<Int>()
+  var moving = List<Moving>()
   for at, group in field {
     invariant comes_out_of(moving, field)
     invariant every i in 0..at {
@@ -127,8 +133,8 @@ fn set_off(field: Field, gradient: Gradient, seconds_to_go: Int) -> List<Moving>
 
     invariant every bib: Bib { times_moving(moving, bib) == times_in(field[..at], bib) }
 
-    add_movers(edit moving, edit teams_ahead, group, true, gradient, seconds_to_go)
-    add_movers(edit moving, edit teams_ahead, group, false, gradient, seconds_to_go)
+    add_movers(edit moving, group, true, gradient, seconds_to_go)
+    add_movers(edit moving, group, false, gradient, seconds_to_go)
   }
 
   moving
@@ -137,7 +143,6 @@ fn set_off(field: Field, gradient: Gradient, seconds_to_go: Int) -> List<Moving>
 // Sets off the group's attackers, or the rest of it, behind those who are already moving.
 fn add_movers(
   edit moving: List<Moving>,
-  edit teams_ahead: Set<Int>,
   group: Group,
   is_jumping: Bool,
   gradient: Gradient,
@@ -149,20 +154,19 @@ fn add_movers(
   claim every each in moving { (old moving).has(each) or is_part_of(each.group, group) }
   claim every each in old moving { moving.has(each) }
   claim every rider in group.riders {
-    if (rider.task is :jump) == is_jumping { is_waiting(moving, group.clock, rider) }
+    if is_leaving(rider) == is_jumping { is_waiting(moving, group.clock, rider) }
   }
 
   claim every bib: Bib {
     times_moving(moving, bib)
       == times_moving(old moving, bib)
-        + group.riders.count(rider => rider.bib == bib and (rider.task is :jump) == is_jumping)
+        + group.riders.count(rider => rider.bib == bib and is_leaving(rider) == is_jumping)
   }
 
-  riders = group.riders.filter(rider => (rider.task is :jump) == is_jumping)
+  riders = group.riders.filter(rider => is_leaving(rider) == is_jumping)
   if riders.is_empty() { return }
 
-  outlook = Outlook { gradient, seconds_to_go, teams_ahead }
-  for rider in riders { teams_ahead.add(rider.team) }
+  outlook = Outlook { gradient, seconds_to_go }
   tempo = pace.set_tempo(riders, outlook)
   moving.push(Moving {
     group: Group { clock: group.clock, riders },

@@ -281,7 +281,7 @@ test "in any race, nobody is lost, mischarged, sheltered from afar or dropped un
   marks = ride_stage(stage_of(gradients.map(gradient => (1, gradient))), starters, orders)
   expect marks[0] == [Group { clock: 0, riders: starters }]
   for km, gradient in gradients {
-    before = as_told(marks[km], orders, km)
+    before = plain_reactions(as_told(marks[km], orders, km))
     check_kilometer(before, marks[km + 1], gradient)
     ms_to_go = gradients[km..].sum(ahead => effort.easy_pace(:all_rounder, ahead))
     expect marks[km + 1] == plain_kilometer(before, gradient, ms_to_go / 1_000)
@@ -314,7 +314,7 @@ fn drawn_field(drawn: [DrawnRider]) -> Field {
     task: Task = match each.doing {
       :follow => :follow
       :work => :work
-      :chase => :chase
+      :chase => :chase(:off)
       :jump => :jump
       :press_on => :press_on
       :shelter(leader) => :shelter(leader)
@@ -332,7 +332,8 @@ test "the same holds when groups are only seconds apart" (
   drawn: [DrawnRider; 12],
   gradient: Gradient,
 ) {
-  before = drawn_field(drawn)
+  before = reactions.react(drawn_field(drawn))
+  expect before == plain_reactions(drawn_field(drawn))
   after = ride_kilometer(before, gradient, 3_600)
   check_kilometer(before, after, gradient)
   expect after == plain_kilometer(before, gradient, 3_600)
@@ -414,7 +415,7 @@ fn check_price(before: Field, after: Field, gradient: Gradient, bib: Bib) {
   expect (now.team, now.style) == (was.team, was.style)
 
   // Nobody is put in a dearer place than their orders call for.
-  if now.place is :pulling { expect was.task is :work | :chase | :jump | :press_on }
+  if now.place is :pulling { expect was.task is :work | :chase(:on) | :jump | :press_on }
   if now.place is :sheltering {
     expect was.task is :shelter(leader) and bibs(from).has(leader)
   }
@@ -448,23 +449,33 @@ fn check_drop(before: Field, after: Field, gradient: Gradient, bib: Bib) {
   }
 }
 
+// A slow model of what riders do about their rivals, from README.md and NOTES.md.
+fn plain_reactions(field: Field) -> Field {
+  field.map(group => Group {
+    ..group,
+    riders: group.riders.map(rider => {
+      if rider.task is not :chase(_) { return rider }
+      ahead = field.flat_map(other => other.riders.filter(each => {
+        other.clock < group.clock or (other.clock == group.clock and each.task is :jump)
+      }))
+
+      is_on = not ahead.is_empty() and ahead.all(each => each.team != rider.team)
+      Rider { ..rider, task: :chase(if is_on { :on } else { :off }) }
+    }),
+  })
+}
+
 // A rider as they leave a mark. Those with the same `order` leave together, and the lowest leads.
 data Leaver { rider: Rider, order: (Int, Bool) }
 
 // The riders of one group who have yet to reach the next mark, and the tempo that they'd set.
 data Pack { riders: List<Rider>, clock: Int, tempo: Tempo }
 
-fn packs_of(
-  waiting: [Leaver],
-  all: [Leaver],
-  gradient: Gradient,
-  seconds_to_go: Int,
-) -> List<Pack> {
+fn packs_of(waiting: [Leaver], gradient: Gradient, seconds_to_go: Int) -> List<Pack> {
   var packs = List<Pack>()
   for order in Set.of(waiting.map(each => each.order)).keys().sorted() {
     riders = waiting.filter(each => each.order == order).map(each => each.rider)
-    teams_ahead = Set.of(all.filter(each => each.order < order).map(each => each.rider.team))
-    tempo = pace.set_tempo(riders, Outlook { gradient, seconds_to_go, teams_ahead })
+    tempo = pace.set_tempo(riders, Outlook { gradient, seconds_to_go })
     packs.push(Pack { riders, clock: order.0, tempo })
   }
 
@@ -500,13 +511,13 @@ fn company_of(rider: Rider, pack: Pack, idle: Set<Bib>) -> List<Rider> {
 
 // Who arrives when. It keeps nothing between arrivals but a list of who is still on the road.
 fn plain_arrivals(before: Field, gradient: Gradient, seconds_to_go: Int, idle: Set<Bib>) -> Field {
-  all = before.flat_map(group => group.riders.map(rider => {
+  var waiting = before.flat_map(group => group.riders.map(rider => {
     Leaver { rider, order: (group.clock, rider.task is not :jump) }
   }))
 
-  var waiting = copy all, after = List<Group>()
+  var after = List<Group>()
   loop {
-    packs = packs_of(waiting, all, gradient, seconds_to_go)
+    packs = packs_of(waiting, gradient, seconds_to_go)
     first = packs.find_min_by(pack => pack.clock + pack.tempo.pace) else return after
     clock = packs[first].clock + packs[first].tempo.pace
 
