@@ -4,7 +4,10 @@ import ./effort { Energy, Pace, Wind }
 import ./roster { Bib, Style }
 
 // An attack is one kilometer of `jump`, and then `press_on`.
-pub type Task = follow | work | chase(Pursuit) | jump | press_on | shelter(Bib)
+pub type Task = follow | work | chase(Quarry, Pursuit) | jump | press_on | shelter(Bib)
+
+// Whom to chase, once they're `gap` seconds ahead. With no `rivals`, it's the front of the race.
+pub data Quarry { rivals: List<Bib>? = none, gap: Int = 0 }
 
 // Whether a chaser has anyone to chase in this kilometer.
 pub type Pursuit = on | off

@@ -370,6 +370,68 @@ test "orders that can't be carried out are refused" with scenarios {
   })
 }
 
+fn with_order(fields: Str) -> Text { "\{\"orders\":[\{\"rider\":21,\"km\":0,{fields}}]}" }
+
+test "a bad list of rivals or a bad gap is refused, and the earlier orders stay" with scenarios {
+  with_server(() => {
+    race = lay_out_tour()
+    managers = ["ann", "bo", "cy", "di", "ed"].map(name => enter(race, name))
+    (bo, path) = (managers[1], "{race}/stages/1/orders")
+    allowed: List<Str> = [
+      `"action":"chase"`,
+      `"action":"chase","gap":0`,
+      `"action":"chase","rivals":[53]`,
+      `"action":"chase","rivals":[52,11,12,13,31,32,33,41,42,43],"gap":3600`,
+    ]
+
+    for fields in allowed {
+      expect bo.put(path, with_order(fields)).body == with_order(fields)
+      expect bo.get(path).body == with_order(fields)
+    }
+
+    mistakes: List<Str> = [
+      `"action":"chase","rivals":[]`,
+      `"action":"chase","rivals":[11,12,13,31,32,33,41,42,43,51,52]`,
+      `"action":"chase","rivals":[11,31,11]`,
+      `"action":"chase","rivals":[11,22]`,
+      `"action":"chase","rivals":[11,14]`,
+      `"action":"chase","rivals":[61]`,
+      `"action":"chase","rivals":[-9223372036854775808]`,
+      `"action":"chase","gap":-1`,
+      `"action":"chase","gap":1.5`,
+      `"action":"chase","gap":3601`,
+      `"action":"attack","rivals":[11]`,
+      `"action":"work","gap":0`,
+    ]
+
+    earlier = bo.get(path).body
+    for fields in mistakes {
+      expect bo.put(path, with_order(fields)).status() == 400
+      expect bo.get(path).body == earlier
+    }
+  })
+}
+
+test "120 chases, each with ten rivals and a gap, are accepted and shown back" with scenarios {
+  with_server(() => {
+    race = lay_out_tour()
+    managers = ["ann", "bo", "cy", "di", "ed"].map(name => enter(race, name))
+    chases = List.filled_by(120, at => Order {
+      rider: 21 + at % 3,
+      km: at / 3,
+      action: :chase,
+      rivals: [53, 11, 12, 13, 31, 32, 33, 41, 42, 43],
+      gap: at * 30,
+    })
+
+    (orders, path) = (json.object().put("orders", chases).finish(), "{race}/stages/1/orders")
+    expect managers[1].put(path, json.pretty(orders)).status() == 200
+    kill()
+    start([])
+    expect managers[1].get(path).body == orders
+  })
+}
+
 test "nobody else, even the organizer, can tell that Ann has given orders" with scenarios {
   two_worlds.run(with_server, worlds => {
     race = lay_out_tour()
@@ -776,11 +838,14 @@ fn set_up_customer(name: Str) -> Customer {
   (manager, spare, organizer) = (sign_up(name), log_in(name), log_in("workshop"))
   race = "/races/{organizer.post("/races", tour).text_at("id")}"
   _ = manager.post("{race}/teams", team_called(name))
+  _ = organizer.post("{race}/teams", team_called("House"))
   _ = manager.put("{race}/stages/1/orders", attack)
-  _ = manager.put(
-    "{race}/stages/2/orders",
+  for orders in [
+    `{"orders":[{"rider":13,"km":0,"action":"chase","rivals":[21,22],"gap":60}]}`,
     `{"orders":[{"rider":12,"km":0,"action":"shelter","leader":11}]}`,
-  )
+  ] {
+    expect manager.put("{race}/stages/2/orders", orders).status() == 200
+  }
 
   Customer {
     people: [manager],

@@ -26,7 +26,7 @@ fn give(caller: SignedIn<Text>, request: Request, race: Str, stage: Int, new: Or
       fail error.conflict("the stage has started", code: "started")
     }
 
-    plan.check_orders(new.orders, team, km)
+    plan.check_orders(new.orders, team, state.teams_in(race), km)
     state.plans.put((tx.user_id, race, stage), Private(tx.user_id, new.orders))
     http.json_of(200, new)
   })

@@ -15,9 +15,9 @@ const max_press_on_watts = 330
 // Returns what the rider will spend on the front, or none if they won't work.
 fn offered_watts(rider: Rider, outlook: Outlook) -> Size? {
   match rider.task {
-    :follow | :chase(:off) | :shelter(_) => none
+    :follow | :chase(_, :off) | :shelter(_) => none
     :work => work_watts
-    :chase(:on) => chase_watts
+    :chase(_, :on) => chase_watts
     :jump => jump_watts
     :press_on => min(rider.energy / outlook.seconds_to_go, max_press_on_watts)
   }

@@ -1,4 +1,4 @@
-import ./drafting { Task }
+import ./drafting { Quarry, Task }
 import ./effort { Energy, full_tank }
 import ./roster { Style }
 
@@ -20,12 +20,12 @@ fn pace_with(count: Int, task: Task) -> Pace { set_tempo(group_with(count, task)
 test "each rider who shares the turns makes the group faster, up to six" {
   for count in 1..=6 { expect pace_with(count, :work) < pace_with(count - 1, :work) }
   expect pace_with(7, :work) == pace_with(6, :work)
-  expect pace_with(3, :chase(:on)) < pace_with(3, :work)
+  expect pace_with(3, :chase(Quarry {}, :on)) < pace_with(3, :work)
 }
 
 test "chasers take turns only while their chase is on" {
-  expect set_tempo(group_with(2, :chase(:on)), flat).crew == [0, 1]
-  expect set_tempo(group_with(2, :chase(:off)), flat).crew.is_empty()
+  expect set_tempo(group_with(2, :chase(Quarry {}, :on)), flat).crew == [0, 1]
+  expect set_tempo(group_with(2, :chase(Quarry {}, :off)), flat).crew.is_empty()
 }
 
 test "an attacker who has saved more energy goes faster" {

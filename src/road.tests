@@ -1,6 +1,6 @@
 import random
 import ./course { Section }
-import ./drafting { Place, Task }
+import ./drafting { Place, Quarry, Task }
 import ./effort { Energy, full_tank }
 import ./plan { Action }
 import ./roster { Style }
@@ -253,7 +253,19 @@ test "orders that name no rivals and no gap give the race that they always did" 
 }
 
 type Small = Int where 0 <= it < 12
-data DrawnOrder { rider: Small, km: Small, action: Action, leader: Small }
+type Few = List<Small> where 1 <= it.size <= 3
+type ShortGap = Int where 0 <= it <= 30
+
+data DrawnOrder {
+  rider: Small,
+  km: Small,
+  action: Action,
+  leader: Small,
+  rivals: Few?,
+  gap: ShortGap?,
+}
+
+fn different(bibs: Few) -> List<Bib> { Set.of(bibs.map(bib => Int(bib))).keys() }
 
 // Each rider has a style, and an energy that's halved so many times.
 fn drawn_starters(drawn: [(Style, Energy, Small)]) -> List<Rider> {
@@ -269,6 +281,8 @@ fn drawn_orders(told: [DrawnOrder]) -> List<Order> {
     km: order.km,
     action: order.action,
     leader: if order.action is :shelter { order.leader } else { none },
+    rivals: if order.action is :chase { order.rivals.map(different) } else { none },
+    gap: if order.action is :chase { order.gap.map(gap => Int(gap)) } else { none },
   })
 }
 
@@ -300,7 +314,7 @@ fn as_told(field: Field, orders: [Order], km: Int) -> Field {
   })
 }
 
-type Doing = follow | work | chase | jump | press_on | shelter(Small)
+type Doing = follow | work | chase(Few?, ShortGap) | jump | press_on | shelter(Small)
 type Tenths = Int where 0 <= it <= 60
 
 // A rider, and the tenths of a second since the one before, if they aren't in the same group.
@@ -314,7 +328,7 @@ fn drawn_field(drawn: [DrawnRider]) -> Field {
     task: Task = match each.doing {
       :follow => :follow
       :work => :work
-      :chase => :chase(:off)
+      :chase(rivals, gap) => :chase(Quarry { rivals: rivals.map(different), gap }, :off)
       :jump => :jump
       :press_on => :press_on
       :shelter(leader) => :shelter(leader)
@@ -415,7 +429,10 @@ fn check_price(before: Field, after: Field, gradient: Gradient, bib: Bib) {
   expect (now.team, now.style) == (was.team, was.style)
 
   // Nobody is put in a dearer place than their orders call for.
-  if now.place is :pulling { expect was.task is :work | :chase(:on) | :jump | :press_on }
+  if now.place is :pulling {
+    expect was.task is :work | :chase(_, :on) | :jump | :press_on
+  }
+
   if now.place is :sheltering {
     expect was.task is :shelter(leader) and bibs(from).has(leader)
   }
@@ -454,13 +471,21 @@ fn plain_reactions(field: Field) -> Field {
   field.map(group => Group {
     ..group,
     riders: group.riders.map(rider => {
-      if rider.task is not :chase(_) { return rider }
+      :chase(quarry, _) = rider.task else return rider
       ahead = field.flat_map(other => other.riders.filter(each => {
         other.clock < group.clock or (other.clock == group.clock and each.task is :jump)
       }))
 
-      is_on = not ahead.is_empty() and ahead.all(each => each.team != rider.team)
-      Rider { ..rider, task: :chase(if is_on { :on } else { :off }) }
+      far_ahead = ahead.filter(each => {
+        group.clock / 1_000 - group_of(field, each.bib).clock / 1_000 >= quarry.gap
+      })
+
+      is_on = match quarry.rivals {
+        some(rivals) => far_ahead.any(each => rivals.has(each.bib))
+        none => not far_ahead.is_empty() and ahead.all(each => each.team != rider.team)
+      }
+
+      Rider { ..rider, task: :chase(quarry, if is_on { :on } else { :off }) }
     }),
   })
 }
