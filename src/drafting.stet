@@ -4,13 +4,24 @@ import ./effort { Energy, Pace, Wind }
 import ./roster { Bib, Style }
 
 // An attack is one kilometer of `jump`, and then `press_on`.
-pub type Task = follow | work | chase(Quarry, Pursuit) | jump | press_on | shelter(Bib)
+pub type Task =
+  | follow
+  | work
+  | chase(Quarry, Pursuit)
+  | jump
+  | press_on
+  | shelter(Bib)
+  | mark(List<Bib>, Response)
 
 // Whom to chase, once they're `gap` seconds ahead. With no `rivals`, it's the front of the race.
 pub data Quarry { rivals: List<Bib>? = none, gap: Int = 0 }
 
 // Whether a chaser has anyone to chase in this kilometer.
 pub type Pursuit = on | off
+
+// What a marker does in this kilometer. One who `cant_pay` would otherwise have gone with an
+// attack.
+pub type Response = stays | goes | cant_pay
 
 pub type Place = pulling | sheltering | following | sheltered
 
@@ -23,8 +34,8 @@ pub data Rider {
   place: Place = :following,  // in the last kilometer
 }
 
-// Whether the rider leaves their group at this mark.
-pub fn is_leaving(rider: Rider) -> Bool { rider.task is :jump }
+// Whether the rider leaves their group in an attack at this mark.
+pub fn is_leaving(rider: Rider) -> Bool { rider.task is :jump | :mark(_, :goes) }
 
 pub const max_crew = 6
 pub type CrewSize = Int where 1 <= it <= max_crew

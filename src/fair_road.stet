@@ -89,10 +89,10 @@ spec fn is_only_helper(helper: Rider, field: Field) -> Bool {
   }
 }
 
-// Where a rider leaves a mark, with the lowest in front. An attacker leaves just before their
-// group.
+// Where a rider leaves a mark, with the lowest in front. An attacker, or a marker who goes with
+// one, leaves just before their group.
 spec fn rank_of(rider: Rider, clock: Int) -> Int {
-  2 * clock + if rider.task is :jump { 0 } else { 1 }
+  2 * clock + if rider.task is :jump | :mark(_, :goes) { 0 } else { 1 }
 }
 
 // Take any rider in this group. Whoever left the last mark level with them or ahead of them, and

@@ -379,6 +379,8 @@ test "a bad list of rivals or a bad gap is refused, and the earlier orders stay"
     (bo, path) = (managers[1], "{race}/stages/1/orders")
     allowed: List<Str> = [
       `"action":"chase"`,
+      `"action":"mark","rivals":[11]`,
+      `"action":"mark","rivals":[32,11,53]`,
       `"action":"chase","gap":0`,
       `"action":"chase","rivals":[53]`,
       `"action":"chase","rivals":[52,11,12,13,31,32,33,41,42,43],"gap":3600`,
@@ -390,6 +392,13 @@ test "a bad list of rivals or a bad gap is refused, and the earlier orders stay"
     }
 
     mistakes: List<Str> = [
+      `"action":"mark"`,
+      `"action":"mark","rivals":[]`,
+      `"action":"mark","rivals":[11,12,13,31]`,
+      `"action":"mark","rivals":[11,11]`,
+      `"action":"mark","rivals":[22]`,
+      `"action":"mark","rivals":[14]`,
+      `"action":"mark","rivals":[11],"gap":0`,
       `"action":"chase","rivals":[]`,
       `"action":"chase","rivals":[11,12,13,31,32,33,41,42,43,51,52]`,
       `"action":"chase","rivals":[11,31,11]`,

@@ -15,7 +15,7 @@ const max_press_on_watts = 330
 // Returns what the rider will spend on the front, or none if they won't work.
 fn offered_watts(rider: Rider, outlook: Outlook) -> Size? {
   match rider.task {
-    :follow | :chase(_, :off) | :shelter(_) => none
+    :follow | :chase(_, :off) | :shelter(_) | :mark(_, _) => none
     :work => work_watts
     :chase(_, :on) => chase_watts
     :jump => jump_watts

@@ -5,7 +5,7 @@ import ./course { max_stage_km }
 import ./drafting { Quarry, Task }
 import ./roster { Bib, Team }
 
-pub type Action = follow | work | chase | attack | shelter
+pub type Action = follow | work | chase | attack | shelter | mark
 pub type Kilometer = Int where 0 <= it < max_stage_km
 pub type Gap = Int where 0 <= it <= 3_600
 
@@ -13,7 +13,7 @@ pub type Rivals = List<Bib>
   where 1 <= it.size <= 10 and Set.of(it).size == it.size, "must be 1 to 10 different bibs"
 
 // An order stands from `km` until the same rider's next one. `leader` is whom to shelter, `rivals`
-// is whom to chase, and `gap` is the lead in seconds that sets off the chase.
+// is whom to mark or chase, and `gap` is the lead in seconds that sets off a chase.
 pub data Order is Json {
   rider: Bib,
   km: Kilometer,
@@ -24,7 +24,9 @@ pub data Order is Json {
 }
   where (action is :shelter) == (leader is not none),
     "needs a leader if, and only if, it's to shelter",
-    rivals is none or action is :chase, "can have rivals only if it's to chase",
+    rivals is none or action is :chase | :mark, "can have rivals only if it's to mark or chase",
+    action is not :mark or (rivals is some(marked) and marked.size <= 3),
+    "needs 1 to 3 rivals to mark",
     gap is none or action is :chase, "can have a gap only if it's to chase"
 
 pub fn Order.task(self) -> Task {
@@ -34,6 +36,7 @@ pub fn Order.task(self) -> Task {
     :chase => :chase(Quarry { rivals: @rivals, gap: @gap else 0 }, :off)
     :attack => :jump
     :shelter => :shelter(@leader else panic("an order to shelter names a leader"))
+    :mark => :mark(@rivals else panic("an order to mark names rivals"), :stays)
   }
 }
 
@@ -44,6 +47,7 @@ pub table action_of(task: Task) -> Action {
   :chase(_, _)       => :chase
   :jump or :press_on => :attack
   :shelter(_)        => :shelter
+  :mark(_, _)        => :mark
 }
 
 // One team's orders for one stage.

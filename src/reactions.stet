@@ -1,19 +1,61 @@
 // What riders do about their rivals, which is judged afresh at the start of each kilometer.
-import ./drafting { Pursuit, Quarry, Rider }
+import ./drafting { Pursuit, Quarry, Response, Rider }
+import ./pace { Outlook }
 import ./road { Field, Group }
 import ./roster { Bib }
 
-// Returns the field as it leaves a mark, with each chase on or off.
-pub fn react(field: Field) -> Field {
+// Returns the field as it leaves a mark, with each marker's response, and each chase on or off.
+pub fn react(field: Field, outlook: Outlook) -> Field {
   front = field.first() else return []
   var ahead = UpTheRoad { front: front.seconds() }, leaving = List<Group>()
   for group in field {
-    ahead.add(group.riders.filter(drafting.is_leaving), group.seconds())
-    leaving.push(Group { ..group, riders: with_chases(group.riders, group.seconds(), ahead) })
-    ahead.add(group.riders, group.seconds())
+    // Markers weigh up an attack against the chase that there would be if they all stayed.
+    seconds = group.seconds()
+    ahead.add(group.riders.filter(is_attacker), seconds)
+    riders = with_responses(with_chases(group.riders, seconds, ahead), outlook)
+
+    // Those who go are up the road too, which can start a chase or stop one.
+    ahead.add(riders.filter(drafting.is_leaving), seconds)
+    leaving.push(Group { ..group, riders: with_chases(riders, seconds, ahead) })
+    ahead.add(riders, seconds)
   }
 
   leaving
+}
+
+fn is_attacker(rider: Rider) -> Bool { rider.task is :jump }
+
+fn is_watching(rider: Rider, rival: Bib) -> Bool {
+  rider.task is :mark(rivals, :stays) and rivals.has(rival)
+}
+
+// A marker with this response. Any other rider is returned as they are.
+fn responding(take rider: Rider, response: Response) -> Rider {
+  :mark(rivals, _) = rider.task else return rider
+  Rider { ..rider, task: :mark(rivals, response) }
+}
+
+fn with_responses(group: [Rider], outlook: Outlook) -> List<Rider> {
+  var riders = group.map(rider => responding(rider, :stays))
+  attackers = riders.filter(is_attacker)
+  var gone = attackers.map(attacker => attacker.bib)
+  if not gone.any(bib => riders.any(rider => is_watching(rider, bib))) { return riders }
+
+  attack = pace.set_tempo(attackers, outlook)
+  rest = pace.set_tempo(riders.filter(rider => not is_attacker(rider)), outlook)
+  if rest.pace - attack.pace <= road.within_reach { return riders }
+
+  // Each rider who goes draws their own markers in turn.
+  while gone.pop() is some(rival) {
+    for edit rider in riders {
+      if not is_watching(rider, rival) { continue }
+      can_pay = attack.cost(rider, :following) <= rider.energy
+      rider = responding(rider, if can_pay { :goes } else { :cant_pay })
+      if can_pay { gone.push(rider.bib) }
+    }
+  }
+
+  riders
 }
 
 // Those who are ahead of a group, or are just leaving it, and when they passed the mark. Times are

@@ -9,11 +9,13 @@ fn rouleur(bib: Bib, task: Task = :follow) -> Rider {
   Rider { bib, team: bib / 10, style: :rouleur, energy: full_tank, task }
 }
 
+const flat = Outlook { gradient: 0, seconds_to_go: 3_600 }
+
 // Whether 21 chases from the last of these groups.
 fn is_chasing(field: Field, quarry: Quarry = Quarry {}) -> Bool {
   var with_chaser = copy field
   with_chaser[field.size - 1].riders.push(rouleur(21, :chase(quarry, :off)))
-  react(with_chaser)[field.size - 1].riders.any(rider => rider.task is :chase(_, :on))
+  react(with_chaser, flat)[field.size - 1].riders.any(rider => rider.task is :chase(_, :on))
 }
 
 fn group_at(clock: Int, bibs: [Bib]) -> Group {
@@ -52,6 +54,61 @@ test "a chase of rivals goes by them alone, whoever else is up the road" {
   expect not is_chasing(field, Quarry { rivals: [41] })
 }
 
+fn marker(bib: Bib, rivals: List<Bib>) -> Rider { rouleur(bib, :mark(rivals, :stays)) }
+
+// What the markers among these riders do, if they're all in one group.
+fn responses(riders: List<Rider>) -> List<Response> {
+  react([Group { clock: 0, riders }], flat)[0].riders.filter_map(rider => {
+    if rider.task is :mark(_, response) { response } else { none }
+  })
+}
+
+test "a marker goes with exactly enough energy, and with a joule less draws nobody" {
+  attacker = rouleur(11, :jump)
+  price = effort.cost(:rouleur, 0, 65, pace.set_tempo([attacker], flat).pace)
+  others: List<Rider> = [attacker, marker(31, [21]), rouleur(22, :shelter(21))]
+  expect responses(others + [Rider { ..marker(21, [11]), energy: price }]) == [:goes, :goes]
+  expect responses(others + [Rider { ..marker(21, [11]), energy: price - 1 }])
+    == [:stays, :cant_pay]
+}
+
+// 11 attacks with just the energy for a kilometer of `ms`.
+fn attacker_at(ms: Int) -> Rider {
+  Rider { ..rouleur(11, :jump), energy: effort.cost(:rouleur, 0, 100, ms) }
+}
+
+test "an attack has to gain over two seconds to draw a marker" {
+  easy_km = effort.easy_pace(:rouleur, 0)
+  expect responses([attacker_at(easy_km - 2_000), marker(21, [11])]) == [:stays]
+  expect responses([attacker_at(easy_km - 2_001), marker(21, [11])]) == [:goes]
+}
+
+test "the pace to beat is that of the chase that there would be if every marker stayed" {
+  chaser = rouleur(22, :chase(Quarry {}, :on))
+  attacker = attacker_at(pace.set_tempo([chaser], flat).pace - 2_000)
+  expect responses([attacker, marker(21, [11]), chaser]) == [:stays]
+
+  after_marker = rouleur(32, :chase(Quarry { rivals: [21] }, :on))
+  expect responses([attacker, marker(21, [11]), after_marker]) == [:goes]
+}
+
+test "a marker who goes can start a chase, or stop their own team's" {
+  expect is_chasing([Group { clock: 0, riders: [rouleur(11, :jump), marker(31, [11])] }], Quarry {
+    rivals: [31],
+  })
+
+  expect not is_chasing([Group { clock: 0, riders: [rouleur(11, :jump), marker(22, [11])] }])
+}
+
+test "a marker isn't drawn by an attack from another group, or by one that's under way" {
+  field = [
+    Group { clock: 0, riders: [marker(21, [11])] },
+    Group { clock: 1, riders: [rouleur(11, :jump)] },
+  ]
+  expect react(field, flat) == field
+  expect responses([rouleur(11, :press_on), marker(21, [11])]) == [:stays]
+}
+
 // The rest are whole stages, each its race's first.
 fn team(number: Int, name: Str, riders: [(Str, Style)]) -> Team {
   Team { number, name, riders: riders.map(((rider, style)) => Entrant { name: rider, style }) }
@@ -72,6 +129,10 @@ fn ride(km: Int, orders: [Order], gradient: Int = 0, teams: [Team] = three_teams
 }
 
 fn attack(rider: Bib, km: Int) -> Order { Order { rider, km, action: :attack } }
+
+fn mark(rider: Bib, rivals: List<Bib>, km: Int = 0) -> Order {
+  Order { rider, km, action: :mark, rivals }
+}
 
 const chasers: [Bib] = [22, 23, 24, 25, 26]
 
@@ -113,4 +174,74 @@ test "a team lets a harmless break go, and chases only a dangerous one" {
   expect result.time_checks[2].groups.map(group => group.gap) == [0, 97, 153]
   expect first_bibs(result, 2) == [11, 31]
   expect seconds(result) == [4_681, 4_736] + List.filled(7, 4_801)
+}
+
+test "a marker goes with their rival's late attack, and lets anyone else's go" {
+  marked = ride(20, [attack(11, 18), mark(21, [11], 18)])
+  expect first_bibs(marked, 2) == [21, 11] and kilojoules(marked, [21, 11]) == [974, 927]
+  expect seconds(marked) == [1_666, 1_666] + List.filled(7, 1_692)
+
+  unmarked = ride(20, [attack(11, 18), mark(21, [12], 18)])
+  expect first_bibs(unmarked, 1) == [11] and kilojoules(unmarked, [21]) == [1_000]
+  expect seconds(unmarked) == [1_666] + List.filled(8, 1_692)
+}
+
+test "a marker who goes draws their own markers, but two who only watch each other stay" {
+  chain = ride(20, [attack(11, 18), mark(21, [31]), mark(31, [12, 11])])
+  expect first_bibs(chain, 3) == [21, 31, 11] and kilojoules(chain, [21, 31, 11]) == [974, 979, 927]
+  expect seconds(chain)[..3] == [1_666, 1_666, 1_666]
+
+  expect ride(20, [attack(11, 18), mark(21, [31]), mark(31, [21])]) == ride(20, [attack(11, 18)])
+}
+
+test "a marker's order still stands after a catch" {
+  sits_up = Order { rider: 11, km: 6, action: :follow }
+  result = ride(40, [attack(11, 5), sits_up, attack(11, 38), mark(21, [11])])
+  expect first_bibs(result, 2) == [21, 11] and kilojoules(result, [21, 11]) == [957, 879]
+  expect seconds(result) == [3_358, 3_358] + List.filled(7, 3_385)
+}
+
+fn climb(orders: [Order]) -> StageResult {
+  teams = [
+    team(1, "Red", [("Ada", :climber), ("Bea", :climber), ("Cal", :climber)]),
+    team(2, "Blue", [("Sam", :sprinter), ("Tom", :climber), ("Uma", :climber)]),
+  ]
+
+  ride(13, orders, 8, teams)
+}
+
+test "a marker who can't pay stays, and loses nothing by trying" {
+  result = climb([mark(21, [11]), mark(22, [11]), attack(11, 12)])
+  expect first_bibs(result, 2) == [22, 11] and kilojoules(result, [22, 11, 21]) == [907, 891, 31]
+  expect seconds(result) == [2_951, 2_951] + List.filled(4, 3_029)
+  expect result.finishers == climb([mark(22, [11]), attack(11, 12)]).finishers
+}
+
+// 22 shelters 21, and the rest of Blue work.
+fn lead_out() -> List<Order> {
+  chasers[1..].map(rider => Order { rider, km: 0, action: :work })
+    + [Order { rider: 22, km: 0, action: :shelter, leader: 21 }]
+}
+
+test "a feeble attack can't draw a leader from their helper, and a strong one does" {
+  descent = ride(10, lead_out() + [mark(21, [11]), attack(11, 9)], -6)
+  expect seconds(descent) == List.filled(9, 456) and kilojoules(descent, [22]) == [910]
+  expect descent == ride(10, lead_out() + [attack(11, 9)], -6)
+
+  level = ride(20, lead_out() + [mark(21, [11]), attack(11, 18)])
+  expect first_bibs(level, 2) == [21, 11] and kilojoules(level, [21, 11, 22]) == [974, 880, 832]
+  expect seconds(level) == [1_512, 1_512] + List.filled(7, 1_521)
+  expect kilojoules(ride(20, lead_out() + [attack(11, 18)]), [22]) == [819]
+}
+
+test "a marker up the road stops their team's plain chase, but not a chase of rivals" {
+  orders = [attack(11, 0), mark(21, [11])]
+  plain = ride(60, orders + chase(0))
+  expect first_bibs(plain, 2) == [21, 11] and kilojoules(plain, [21]) == [787]
+  expect seconds(plain) == [4_681, 4_681] + List.filled(7, 5_077)
+  expect plain == ride(60, orders)
+
+  named = ride(60, orders + chase(0, [11]))
+  expect seconds(named) == List.filled(9, 5_050)
+  expect kilojoules(named, chasers) == List.filled(5, 967)
 }

@@ -22,18 +22,17 @@ pub type Field = List<Group>
 
 // A group that would reach the next mark within this many milliseconds of another may close the
 // gap.
-const within_reach = 2_000
+pub const within_reach = 2_000
 
 // Returns the field at each kilometer mark, from the start line to the finish.
 pub fn ride_stage(stage: Stage, starters: [Rider], orders: [Order]) -> List<Field> {
   claim result.size == stage.gradients().size + 1
   claim result[0] == if starters.is_empty() { [] } else { [Group { clock: 0, riders: starters }] }
   claim every km, gradient in stage.gradients() {
-    is_fair_kilometer(
-      reactions.react(with_orders(result[km], orders, km)),
-      result[km + 1],
-      gradient,
-    )
+    seconds_to_go = stage.gradients()[km..].sum(ahead => usual_pace(ahead)) / 1_000
+    leaving =
+      reactions.react(with_orders(result[km], orders, km), Outlook { gradient, seconds_to_go })
+    is_fair_kilometer(leaving, result[km + 1], gradient)
   }
 
   claim every km in 1..result.size { has_no_second_helper(result[km]) }
@@ -46,8 +45,9 @@ pub fn ride_stage(stage: Stage, starters: [Rider], orders: [Order]) -> List<Fiel
   for km, gradient in gradients {
     invariant marks.size == km + 1 and marks[0] == start_line and is_in_order(marks[km])
 
-    leaving = reactions.react(with_orders(marks[km], orders, km))
-    marks.push(ride_kilometer(leaving, gradient, ms_to_go / 1_000))
+    outlook = Outlook { gradient, seconds_to_go: ms_to_go / 1_000 }
+    leaving = reactions.react(with_orders(marks[km], orders, km), outlook)
+    marks.push(ride_kilometer(leaving, gradient, outlook.seconds_to_go))
     ms_to_go -= usual_pace(gradient)
   }
 
@@ -119,7 +119,8 @@ fn Moving.can_close_gap(self, first: Moving) -> Bool {
   @group.riders.any(rider => drafting.hold_pace(rider, @group.riders, tempo) is not none)
 }
 
-// Those who attack from a group leave it together, and count as being ahead of it.
+// Those who attack from a group, and markers who go with them, leave it together and count as being
+// ahead of it.
 fn set_off(field: Field, gradient: Gradient, seconds_to_go: Int) -> List<Moving> {
   proved require is_in_order(field)
   claim has_set_off(result, field, gradient)
@@ -140,7 +141,7 @@ fn set_off(field: Field, gradient: Gradient, seconds_to_go: Int) -> List<Moving>
   moving
 }
 
-// Sets off the group's attackers, or the rest of it, behind those who are already moving.
+// Sets off the group's attack, or the rest of it, behind those who are already moving.
 fn add_movers(
   edit moving: List<Moving>,
   group: Group,

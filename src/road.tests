@@ -281,7 +281,11 @@ fn drawn_orders(told: [DrawnOrder]) -> List<Order> {
     km: order.km,
     action: order.action,
     leader: if order.action is :shelter { order.leader } else { none },
-    rivals: if order.action is :chase { order.rivals.map(different) } else { none },
+    rivals: match order.action {
+      :chase => order.rivals.map(different)
+      :mark => different(order.rivals else [order.leader])
+      else => none
+    },
     gap: if order.action is :chase { order.gap.map(gap => Int(gap)) } else { none },
   })
 }
@@ -295,10 +299,10 @@ test "in any race, nobody is lost, mischarged, sheltered from afar or dropped un
   marks = ride_stage(stage_of(gradients.map(gradient => (1, gradient))), starters, orders)
   expect marks[0] == [Group { clock: 0, riders: starters }]
   for km, gradient in gradients {
-    before = plain_reactions(as_told(marks[km], orders, km))
+    seconds_to_go = gradients[km..].sum(ahead => effort.easy_pace(:all_rounder, ahead)) / 1_000
+    before = plain_reactions(as_told(marks[km], orders, km), Outlook { gradient, seconds_to_go })
     check_kilometer(before, marks[km + 1], gradient)
-    ms_to_go = gradients[km..].sum(ahead => effort.easy_pace(:all_rounder, ahead))
-    expect marks[km + 1] == plain_kilometer(before, gradient, ms_to_go / 1_000)
+    expect marks[km + 1] == plain_kilometer(before, gradient, seconds_to_go)
   }
 }
 
@@ -314,7 +318,7 @@ fn as_told(field: Field, orders: [Order], km: Int) -> Field {
   })
 }
 
-type Doing = follow | work | chase(Few?, ShortGap) | jump | press_on | shelter(Small)
+type Doing = follow | work | chase(Few?, ShortGap) | jump | press_on | shelter(Small) | mark(Few)
 type Tenths = Int where 0 <= it <= 60
 
 // A rider, and the tenths of a second since the one before, if they aren't in the same group.
@@ -332,6 +336,7 @@ fn drawn_field(drawn: [DrawnRider]) -> Field {
       :jump => :jump
       :press_on => :press_on
       :shelter(leader) => :shelter(leader)
+      :mark(rivals) => :mark(different(rivals), :stays)
     }
 
     energy = each.energy >> each.halvings
@@ -346,11 +351,46 @@ test "the same holds when groups are only seconds apart" (
   drawn: [DrawnRider; 12],
   gradient: Gradient,
 ) {
-  before = reactions.react(drawn_field(drawn))
-  expect before == plain_reactions(drawn_field(drawn))
+  check_against_model(drawn_field(drawn), gradient)
+}
+
+fn check_against_model(field: Field, gradient: Gradient) {
+  outlook = Outlook { gradient, seconds_to_go: 3_600 }
+  before = reactions.react(field, outlook)
+  expect before == plain_reactions(field, outlook)
   after = ride_kilometer(before, gradient, 3_600)
   check_kilometer(before, after, gradient)
   expect after == plain_kilometer(before, gradient, 3_600)
+}
+
+// Nor does it often have a crowd of markers round an attack. Here a few groups are full of them,
+// along with helpers, workers and chasers, and some riders are nearly spent.
+test "the same holds when most riders are watching each other" (seed: u32) {
+  var rng = random.new(seed)
+  for _ in 0..10 {
+    drawn = List.filled_by(12, _ => {
+      rivals = List.filled_by(1 + rng.below(3), _ => Small(rng.below(12)))
+      doing: Doing = match rng.below(12) {
+        0 | 1 => :jump
+        2 => :work
+        3 => :shelter(rivals[0])
+        4 => :chase(none, rng.below(3))
+        5 => :chase(rivals, rng.below(3))
+        else => :mark(rivals)
+      }
+
+      gap = if rng.below(8) == 0 { rng.below(60) } else { 0 }
+      DrawnRider {
+        style: Style.all[rng.below(4)],
+        energy: full_tank,
+        halvings: rng.below(10),
+        doing,
+        gap,
+      }
+    })
+
+    check_against_model(drawn_field(drawn), rng.below(15) - 6)
+  }
 }
 
 type Climb = Int where 0 <= it <= 8
@@ -390,6 +430,7 @@ fn check_kilometer(before: Field, after: Field, gradient: Gradient) {
     check_price(before, after, gradient, bib)
     check_shelter(before, after, bib)
     check_drop(before, after, gradient, bib)
+    check_marker(before, after, bib)
   }
 }
 
@@ -414,7 +455,7 @@ fn check_price(before: Field, after: Field, gradient: Gradient, bib: Bib) {
 
   // Turns are shared only with those who left the mark together.
   crew = from.riders.count(mate => {
-    (mate.task is :jump) == (was.task is :jump)
+    is_away(mate) == is_away(was)
       and to.riders.any(rider => rider.bib == mate.bib and rider.place is :pulling)
   })
 
@@ -449,6 +490,19 @@ fn check_shelter(before: Field, after: Field, bib: Bib) {
   expect helpers.count(helper => helper.place is :sheltering) <= 1
 }
 
+// A marker goes only with an attack from their own group that has a rival of theirs in it, and gets
+// no shelter. Whatever happens, they go on marking the same riders.
+fn check_marker(before: Field, after: Field, bib: Bib) {
+  (from, was, now) = (group_of(before, bib), rider_in(before, bib), rider_in(after, bib))
+  :mark(rivals, response) = was.task else return
+  expect now.task == was.task
+  if response is not :goes { return }
+
+  expect from.riders.any(rider => rider.task is :jump)
+  expect from.riders.any(rider => rivals.has(rider.bib) and rider.bib != bib and is_away(rider))
+  expect now.place == :following
+}
+
 // Anyone who started level or behind and arrived first went at a pace that this rider couldn't
 // afford, even with any shelter that they gave. Only an attack from the same group is let off.
 fn check_drop(before: Field, after: Field, gradient: Gradient, bib: Bib) {
@@ -457,7 +511,7 @@ fn check_drop(before: Field, after: Field, gradient: Gradient, bib: Bib) {
     if bibs(group).has(bib) { return }
     for other in group.riders {
       lead = from.clock - group_of(before, other.bib).clock
-      has_attacked = rider_in(before, other.bib).task is :jump and was.task is not :jump
+      has_attacked = is_away(rider_in(before, other.bib)) and not is_away(was)
       if lead > 0 or (lead == 0 and has_attacked) { continue }
 
       wind = if other.task == :shelter(bib) and other.place is :sheltering { 40 } else { 65 }
@@ -466,14 +520,48 @@ fn check_drop(before: Field, after: Field, gradient: Gradient, bib: Bib) {
   }
 }
 
+fn is_away(rider: Rider) -> Bool { rider.task is :jump | :mark(_, :goes) }
+
 // A slow model of what riders do about their rivals, from README.md and NOTES.md.
-fn plain_reactions(field: Field) -> Field {
+fn plain_reactions(field: Field, outlook: Outlook) -> Field {
+  var staying = copy field
+  for edit group in staying {
+    for edit rider in group.riders {
+      if rider.task is :mark(rivals, _) { rider.task = :mark(rivals, :stays) }
+    }
+  }
+
+  plain_chases(plain_chases(staying)
+    .map(group => Group { ..group, riders: plain_marking(group.riders, outlook) }))
+}
+
+// Every marker looks round again and again, until nobody else can have gone.
+fn plain_marking(group: [Rider], outlook: Outlook) -> List<Rider> {
+  var riders = copy group
+  (attackers, rest) = (group.filter(is_away), group.filter(rider => not is_away(rider)))
+  if attackers.is_empty() or rest.is_empty() { return riders }
+  ms = pace.set_tempo(attackers, outlook).pace
+  if not (ms + 2_000 < pace.set_tempo(rest, outlook).pace) { return riders }
+
+  for _ in group {
+    riders = riders.map(rider => {
+      :mark(rivals, _) = rider.task else return rider
+      if not riders.any(other => is_away(other) and rivals.has(other.bib)) { return rider }
+      is_too_dear = effort.cost(rider.style, outlook.gradient, 65, ms) > rider.energy
+      Rider { ..rider, task: :mark(rivals, if is_too_dear { :cant_pay } else { :goes }) }
+    })
+  }
+
+  riders
+}
+
+fn plain_chases(field: Field) -> Field {
   field.map(group => Group {
     ..group,
     riders: group.riders.map(rider => {
       :chase(quarry, _) = rider.task else return rider
       ahead = field.flat_map(other => other.riders.filter(each => {
-        other.clock < group.clock or (other.clock == group.clock and each.task is :jump)
+        other.clock < group.clock or (other.clock == group.clock and is_away(each))
       }))
 
       far_ahead = ahead.filter(each => {
@@ -537,7 +625,7 @@ fn company_of(rider: Rider, pack: Pack, idle: Set<Bib>) -> List<Rider> {
 // Who arrives when. It keeps nothing between arrivals but a list of who is still on the road.
 fn plain_arrivals(before: Field, gradient: Gradient, seconds_to_go: Int, idle: Set<Bib>) -> Field {
   var waiting = before.flat_map(group => group.riders.map(rider => {
-    Leaver { rider, order: (group.clock, rider.task is not :jump) }
+    Leaver { rider, order: (group.clock, not is_away(rider)) }
   }))
 
   var after = List<Group>()
