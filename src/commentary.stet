@@ -1,6 +1,6 @@
 // Tells the story of a stage, by comparing the field at each kilometer mark with the next.
 import ./course { Gradient }
-import ./drafting { Rider }
+import ./drafting { Response, Rider }
 import ./plan { Action, Order }
 import ./road { Field, Group }
 import ./roster { Bib, StartList }
@@ -35,10 +35,11 @@ pub fn tell(
       if order.km == km and order.action is :attack { order.rider } else { none }
     })
 
+    in_attacks = Set.of(attackers + markers_who(after, :goes))
     voice.note_climb(km, gradients, before)
-    voice.note_attacks(km, attackers, before, after)
+    voice.note_attacks(km, attackers, in_attacks, before, after)
     voice.note_team_work(km, after)
-    voice.note_drops(km + 1, attackers, before, after)
+    voice.note_drops(km + 1, in_attacks, before, after)
     voice.note_catches(km + 1, before, after)
     voice.note_lost_lead(km + 1, before, after)
     if (km + 1) % km_between_gaps == 0 and km + 1 < gradients.size { voice.note_gap(km + 1, after) }
@@ -109,21 +110,42 @@ fn Commentator.note_climb(edit self, km: Int, gradients: [Gradient], field: Fiel
   }
 }
 
-fn Commentator.note_attacks(edit self, km: Int, attackers: [Bib], before: Field, after: Field) {
+// The markers who had this response in the kilometer that has just ended, by bib.
+fn markers_who(field: Field, response: Response) -> List<Bib> {
+  bibs = field.flat_map(group => group.riders.filter_map(rider => {
+    if rider.task is :mark(_, given) and given == response { rider.bib } else { none }
+  }))
+
+  bibs.sorted()
+}
+
+// `in_attacks` is the attackers, and the markers who went with them.
+fn Commentator.note_attacks(
+  edit self,
+  km: Int,
+  attackers: [Bib],
+  in_attacks: Set<Bib>,
+  before: Field,
+  after: Field,
+) {
   if attackers.is_empty() { return }
 
-  (was, now, attacking) = (positions(before), positions(after), Set.of(attackers))
-  var clear = List<Bib>(), held = List<Bib>()
-  for bib in attackers {
+  (was, now) = (positions(before), positions(after))
+  var clear = Set<Bib>()
+  for bib in in_attacks {
     is_held = before[was[bib]].riders.any(other => {
-      now[other.bib] <= now[bib] and not attacking.has(other.bib)
+      now[other.bib] <= now[bib] and not in_attacks.has(other.bib)
     })
 
-    if is_held { held.push(bib) } else { clear.push(bib) }
+    if not is_held { clear.add(bib) }
   }
 
-  @report(km, clear, "attacks", "attack")
+  held = attackers.filter(bib => not clear.has(bib))
+  went = markers_who(after, :goes).filter(bib => clear.has(bib))
+  @report(km, attackers.filter(bib => clear.has(bib)), "attacks", "attack")
   @report(km, held, "tries", "try", " to attack, but can't get clear")
+  @report(km, went, "goes", "go", " with the attack")
+  @report(km, markers_who(after, :cant_pay), "can't go", "can't go", " with the attack")
 }
 
 // Each team's work and each leader's shelter is mentioned once, when it begins. Those who work
@@ -154,13 +176,13 @@ fn Commentator.note_turns(edit self, km: Int, riders: [Rider], action: Action, o
   if not teams.is_empty() { @say(km, "{opening} {joined(teams)}.") }
 }
 
-fn Commentator.note_drops(edit self, km: Int, attackers: [Bib], before: Field, after: Field) {
+fn Commentator.note_drops(edit self, km: Int, in_attacks: Set<Bib>, before: Field, after: Field) {
   now = positions(after)
   for at, group in before {
     from = title(before, at) else continue
 
-    // An attack drops nobody but attackers.
-    stayed = group.bibs().filter(bib => not attackers.has(bib))
+    // An attack drops nobody but those who are in it.
+    stayed = group.bibs().filter(bib => not in_attacks.has(bib))
     kept_on = if stayed.is_empty() { group.bibs() } else { stayed }
     best = kept_on.map(bib => now[bib]).min() else panic("a group has a rider")
     @report(km, group.bibs().filter(bib => now[bib] > best), "is", "are", " dropped from {from}")

@@ -1,4 +1,5 @@
 import ./course { Section, Stage }
+import ./drafting { Task }
 import ./effort { full_tank }
 import ./results { StageResult }
 import ./roster { Entrant, Style, Team }
@@ -113,7 +114,7 @@ expect story([team(1, "Red", [("Ada", :climber)])], [(5, 0)], [])
 
 // A rider's group at each end of a kilometer, where 0 is the front, and what they did in it.
 type Position = Int where 0 <= it <= 3
-type Doing = follow | work | attack
+type Doing = follow | work | attack | go_with | cant_go
 data Move { from: Position, to: Position, doing: Doing }
 
 // Each rider is alone in a team, and rider 2 is "R2 (T2)".
@@ -125,6 +126,13 @@ fn start_list_of(moves: [Move]) -> StartList {
   }
 }
 
+table task_for(doing: Doing) -> Task {
+  :follow or :attack => :follow
+  :work              => :work
+  :go_with           => :mark([], :goes)
+  :cant_go           => :mark([], :cant_pay)
+}
+
 fn field_of(moves: [Move], position: fn(Move) -> Int) -> Field {
   var field = List.filled_by(4, at => Group { clock: at * 10_000, riders: [] })
   for number, move in moves {
@@ -133,8 +141,8 @@ fn field_of(moves: [Move], position: fn(Move) -> Int) -> Field {
       team: number + 1,
       style: :rouleur,
       energy: full_tank,
-      task: if move.doing is :work { :work } else { :follow },
-      place: if move.doing is :follow { :following } else { :pulling },
+      task: task_for(move.doing),
+      place: if move.doing is :work | :attack { :pulling } else { :following },
     })
   }
 
@@ -166,7 +174,7 @@ test "however riders move, what's said is true, and a change at the front is tol
   for number, move in moves {
     named_in = remarks.filter(text => text.contains("R{number}"))
     covered_by = named_in + remarks.filter(text => text.contains(" others"))
-    stayers = moves.filter(mate => mate.from == move.from and mate.doing is not :attack)
+    stayers = moves.filter(mate => mate.from == move.from and mate.doing is not :attack | :go_with)
 
     is_clear = move.doing is :attack and stayers.all(mate => move.to < mate.to)
     if is_clear { expect covered_by.any(is_attack) } else { expect not named_in.any(is_attack) }
@@ -197,7 +205,39 @@ test "however riders move, what's said is true, and a change at the front is tol
   }
 }
 
-fn is_attack(text: Text) -> Bool { text.ends_with(" attack.") or text.ends_with(" attacks.") }
+fn is_attack(text: Text) -> Bool {
+  (text.ends_with(" attack.") or text.ends_with(" attacks.")) and not text.contains(" with the ")
+}
+
+test "however riders move round an attack, markers are told of truly, and straight after it" (
+  attacker: Move,
+  others: [Move; 3],
+) {
+  moves: List<Move> = [Move { ..attacker, doing: :attack }] + others
+  remarks = remarks_on(moves)
+  for number, move in moves {
+    named_in = remarks.filter(text => text.contains("R{number}"))
+    stayers = moves.filter(mate => mate.from == move.from and mate.doing is not :attack | :go_with)
+    expect named_in.any(text => kind_of(text) == 3)
+      == (move.doing is :go_with and stayers.all(mate => move.to < mate.to))
+    expect named_in.any(text => kind_of(text) == 4) == (move.doing is :cant_go)
+
+    // Nobody is dropped by an attack that they weren't in.
+    if stayers.has(move) and stayers.all(mate => move.to <= mate.to) {
+      expect not named_in.any(text => text.contains("dropped"))
+    }
+  }
+
+  expect remarks[1..].map(kind_of).is_sorted()
+}
+
+// A kilometer's lines come in this order.
+fn kind_of(text: Text) -> Int {
+  if is_attack(text) { return 1 }
+  if text.ends_with("can't get clear.") { return 2 }
+  if text.ends_with("can't go with the attack.") { return 4 }
+  if text.ends_with(" with the attack.") { 3 } else { 5 }
+}
 
 type GroupSize = Int where 1 <= it <= 7
 type Groups = List<GroupSize> where 1 <= it.size <= 4

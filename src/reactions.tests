@@ -180,6 +180,11 @@ test "a marker goes with their rival's late attack, and lets anyone else's go" {
   marked = ride(20, [attack(11, 18), mark(21, [11], 18)])
   expect first_bibs(marked, 2) == [21, 11] and kilojoules(marked, [21, 11]) == [974, 927]
   expect seconds(marked) == [1_666, 1_666] + List.filled(7, 1_692)
+  expect story(marked)[1..] == [
+    "18: Ada (Red) attacks.",
+    "18: Sam (Blue) goes with the attack.",
+    "20: Sam (Blue) wins a sprint of 2, ahead of Ada (Red).",
+  ]
 
   unmarked = ride(20, [attack(11, 18), mark(21, [12], 18)])
   expect first_bibs(unmarked, 1) == [11] and kilojoules(unmarked, [21]) == [1_000]
@@ -190,6 +195,7 @@ test "a marker who goes draws their own markers, but two who only watch each oth
   chain = ride(20, [attack(11, 18), mark(21, [31]), mark(31, [12, 11])])
   expect first_bibs(chain, 3) == [21, 31, 11] and kilojoules(chain, [21, 31, 11]) == [974, 979, 927]
   expect seconds(chain)[..3] == [1_666, 1_666, 1_666]
+  expect story(chain).has("18: Sam (Blue) and Gil (Green) go with the attack.")
 
   expect ride(20, [attack(11, 18), mark(21, [31]), mark(31, [21])]) == ride(20, [attack(11, 18)])
 }
@@ -199,6 +205,8 @@ test "a marker's order still stands after a catch" {
   result = ride(40, [attack(11, 5), sits_up, attack(11, 38), mark(21, [11])])
   expect first_bibs(result, 2) == [21, 11] and kilojoules(result, [21, 11]) == [957, 879]
   expect seconds(result) == [3_358, 3_358] + List.filled(7, 3_385)
+  expect story(result).filter(line => line.contains(" with the "))
+    == ["5: Sam (Blue) goes with the attack.", "38: Sam (Blue) goes with the attack."]
 }
 
 fn climb(orders: [Order]) -> StageResult {
@@ -214,6 +222,12 @@ test "a marker who can't pay stays, and loses nothing by trying" {
   result = climb([mark(21, [11]), mark(22, [11]), attack(11, 12)])
   expect first_bibs(result, 2) == [22, 11] and kilojoules(result, [22, 11, 21]) == [907, 891, 31]
   expect seconds(result) == [2_951, 2_951] + List.filled(4, 3_029)
+  expect story(result).filter(line => line.starts_with("12: ")) == [
+    "12: Ada (Red) attacks.",
+    "12: Tom (Blue) goes with the attack.",
+    "12: Sam (Blue) can't go with the attack.",
+  ]
+
   expect result.finishers == climb([mark(22, [11]), attack(11, 12)]).finishers
 }
 
