@@ -441,6 +441,51 @@ test "120 chases, each with ten rivals and a gap, are accepted and shown back" w
   })
 }
 
+fn enter_with(race: Str, manager: TestClient, name: Str, styles: [Style]) {
+  riders = List.filled_by(styles.size, at => Entrant { name: "{name} {at + 1}", style: styles[at] })
+  team = json.object().put("name", name).put("riders", riders).finish()
+  expect manager.post("{race}/teams", team).status() == 201
+}
+
+test "on the day, a rival's bib means whoever wears it, if anyone does" with scenarios {
+  with_server(() => {
+    flat = Stage { name: "Flat", sections: [Section { km: 20, gradient: 0 }] }
+    race = lay_out(log_in("workshop"), [flat])
+    (ann, bo, path) = (sign_up("ann"), sign_up("bo"), "{race}/stages/1/orders")
+    enter_with(race, ann, "Red", [:rouleur, :rouleur])
+    enter_with(race, bo, "Blue", [:sprinter, :rouleur, :rouleur, :rouleur, :rouleur, :rouleur])
+    enter_with(race, sign_up("cy"), "Green", [:all_rounder])
+    late_attack = attack.replace("35", "18")
+    mark = `{"orders":[{"rider":21,"km":18,"action":"mark","rivals":[11]}]}`
+    expect ann.put(path, late_attack).status() == 200
+    expect bo.put(path, mark.replace("[11]", "[13]")).status() == 400
+    expect bo.put(path, mark).status() == 200
+
+    expect ann.delete("{race}/my-team").status() == 204
+    expect bo.put(path, mark).status() == 400
+    is_replaced = each(false, true)
+    if is_replaced {
+      di = sign_up("di")
+      enter_with(race, di, "Pink", [:rouleur, :rouleur])
+      expect di.put(path, late_attack).status() == 200
+    }
+
+    wait(11h)
+    expect bo.get(path).body == mark
+    result = anonymous().get("{race}/stages/1/result")
+    lines = List.filled_by(result.int_at("finishers.size"), at => {
+      ["bib", "seconds", "energy_left"].map(field => result.int_at("finishers.{at}.{field}"))
+    })
+
+    if is_replaced {
+      expect lines[0] == [21, 1_666, 974] and lines[1] == [11, 1_666, 927]
+      expect lines[2..].map(line => line[1]) == List.filled(7, 1_692)
+    } else {
+      expect lines.size == 7 and lines.all(line => line[1] == lines[0][1] and line[2] == 1_000)
+    }
+  })
+}
+
 test "nobody else, even the organizer, can tell that Ann has given orders" with scenarios {
   two_worlds.run(with_server, worlds => {
     race = lay_out_tour()
