@@ -62,7 +62,8 @@ pub fn Tempo.cost(self, rider: Rider, place: Place) -> Int {
 
 // A leader who is taking turns, or has been told to shelter someone else, can't be sheltered.
 fn can_shelter(helper: Rider, leader: Rider, tempo: Tempo) -> Bool {
-  helper.task == :shelter(leader.bib)
+  helper.task is :shelter(named)
+    and named == leader.bib
     and leader.task is not :shelter(_)
     and not tempo.crew.has(leader.bib)
     and not tempo.crew.has(helper.bib)
@@ -165,7 +166,8 @@ pub fn hold_pace(rider: Rider, group: [Rider], tempo: Tempo) -> Rider? {
 
   place: Place = if tempo.crew.has(rider.bib) and tempo.cost(rider, :pulling) <= rider.energy {
     :pulling
-  } else if group.any(leader => shelters(rider, leader, group, tempo)) {
+  } else if rider.task is :shelter(_)
+      and group.any(leader => shelters(rider, leader, group, tempo)) {
     :sheltering
   } else {
     cheapest
