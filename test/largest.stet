@@ -41,7 +41,16 @@ data Stage is json.Json { name: Text, sections: List<Section> }
 data Race is json.Json { name: Text, starts_at: Moment, stages: List<Stage> }
 data Rider is json.Json { name: Text, style: Text }
 data Team is json.Json { name: Text, riders: List<Rider> }
-data Order is json.Json { rider: Int, km: Int, action: Text, leader: Int? }
+
+data Order is json.Json {
+  rider: Int,
+  km: Int,
+  action: Text,
+  leader: Int?,
+  rivals: List<Int>?,
+  gap: Int?,
+}
+
 data Orders is json.Json { orders: List<Order> }
 
 fn longest_name(number: Int) -> Text { "{number}".pad_end(60, 'x') }
@@ -61,16 +70,30 @@ fn full_team(number: Int) -> Team {
   Team { name: longest_name(number), riders }
 }
 
-// Nearly everyone offers to work, which is what takes longest to ride.
+// One rider from each of the next `count` teams.
+fn rivals_of(edit rng: random.Rng, team: Int, count: Size) -> List<Int> {
+  List.filled_by(count, i => ((team + i) % 50 + 1) * 10 + rng.below(6) + 1)
+}
+
+// Most riders offer to work, which is what takes longest to ride.
 fn most_orders(edit rng: random.Rng, team: Int) -> Orders {
-  actions: [Str] = ["work", "work", "work", "chase", "attack", "shelter"]
+  actions: [Str] = ["work", "work", "work", "chase", "attack", "shelter", "mark"]
   orders = List.filled_by(120, i => {
     action = actions[rng.below(actions.size)]
+    is_leashed = action == "chase" and rng.below(2) == 0
     Order {
       rider: team * 10 + i % 6 + 1,
       km: i / 6 * 15 + rng.below(15),
       action,
       leader: if action == "shelter" { team * 10 + (i + 1) % 6 + 1 } else { none },
+      rivals: if action == "mark" {
+        rivals_of(edit rng, team, 3)
+      } else if is_leashed {
+        rivals_of(edit rng, team, 10)
+      } else {
+        none
+      },
+      gap: if is_leashed { rng.below(120) } else { none },
     }
   })
 
@@ -88,6 +111,9 @@ fn main() {
   race = created.at("id").text()
   for at, manager in managers[..50] {
     _ = manager.post("/races/{race}/teams", :json(json.encode(full_team(at + 1))))
+  }
+
+  for at, manager in managers[..50] {
     orders = web.Request { method: "PUT", body: :json(json.encode(most_orders(edit rng, at + 1))) }
     _ = manager.request("/races/{race}/stages/1/orders", orders)
   }
