@@ -90,6 +90,18 @@ pub spec fn can_follow(rider: Rider, gradient: Gradient, ms: Int) -> Bool {
   30_000 <= ms <= 1_000_000 and price(rider, gradient, 65, ms) <= rider.energy
 }
 
+// Only these riders offer to take turns. A marker never does, and nor does a chaser whose chase is
+// off.
+pub spec fn is_willing(bib: Bib, group: [Rider]) -> Bool {
+  any rider in group {
+    rider.bib == bib and rider.task is :work | :chase(_, :on) | :jump | :press_on
+  }
+}
+
+pub spec fn has_willing_crew(tempo: Tempo, group: [Rider]) -> Bool {
+  every bib in tempo.crew { is_willing(bib, group) }
+}
+
 // The wind in each place, as README.md gives it. `crew` is how many share the turns.
 pub spec fn wind_at(place: Place, crew: Int) -> Wind {
   match place {

@@ -28,7 +28,7 @@ pub spec fn times_in(field: [Group], bib: Bib) -> Int {
   field.sum(group => times_among(group.riders, bib))
 }
 
-spec fn has_bib(riders: [Rider], bib: Bib) -> Bool {
+pub spec fn has_bib(riders: [Rider], bib: Bib) -> Bool {
   any rider in riders { rider.bib == bib }
 }
 
@@ -40,18 +40,22 @@ spec fn has_paid_its_way(group: Group, before: Field, gradient: Gradient) -> Boo
 }
 
 // The rider left the last mark in `from`, and paid exactly what their place costs for reaching this
-// one at `clock`. If that place is a helper's, their leader left in `from` too.
+// one at `clock`. If that place is a helper's, their leader left in `from` too. They took turns
+// only if they'd offered to.
 spec fn came_from(now: Rider, from: Group, clock: Int, gradient: Gradient) -> Bool {
   (any was in from.riders { has_paid(was, now, gradient, clock - from.clock) })
+    and (if now.place is :pulling { drafting.is_willing(now.bib, from.riders) })
     and if now.place is :sheltering {
       now.task is :shelter(leader) and has_bib(from.riders, leader)
     }
 }
 
+// A marker who goes with an attack has no shelter to make it cheaper.
 spec fn has_paid(was: Rider, now: Rider, gradient: Gradient, ms: Int) -> Bool {
   now.bib == was.bib
     and now.team == was.team
     and now.style == was.style
+    and (if was.task is :mark(_, :goes) { now.place is not :sheltered | :sheltering })
     and 30_000 <= ms <= 1_000_000
     and any crew in 0..7 {
       was.energy - now.energy == price(was, gradient, wind_at(now.place, crew), ms)

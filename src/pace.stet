@@ -34,6 +34,11 @@ spec fn suits_someone(tempo: Tempo, offers: [Offer], gradient: Gradient) -> Bool
 // out. Of two that are as fast, this returns the larger.
 fn fastest_crew(offers: [Offer], largest: CrewSize, gradient: Gradient) -> Tempo? {
   claim if result is some(tempo) { suits_someone(tempo, offers, gradient) }
+  claim if result is some(tempo) {
+    every bib in tempo.crew {
+      any offer in offers { offer.rider.bib == bib }
+    }
+  }
 
   var best: Tempo? = none
   for size in 1..min(largest, offers.size) + 1 {
@@ -75,6 +80,7 @@ pub fn set_tempo(group: [Rider], outlook: Outlook) -> Tempo {
   // At least one of the group can always hold the pace, so no group is left stranded.
   claim result.gradient == outlook.gradient
   claim any rider in group { drafting.can_follow(rider, outlook.gradient, result.pace) }
+  claim drafting.has_willing_crew(result, group)
 
   everyone = group.map(rider => Offer { rider, watts: 0 })
   idle = fastest_crew(everyone, idle_crew, outlook.gradient) else panic("a group has a rider")

@@ -1,4 +1,6 @@
 // What riders do about their rivals, which is judged afresh at the start of each kilometer.
+part fair_reactions
+
 import ./drafting { Pursuit, Quarry, Response, Rider }
 import ./pace { Outlook }
 import ./road { Field, Group }
@@ -6,9 +8,27 @@ import ./roster { Bib }
 
 // Returns the field as it leaves a mark, with each marker's response, and each chase on or off.
 pub fn react(field: Field, outlook: Outlook) -> Field {
+  claim result.size == field.size
+  claim every at, group in result {
+    group.clock == field[at].clock
+      and differ_by_reactions(field[at].riders, group.riders)
+      and has_no_stray_marker(group.riders)
+      and has_no_idle_chase(group, result[..at])
+  }
+
   front = field.first() else return []
   var ahead = UpTheRoad { front: front.seconds() }, leaving = List<Group>()
-  for group in field {
+  for at, group in field {
+    invariant leaving.size == at and ahead.front == field[0].clock / 1_000
+    invariant if at == 0 { ahead.teams.is_empty() }
+    invariant every bib, time in ahead.times { passed_at(bib, time, leaving) }
+    invariant every i, each in leaving {
+      each.clock == field[i].clock
+        and differ_by_reactions(field[i].riders, each.riders)
+        and has_no_stray_marker(each.riders)
+        and has_no_idle_chase(each, leaving[..i])
+    }
+
     // Markers weigh up an attack against the chase that there would be if they all stayed.
     seconds = group.seconds()
     ahead.add(group.riders.filter(is_attacker), seconds)
@@ -16,7 +36,19 @@ pub fn react(field: Field, outlook: Outlook) -> Field {
 
     // Those who go are up the road too, which can start a chase or stop one.
     ahead.add(riders.filter(drafting.is_leaving), seconds)
-    leaving.push(Group { ..group, riders: with_chases(riders, seconds, ahead) })
+    judged = Group { ..group, riders: with_chases(riders, seconds, ahead) }
+    prove differ_by_reactions(group.riders, judged.riders)
+    prove has_no_stray_marker(judged.riders)
+    prove every bib, time in ahead.times {
+      passed_at(bib, time, leaving) or (time == seconds and leaves_in_attack(bib, riders))
+    }
+
+    prove every bib, time in ahead.times {
+      passed_at(bib, time, leaving) or (time == seconds and leaves_in_attack(bib, judged.riders))
+    }
+
+    prove has_no_idle_chase(judged, leaving)
+    leaving.push(judged)
     ahead.add(riders, seconds)
   }
 
@@ -36,6 +68,8 @@ fn responding(take rider: Rider, response: Response) -> Rider {
 }
 
 fn with_responses(group: [Rider], outlook: Outlook) -> List<Rider> {
+  claim differ_by_reactions(group, result) and has_no_stray_marker(result)
+
   var riders = group.map(rider => responding(rider, :stays))
   attackers = riders.filter(is_attacker)
   var gone = attackers.map(attacker => attacker.bib)
@@ -47,7 +81,14 @@ fn with_responses(group: [Rider], outlook: Outlook) -> List<Rider> {
 
   // Each rider who goes draws their own markers in turn.
   while gone.pop() is some(rival) {
+    invariant differ_by_reactions(group, riders) and has_no_stray_marker(riders)
+    invariant has_attacker(riders) and every bib in gone { leaves_in_attack(bib, riders) }
+
     for edit rider in riders {
+      invariant differ_by_reactions(group, riders) and has_no_stray_marker(riders)
+      invariant has_attacker(riders) and every bib in gone { leaves_in_attack(bib, riders) }
+      invariant leaves_in_attack(rival, riders)
+
       if not is_watching(rider, rival) { continue }
       can_pay = attack.cost(rider, :following) <= rider.energy
       rider = responding(rider, if can_pay { :goes } else { :cant_pay })
@@ -63,6 +104,11 @@ fn with_responses(group: [Rider], outlook: Outlook) -> List<Rider> {
 data UpTheRoad { front: Int, times: Map<Bib, Int> = Map(), teams: Set<Int> = Set() }
 
 fn UpTheRoad.add(edit self, riders: [Rider], seconds: Int) {
+  claim @front == old @front and if riders.is_empty() { identical(@teams, old @teams) }
+  claim every bib, time in @times {
+    (old @times).get(bib) == time or (time == seconds and road.has_bib(riders, bib))
+  }
+
   for rider in riders {
     @times[rider.bib] = seconds
     @teams.add(rider.team)

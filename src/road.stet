@@ -28,30 +28,38 @@ pub const within_reach = 2_000
 pub fn ride_stage(stage: Stage, starters: [Rider], orders: [Order]) -> List<Field> {
   claim result.size == stage.gradients().size + 1
   claim result[0] == if starters.is_empty() { [] } else { [Group { clock: 0, riders: starters }] }
-  claim every km, gradient in stage.gradients() {
-    seconds_to_go = stage.gradients()[km..].sum(ahead => usual_pace(ahead)) / 1_000
-    leaving =
-      reactions.react(with_orders(result[km], orders, km), Outlook { gradient, seconds_to_go })
-    is_fair_kilometer(leaving, result[km + 1], gradient)
+  claim every km, outlook in outlooks(stage.gradients()) {
+    leaving = reactions.react(with_orders(result[km], orders, km), outlook)
+    is_fair_kilometer(leaving, result[km + 1], outlook.gradient)
   }
 
   claim every km in 1..result.size { has_no_second_helper(result[km]) }
 
-  gradients = stage.gradients()
-  var ms_to_go = gradients.sum(gradient => usual_pace(gradient))
   start: Field = if starters.is_empty() { [] } else { [Group { clock: 0, riders: copy starters }] }
   spec start_line = start
   var marks: List<Field> = [start]
-  for km, gradient in gradients {
+  for km, outlook in outlooks(stage.gradients()) {
     invariant marks.size == km + 1 and marks[0] == start_line and is_in_order(marks[km])
 
-    outlook = Outlook { gradient, seconds_to_go: ms_to_go / 1_000 }
     leaving = reactions.react(with_orders(marks[km], orders, km), outlook)
-    marks.push(ride_kilometer(leaving, gradient, outlook.seconds_to_go))
-    ms_to_go -= usual_pace(gradient)
+    marks.push(ride_kilometer(leaving, outlook.gradient, outlook.seconds_to_go))
   }
 
   marks
+}
+
+// One for the start of each kilometer.
+fn outlooks(gradients: [Gradient]) -> List<Outlook> {
+  claim result.size == gradients.size
+  claim every km, outlook in result { outlook.gradient == gradients[km] }
+
+  var ms_to_go = gradients.sum(gradient => usual_pace(gradient)), found = List<Outlook>()
+  for gradient in gradients {
+    found.push(Outlook { gradient, seconds_to_go: ms_to_go / 1_000 })
+    ms_to_go -= usual_pace(gradient)
+  }
+
+  found
 }
 
 fn usual_pace(gradient: Gradient) -> Int { effort.easy_pace(:all_rounder, gradient) }
@@ -306,7 +314,7 @@ fn without_attack(rider: Rider) -> Rider {
 // Removes the riders who hold this tempo, and returns them as they are at the mark.
 fn Moving.take_those_who_hold(edit self, tempo: Tempo) -> List<Rider> {
   spec clock = old @group.clock + tempo.pace
-  proved require @is_sound(tempo.gradient)
+  proved require @is_sound(tempo.gradient) and drafting.has_willing_crew(tempo, @group.riders)
   claim is_left_of(self, old self, clock, tempo.gradient)
   claim has_handed_over(old @group, @group, result)
   claim every rider in result { came_from(rider, old @group, clock, tempo.gradient) }

@@ -11,6 +11,7 @@ spec fn Moving.is_sound(self, gradient: Gradient) -> Bool {
   @tempo.gradient == gradient
     and @outlook.gradient == gradient
     and (every rider in @group.riders { rank_of(rider, @group.clock) == @rank() })
+    and (@group.riders.is_empty() or drafting.has_willing_crew(@tempo, @group.riders))
     and (@group.riders.is_empty()
       or any rider in @group.riders { can_follow(rider, gradient, @tempo.pace) })
 }
