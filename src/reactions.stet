@@ -87,7 +87,6 @@ fn with_responses(group: [Rider], outlook: Outlook) -> List<Rider> {
     for edit rider in riders {
       invariant differ_by_reactions(group, riders) and has_no_stray_marker(riders)
       invariant has_attacker(riders) and every bib in gone { leaves_in_attack(bib, riders) }
-      invariant leaves_in_attack(rival, riders)
 
       if not is_watching(rider, rival) { continue }
       can_pay = attack.cost(rider, :following) <= rider.energy

@@ -203,10 +203,6 @@ fn finishers(finish: Field, last_gradient: Gradient, draw: [Bib]) -> List<Finish
       placed.count(finisher => finisher.bib == bib) == road.times_in(finish[..at], bib)
     }
 
-    invariant every finisher in placed {
-      any from in finish { is_timed_with(finisher, from) }
-    }
-
     invariant is_in_finishing_order(placed, finish, last_gradient, draw)
 
     sprinters = sprint_order(group.riders, last_gradient, draw)

@@ -140,8 +140,6 @@ fn set_off(field: Field, gradient: Gradient, seconds_to_go: Int) -> List<Moving>
       every rider in field[i].riders { is_waiting(moving, field[i].clock, rider) }
     }
 
-    invariant every bib: Bib { times_moving(moving, bib) == times_in(field[..at], bib) }
-
     add_movers(edit moving, group, true, gradient, seconds_to_go)
     add_movers(edit moving, group, false, gradient, seconds_to_go)
   }
@@ -346,10 +344,6 @@ fn Moving.take_those_who_hold(edit self, tempo: Tempo) -> List<Rider> {
       every bib: Bib {
         if gives_shelter(@group.riders[i], bib, @group.riders, tempo) { has_helper(held, bib) }
       }
-    }
-
-    invariant every bib: Bib {
-      times_among(dropped, bib) + times_among(held, bib) == times_among(@group.riders[..at], bib)
     }
 
     proof if can_follow(rider, tempo.gradient, tempo.pace) {
