@@ -1,8 +1,9 @@
 # Breakaway by Post
 
 An HTTP service for a cycling stage race that's played by orders. The workshop lays out up to a week
-of stages, and its customers each enter a team and say when to attack, chase or shelter a leader.
-Each evening the service rides the stage, and publishes times, gaps and a commentary:
+of stages, and its customers each enter a team and say when to attack, chase, mark a rival or
+shelter a leader. Each evening the service rides the stage, and publishes times, gaps and a
+commentary:
 
     2: Fay (Blue) attacks.
     20: Fay (Blue) leads the bunch by 1:26.
@@ -80,9 +81,10 @@ An order names a rider by their bib, and stands from its `km` until that rider's
 |-|-|-|
 | `follow` | Sits in, and feels 65% of the wind. Everyone does this until told otherwise | What the pace demands |
 | `work` | Takes steady turns on the front | Up to 6 |
-| `chase` | Takes hard turns while a rival is up the road and no team-mate is. Otherwise follows | Up to 14 |
+| `chase` | Takes hard turns while a rival is up the road and no team-mate is, or as `rivals` and `gap` say. Otherwise follows | Up to 14 |
 | `attack` | Jumps for a kilometer, then spreads what's left over the rest of the stage. Goes back to following if caught by a group with no attackers | Up to 42, then up to 20 |
 | `shelter` | Feels 80% of the wind so that `leader` feels 40%, while they're in the same group | What the pace demands |
+| `mark` | Follows, and goes with an attack that one of `rivals` leaves their group in | What the pace demands |
 
 Helpers share the job. In each kilometer, of those who could shelter a leader, only the one with the
 most energy left does, with ties to the lower bib. The others pay as followers, and their orders stand.
@@ -92,6 +94,44 @@ would slow the others just follows. If nobody works, the group rolls along at an
 who attack from a group at the same kilometer go together, and one who then follows gets a free ride.
 A group that's caught joins its catchers, apart from anyone who can't pay for their pace. A sprint
 goes by style, slope and energy left.
+
+### Answering rivals
+These orders have Blue's leader, 21, go whenever 11 or 32 does. Meanwhile 22 lets anyone else go, and
+holds those two to about two minutes. From km 40, 23 chases any break that has no Blue rider in it.
+
+```json
+{"orders": [
+  {"rider": 21, "km": 0, "action": "mark", "rivals": [11, 32]},
+  {"rider": 22, "km": 0, "action": "chase", "rivals": [11, 32], "gap": 120},
+  {"rider": 23, "km": 40, "action": "chase"}]}
+```
+
+**`mark`** needs one to three `rivals`. A marker takes no turns, and can be sheltered. When a rival
+starts an attack from the marker's group, or goes with one as a marker, the marker leaves with it at
+that same kilometer, if both of these hold:
+- The attackers' own pace is over two seconds a kilometer faster than the rest would go with every
+  marker staying. So a feeble attack can't draw a leader from their helper.
+- The marker can pay to follow that pace for the kilometer, with no shelter. Trying costs nothing.
+
+Markers who go count as up the road, leave their helpers behind, and can be dropped. They aren't
+attackers, and their order still stands after a catch or a drop. Markers who only watch each other go
+nowhere.
+
+**`chase`** may have one to ten `rivals`, and a `gap` of 0 to 3600 whole seconds, which is 0 if it's
+left out. With `rivals`, the rider chases only while one of them is up the road by at least `gap`,
+even if a team-mate is up the road too. Without, no team-mate may be up the road, and the front of the
+race has to lead by at least `gap`. That's judged at the start of each kilometer, from the chaser's own
+group, in whole seconds as the time checks give gaps. Those who are just leaving that group are up the
+road by 0.
+
+Rivals have to be different riders, of other teams, who are on the start list when the orders are
+given. A bad `rivals` or `gap`, or either on an action that doesn't take it, gets 400, and the earlier
+orders stay.
+
+An order names a bib, and not a person. On the day, it means whoever wears it then, and a bib that
+nobody wears is ignored. So if a rival team withdraws, a rider whose rivals have all gone just
+follows, and if a new team takes its number, they mark or chase the newcomers. Check the start list
+before the first stage.
 
 ## What's proved, and what's tested
 A proof covers the calls that return. That a stage is ridden to its end without a panic is only
@@ -107,7 +147,14 @@ tested.
   group. The first half is checked on every kilometer, which is ridden again if a split left two
   helpers paying. That the fresher of those two keeps the job is only tested.
 - A rider who can afford to follow isn't left behind by anyone who began the kilometer level with
-  them or behind them, unless that's an attack from their own group.
+  them or behind them, unless that's an attack from their own group, or a marker who goes with it.
+- A marker goes only if someone attacks from their group, and a rider whom they mark leaves it as an
+  attacker or a marker (src/fair_reactions.stet). They get no shelter in that kilometer, and take no
+  turn. That they go when they should, and stay if the attack is feeble, if they can't pay or if they
+  only watch each other, is only tested.
+- A chaser takes a turn only in a kilometer that began with one of their `rivals`, or if they have none
+  the front of the race, at least `gap` ahead. That they do chase then, and that a team-mate up the
+  road stops a chase with no `rivals`, are only tested.
 - At the finish, each rider gets one place, with their own group's time and the energy they have left.
   Places go by group, then by the faster sprint, and then by the draw, in a field of any size. How
   fast each rider sprints, and that the saved result is made from the last mark, its slope and the
@@ -132,8 +179,9 @@ afford to follow in their helper's group, are only tested.
   was missing, or with a full tank if there's no result. A night never fully makes up for an effort,
   and a harder day never leaves a rider fresher.
 - The check on a team's orders passes exactly when every rider and leader is in the team, nobody
-  shelters themselves, every kilometer is before the finish, and no rider has two orders at once.
-  That the route makes this check is only tested.
+  shelters themselves, every rival is in another team on the start list, every kilometer is before the
+  finish, and no rider has two orders at once. That the route makes this check with the race's own
+  start list, and the other limits on `rivals` and `gap`, are only tested.
 - No route or job changes a result, or saves one early or out of order. None gives orders for anyone
   but the caller, or once the stage has started, or enters a team for anyone else, or changes a start
   list once the race has started. Only the organizer lays out or cancels a race, or removes another's
@@ -151,8 +199,9 @@ is canceled only before its start, along with its teams; orders don't outlive th
 are given for a stage that has a result.
 
 **Tested:** the physics and the tactics, by examples and by generated races that are judged to the
-joule and compared with a slow model; a whole week on the service, with each day's orders, tiredness,
-bonuses and standings; sprints and the draw; the commentary; names, however they're typed, and races
-that were saved with older ones; who may use each route; that outsiders can't tell what orders were
-given; crashes and disk faults as a stage starts; and the largest stage on the built server, where
-300 riders over 300 km take 0.2 to 0.4 s.
+joule and compared with a slow model; that orders with no `rivals` or `gap` give the same races as
+before there were any; a whole week on the service, with each day's orders, tiredness, bonuses and
+standings; rivals who withdraw; sprints and the draw; the commentary; names, however they're typed,
+and races that were saved with older ones; who may use each route; that outsiders can't tell what
+orders were given; crashes and disk faults as a stage starts; and the largest stage on the built
+server, where 300 riders over 300 km take 0.2 to 0.5 s.
