@@ -1,7 +1,9 @@
 # Notes
 
 ## Open questions
-None.
+- Should a trial ever use rivals' orders? The ticket asks for a trial "as near to the evening's race
+  as it can be", but one that used them would show them to any manager, against rule 5. So a trial
+  uses only the caller's orders, and every other team follows.
 
 ## Rules that must always hold
 1. My rider is dropped when holding the group's pace would take more energy than they have, and
@@ -9,7 +11,8 @@ None.
 2. Shelter helps only riders in the same group.
 3. Overall times are exactly the sum of stage times in whole seconds, less any bonuses.
 4. Tiredness carries into the next stage, and a harder day never leaves a rider fresher.
-5. Nobody else can read or write my orders, and nobody can give orders once a stage has started.
+5. Nobody else can read or write my orders, or learn of them from a trial, and nobody can give
+   orders once a stage has started.
 6. Each stage is ridden once, in order, and never early. Every rider gets a time, and saved results
    and commentaries never change.
 7. Only a stage's first three finishers get a bonus.
@@ -20,6 +23,9 @@ None.
 10. A chaser takes no turn in a kilometer that began with nobody whom they chase at least `gap` ahead.
 11. Saved orders still open, and orders without `mark`, `rivals` or `gap` give the same race as they
     did before there were any.
+12. A trial is ridden by the same rules of the road as the stage itself.
+13. A trial leaves no trace: the orders, the standings and the evening's race are as they would have
+    been without it.
 
 ## Other rules that a user would notice
 - The organizer is the workshop's account, which is set when the server starts. Any customer may
@@ -28,8 +34,8 @@ None.
 - The organizer gives the time of the first stage, and stages are exactly 24 hours apart. So in a
   week when the clocks change, the local hour changes too.
 - Bonuses are 10, 6 and 4 seconds.
-- Everything but orders is public, and needs no account. Orders stay private after the stage, though
-  the commentary shows what came of them. Managers' account names are never shown.
+- Everything but orders and trials is public, and needs no account. Orders stay private after the
+  stage, though the commentary shows what came of them. Managers' account names are never shown.
 - The commentary follows the front of the race and the bunch, which is the largest group if it has
   five riders or more. Drops and catches elsewhere show only in the gaps.
 - At every 20th km before the finish, the commentary gives the front group's lead over the next, if
@@ -38,6 +44,8 @@ None.
   enter again. A race starts within ten years of being laid out.
 - Stages that were missed while the server was down are ridden as soon as it's back, with the orders
   that were in by their start times.
+- A stage whose time has come can't be tried, and gets `started` even if it's still waiting to be
+  ridden. The one after it gets `not_next` until that result is in.
 - There's no time cut, and nobody abandons.
 - A group shares one time, with the fraction of a second dropped. Equal sprinters are separated by a
   draw, which is the only chance in a stage. A sprint costs no energy.
