@@ -23,7 +23,7 @@ fn result_of(state: State, race: Str, stage: Int) -> StageResult {
 }
 
 // Energy is shown in whole kilojoules, out of 1,000.
-data FinisherView is Json {
+pub data FinisherView is Json {
   place: Int,
   bib: Bib,
   rider: Text,
@@ -40,51 +40,57 @@ data ResultView is Json { finishers: List<FinisherView> }
 fn show_result(_: Anyone, request: Request, race: Str, stage: Int) -> ResultView {
   database.read(request, state => {
     result = result_of(state, race, stage)
-    start_list = StartList { teams: state.teams_in(race) }
-    var finishers = List<FinisherView>()
-    for at, finisher in result.finishers {
-      finishers.push(FinisherView {
-        place: at + 1,
-        bib: finisher.bib,
-        rider: start_list.rider_name(finisher.bib),
-        team: start_list.team_name(finisher.bib),
-        seconds: finisher.seconds,
-        gap: finisher.seconds - result.finishers[0].seconds,
-        bonus: finisher.bonus,
-        energy_left: finisher.energy_left / 1_000,
-        tiredness: (full_tank - results.energy_next_day(finisher.energy_left)).ceil_div(1_000),
-      })
-    }
-
-    ResultView { finishers }
+    ResultView { finishers: finishers_view(result, StartList { teams: state.teams_in(race) }) }
   })
 }
 
-data SplitView is Json { gap: Int, bibs: List<Bib> }
-data TimeCheckView is Json { km: Int, groups: List<SplitView> }
+pub fn finishers_view(result: StageResult, start_list: StartList) -> List<FinisherView> {
+  var finishers = List<FinisherView>()
+  for at, finisher in result.finishers {
+    finishers.push(FinisherView {
+      place: at + 1,
+      bib: finisher.bib,
+      rider: start_list.rider_name(finisher.bib),
+      team: start_list.team_name(finisher.bib),
+      seconds: finisher.seconds,
+      gap: finisher.seconds - result.finishers[0].seconds,
+      bonus: finisher.bonus,
+      energy_left: finisher.energy_left / 1_000,
+      tiredness: (full_tank - results.energy_next_day(finisher.energy_left)).ceil_div(1_000),
+    })
+  }
+
+  finishers
+}
+
+pub data SplitView is Json { gap: Int, bibs: List<Bib> }
+pub data TimeCheckView is Json { km: Int, groups: List<SplitView> }
 data GapsView is Json { time_checks: List<TimeCheckView> }
 
 fn show_gaps(_: Anyone, request: Request, race: Str, stage: Int) -> GapsView {
   database.read(request, state => {
-    time_checks = result_of(state, race, stage).time_checks.map(each => TimeCheckView {
-      km: each.km,
-      groups: each.groups.map(group => SplitView { gap: group.gap, bibs: group.bibs }),
-    })
-
-    GapsView { time_checks }
+    GapsView { time_checks: time_checks_view(result_of(state, race, stage)) }
   })
 }
 
-data RemarkView is Json { km: Int, text: Text }
+pub fn time_checks_view(result: StageResult) -> List<TimeCheckView> {
+  result.time_checks.map(each => TimeCheckView {
+    km: each.km,
+    groups: each.groups.map(group => SplitView { gap: group.gap, bibs: group.bibs }),
+  })
+}
+
+pub data RemarkView is Json { km: Int, text: Text }
 data CommentaryView is Json { commentary: List<RemarkView> }
 
 fn show_commentary(_: Anyone, request: Request, race: Str, stage: Int) -> CommentaryView {
   database.read(request, state => {
-    remarks = result_of(state, race, stage).commentary
-    CommentaryView {
-      commentary: remarks.map(remark => RemarkView { km: remark.km, text: remark.text }),
-    }
+    CommentaryView { commentary: commentary_view(result_of(state, race, stage)) }
   })
+}
+
+pub fn commentary_view(result: StageResult) -> List<RemarkView> {
+  result.commentary.map(remark => RemarkView { km: remark.km, text: remark.text })
 }
 
 data StandingView is Json {
