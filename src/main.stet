@@ -18,6 +18,7 @@ import ./reports
 import ./races
 import ./state { database, organizer_role }
 import ./teams
+import ./trial
 
 // Saved orders can only be read through access.stet.
 claim never uses private_rows.read_as except [access.own_plan, access.closed_orders]
@@ -31,6 +32,7 @@ fn add_routes(edit router: http.Router<Text>) {
   races.add_routes(edit router)
   teams.add_routes(edit router)
   orders.add_routes(edit router)
+  trial.add_routes(edit router)
   reports.add_routes(edit router)
   evening.add_job(edit router)
   router.health("/healthz", () => true)

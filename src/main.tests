@@ -887,6 +887,181 @@ test "the organizer can't delete the workshop's account" with scenarios {
   })
 }
 
+// 20 flat km, and then 10 flat km followed by 10 km at 8%.
+fn lay_out_two_days() -> Text {
+  climb: List<Section> = [Section { km: 10, gradient: 0 }, Section { km: 10, gradient: 8 }]
+  stages = [
+    Stage { name: "Flat", sections: [Section { km: 20, gradient: 0 }] },
+    Stage { name: "Climb", sections: climb },
+  ]
+
+  lay_out(log_in("workshop"), stages)
+}
+
+fn enter_red(race: Str) -> TestClient {
+  manager = sign_up("ann")
+  expect manager.post("{race}/teams", team_of("Red", ["Ada", "Bea"])).status() == 201
+  manager
+}
+
+// A sprinter, Sam, and five rouleurs.
+fn enter_blue(race: Str) -> TestClient {
+  manager = sign_up("bo")
+  team = team_of("Blue", ["Sam", "Tom", "Uma", "Val", "Wes", "Xan"])
+  expect manager.post(
+    "{race}/teams",
+    team.replace(`"Sam","style":"rouleur"`, `"Sam","style":"sprinter"`),
+  ).status() == 201
+  manager
+}
+
+fn attack_by(rider: Int, km: Int) -> Text {
+  json.object().put("orders", [Order { rider, km, action: :attack }]).finish()
+}
+
+// One field of each finisher, from first to last.
+fn column(reply: Reply, field: Str) -> List<Int> {
+  List.filled_by(reply.int_at("finishers.size"), at => reply.int_at("finishers.{at}.{field}"))
+}
+
+fn is_conflict(reply: Reply, code: Str) -> Bool {
+  reply.status() == 409 and reply.text_at("error") == code
+}
+
+test "with no orders, everyone follows in a trial, and it's the same every time" with scenarios {
+  with_server(() => {
+    race = lay_out_two_days()
+    (red, blue, path) = (enter_red(race), enter_blue(race), "{race}/stages/1/trial")
+    tried = red.get(path)
+    expect column(tried, "bib") == [21, 11, 12, 22, 23, 24, 25, 26]
+    expect column(tried, "seconds") == List.filled(8, 1_692)
+    expect column(tried, "energy_left") == List.filled(8, 1_000)
+    expect column(tried, "bonus") == [10, 6, 4, 0, 0, 0, 0, 0]
+    expect tried.text_at("commentary.{tried.int_at("commentary.size") - 1}.text")
+      == "Sam (Blue) wins a sprint of 8, ahead of Ada (Red)."
+
+    for _ in 0..10 { expect red.get(path).body == tried.body }
+    expect blue.get(path).body == tried.body
+  })
+}
+
+test "a trial shows what the manager's saved orders would do" with scenarios {
+  with_server(() => {
+    race = lay_out_two_days()
+    (red, _) = (enter_red(race), enter_blue(race))
+    expect red.put("{race}/stages/1/orders", attack_by(11, 18)).status() == 200
+    tried = red.get("{race}/stages/1/trial")
+    expect column(tried, "bib")[..3] == [11, 21, 12]
+    expect column(tried, "seconds") == [1_666] + List.filled(7, 1_692)
+    expect (column(tried, "energy_left")[0], column(tried, "tiredness")[0]) == (927, 37)
+
+    expect tried.int_at("time_checks.size") == 2
+    expect tried.json_at("time_checks.0")
+      == `{"km":10,"groups":[{"gap":0,"bibs":[11,12,21,22,23,24,25,26]}]}`
+    expect tried.json_at("time_checks.1")
+      == `{"km":20,"groups":[{"gap":0,"bibs":[11]},{"gap":26,"bibs":[12,21,22,23,24,25,26]}]}`
+
+    expect List.filled_by(tried.int_at("commentary.size"), at => tried.json_at("commentary.{at}"))
+      == [
+        `{"km":0,"text":"The flag drops, with 20 km to ride."}`,
+        `{"km":18,"text":"Ada (Red) attacks."}`,
+        `{"km":20,"text":"Ada (Red) wins alone, 0:26 ahead of Sam (Blue)."}`,
+      ]
+  })
+}
+
+// Each rider's time and energy, by bib.
+fn times_and_energies(reply: Reply) -> List<(Int, Int, Int)> {
+  (seconds, energies) = (column(reply, "seconds"), column(reply, "energy_left"))
+  bibs = column(reply, "bib")
+  List.filled_by(bibs.size, at => (bibs[at], seconds[at], energies[at])).sorted()
+}
+
+test "a manager changes their plan and tries again, and the evening goes as that trial did"
+    with scenarios {
+  with_server(() => {
+    race = lay_out_two_days()
+    (red, _, stage) = (enter_red(race), enter_blue(race), "{race}/stages/1")
+    expect red.put("{stage}/orders", attack_by(11, 18)).status() == 200
+    expect column(red.get("{stage}/trial"), "seconds")[0] == 1_666
+    expect red.put("{stage}/orders", attack_by(11, 5)).status() == 200
+    tried = red.get("{stage}/trial")
+    expect column(tried, "bib")[0] == 11 and times_and_energies(tried)[0] == (11, 1_535, 607)
+    expect tried.json_at("time_checks.0.groups.1") == `{"gap":57,"bibs":[12,21,22,23,24,25,26]}`
+    expect tried.json_at("time_checks.1.groups.1") == `{"gap":157,"bibs":[12,21,22,23,24,25,26]}`
+
+    unridden = red.get("{stage}/result")
+    expect unridden.status() == 404 and unridden.text_at("error") == "not_ridden"
+    expect red.get("{race}/standings").int_at("stages_ridden") == 0
+    expect red.get("{stage}/orders").body == attack_by(11, 5)
+
+    wait(11h)
+    result = red.get("{stage}/result")
+    expect times_and_energies(result) == times_and_energies(tried)
+    expect result.json_at("finishers.0") == tried.json_at("finishers.0")
+    expect red.get("{stage}/gaps").json_at("time_checks") == tried.json_at("time_checks")
+    expect red.get("{stage}/commentary").json_at("commentary") == tried.json_at("commentary")
+  })
+}
+
+test "riders start a trial as tired as they'll start the stage" with scenarios {
+  with_server(() => {
+    race = lay_out_two_days()
+    (red, blue, did_attack) = (enter_red(race), enter_blue(race), each(true, false))
+    if did_attack {
+      expect blue.put("{race}/stages/1/orders", attack_by(21, 0)).status() == 200
+    }
+
+    wait(11h)
+    first = red.get("{race}/stages/1/result")
+    expect column(first, "bib")[0] == 21
+    expect column(first, "energy_left")[0] == if did_attack { 471 } else { 1_000 }
+
+    expect red.put("{race}/stages/2/orders", attack_by(11, 15)).status() == 200
+    tried = red.get("{race}/stages/2/trial")
+    (bibs, energies) = (column(tried, "bib"), column(tried, "energy_left"))
+    expect column(tried, "seconds") == [3_256] + List.filled(7, 3_588)
+    expect (bibs[0], energies[0]) == (11, 589)
+    expect (bibs[7], energies[7]) == (21, if did_attack { 460 } else { 724 })
+  })
+}
+
+test "a trial has the start list as it stands" with scenarios {
+  with_server(() => {
+    race = lay_out_two_days()
+    (red, path) = (enter_red(race), "{race}/stages/1/trial")
+    expect red.get(path).int_at("finishers.size") == 2
+    blue = enter_blue(race)
+    expect red.get(path).int_at("finishers.size") == 8
+    expect blue.delete("{race}/my-team").status() == 204
+    expect red.get(path).int_at("finishers.size") == 2
+    expect blue.get(path).status() == 404
+  })
+}
+
+test "only a manager in the race gets a trial, and only of the next stage" with scenarios {
+  with_server(() => {
+    race = lay_out_two_days()
+    (red, _, organizer) = (enter_red(race), enter_blue(race), log_in("workshop"))
+    (first, second) = ("{race}/stages/1/trial", "{race}/stages/2/trial")
+    expect is_conflict(red.get(second), "not_next")
+    for stage in [3, 0, Int.min_value(), Int.max_value()] {
+      expect red.get("{race}/stages/{stage}/trial").status() == 404
+    }
+
+    expect red.get("/races/missing/stages/1/trial").status() == 404
+    expect anonymous().get(first).status() == 401
+    expect organizer.get(first).status() == 404 and organizer.get(second).status() == 404
+
+    wait(11h)
+    expect is_conflict(red.get(first), "started") and red.get(second).status() == 200
+    expect organizer.get(first).status() == 404
+
+    wait(day)
+    expect is_conflict(red.get(first), "started") and is_conflict(red.get(second), "started")
+  })
+}
+
 // The next tests find each route by themselves.
 fn set_up_customer(name: Str) -> Customer {
   (manager, spare, organizer) = (sign_up(name), log_in(name), log_in("workshop"))
