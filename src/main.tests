@@ -6,7 +6,8 @@ import tasks
 import server/access_test { Customer }
 import server/request_search
 import server/scenarios {
-  Reply, TestClient, anonymous, as_user, checkpoint, day, kill, start, stored_rows, wait,
+  Reply, TestClient, anonymous, as_user, checkpoint, day, kill, move_clock, set_disk_fault, start,
+  stored_rows, wait,
 }
 import server/two_worlds
 import server/verbs { Verbs }
@@ -495,6 +496,8 @@ test "nobody else, even the organizer, can tell that Ann has given orders" with 
       outsiders: [bo, log_in("workshop"), anonymous()],
       () => ann.put("{race}/stages/1/orders", attack),
     )
+
+    worlds.also_get(["{race}/stages/1/trial"])
   })
 }
 
@@ -525,7 +528,7 @@ test "once a race is under way, nobody can tell what Ann has planned for tomorro
     )
 
     try_removals(race, outsiders)
-    worlds.also_get(["{race}/stages/2/orders", "{race}/stages/2/commentary"])
+    worlds.also_get(["orders", "commentary", "trial"].map(page => "{race}/stages/2/{page}"))
   })
 }
 
@@ -905,13 +908,14 @@ fn enter_red(race: Str) -> TestClient {
 }
 
 // A sprinter, Sam, and five rouleurs.
+fn blue_team() -> Text {
+  team_of("Blue", ["Sam", "Tom", "Uma", "Val", "Wes", "Xan"])
+    .replace(`"Sam","style":"rouleur"`, `"Sam","style":"sprinter"`)
+}
+
 fn enter_blue(race: Str) -> TestClient {
   manager = sign_up("bo")
-  team = team_of("Blue", ["Sam", "Tom", "Uma", "Val", "Wes", "Xan"])
-  expect manager.post(
-    "{race}/teams",
-    team.replace(`"Sam","style":"rouleur"`, `"Sam","style":"sprinter"`),
-  ).status() == 201
+  expect manager.post("{race}/teams", blue_team()).status() == 201
   manager
 }
 
@@ -1059,6 +1063,116 @@ test "only a manager in the race gets a trial, and only of the next stage" with 
 
     wait(day)
     expect is_conflict(red.get(first), "started") and is_conflict(red.get(second), "started")
+  })
+}
+
+test "rivals follow in a trial, whatever they've been told, and even if they're marked"
+    with scenarios {
+  with_server(() => {
+    race = lay_out_two_days()
+    (red, blue, stage) = (enter_red(race), enter_blue(race), "{race}/stages/1")
+    expect blue.put("{stage}/orders", with_order(`"action":"mark","rivals":[11]`)).status() == 200
+    before = blue.get("{stage}/trial")
+    expect red.put("{stage}/orders", attack_by(11, 18)).status() == 200
+    expect blue.get("{stage}/trial").body == before.body
+    expect column(before, "seconds") == List.filled(8, 1_692)
+    expect column(red.get("{stage}/trial"), "seconds") == [1_666] + List.filled(7, 1_692)
+
+    // Neither trial showed that Sam would go with Ada.
+    wait(11h)
+    expect column(red.get("{stage}/result"), "seconds") == [1_666, 1_666] + List.filled(6, 1_692)
+  })
+}
+
+test "a trial has no orders from the manager's other stages or races" with scenarios {
+  with_server(() => {
+    (race, other_race) = (lay_out_two_days(), lay_out_two_days())
+    red = enter_red(race)
+    expect red.post("{other_race}/teams", team_called("Red")).status() == 201
+    before = red.get("{race}/stages/1/trial")
+    expect red.put("{race}/stages/2/orders", attack_by(11, 5)).status() == 200
+    expect red.put("{other_race}/stages/1/orders", attack_by(11, 5)).status() == 200
+    expect red.get("{race}/stages/1/trial").body == before.body
+  })
+}
+
+test "a tie in a trial goes to the lower bib, whoever entered first" with scenarios {
+  with_server(() => {
+    race = lay_out_two_days()
+    managers = List.filled_by(11, at => sign_up("manager{at}"))
+    for at, manager in managers { enter_with(race, manager, "Team {at}", [:rouleur, :rouleur]) }
+    expect managers[0].delete("{race}/my-team").status() == 204
+    enter_with(race, sign_up("zoe"), "Late", [:rouleur, :rouleur])
+
+    in_order = List.filled_by(22, at => (at / 2 + 1) * 10 + at % 2 + 1)
+    expect column(managers[10].get("{race}/stages/1/trial"), "bib") == in_order
+    wait(11h)
+    expect column(managers[10].get("{race}/stages/2/trial"), "bib")[..2] == [11, 12]
+  })
+}
+
+test "trials close as a stage starts, and the next stage's wait for its result" with scenarios {
+  with_server(() => {
+    race = lay_out_two_days()
+    (red, first, second) = (enter_red(race), "{race}/stages/1", "{race}/stages/2")
+    wait(Moment.from_seconds(1_803_927_600) - Clock.now() - 1s)  // just before 19:00
+    expect red.get("{first}/trial").status() == 200
+
+    set_disk_fault(:full)  // so that the result can't be saved
+    wait(1s)
+    expect red.get("{first}/result").status() == 404
+    expect is_conflict(red.get("{first}/trial"), "started")
+    expect is_conflict(red.get("{second}/trial"), "not_next")
+
+    set_disk_fault(:ok)
+    wait(1h)
+    move_clock(-2h)
+    expect is_conflict(red.get("{first}/trial"), "started")
+    expect red.get("{second}/trial").status() == 200
+  })
+}
+
+test "a trial that's asked for as things change shows them before or after" with scenarios {
+  with_server(() => {
+    race = lay_out_two_days()
+    (red, blue, stage) = (enter_red(race), enter_blue(race), "{race}/stages/1")
+    before = red.get("{stage}/trial").body
+    replies = simulate(only: [], () => tasks.map_index(4, at => match at {
+      0 => red.get("{stage}/trial")
+      1 => blue.get("{stage}/trial")
+      2 => red.put("{stage}/orders", attack_by(11, 5))
+      else => blue.delete("{race}/my-team")
+    }))
+
+    expect (replies[2].status(), replies[3].status()) == (200, 204)
+    expect replies[1].status() == 404 or replies[1].body == before
+
+    // Red may have got in before either change, both or neither.
+    after_both = red.get("{stage}/trial").body
+    expect red.put("{stage}/orders", `{"orders":[]}`).status() == 200
+    after_withdrawal = red.get("{stage}/trial").body
+    expect blue.post("{race}/teams", blue_team()).status() == 201
+    expect red.put("{stage}/orders", attack_by(11, 5)).status() == 200
+    after_orders = red.get("{stage}/trial").body
+    expect [before, after_orders, after_withdrawal, after_both].has(replies[0].body)
+  })
+}
+
+test "a trial changes nothing that's stored" with scenarios {
+  with_server(() => {
+    race = lay_out_two_days()
+    (red, blue) = (enter_red(race), enter_blue(race))
+    tables = ["races", "teams", "plans", "results"]
+    for stage in 1..=2 {
+      expect red.put("{race}/stages/{stage}/orders", attack_by(11, 5)).status() == 200
+      before = tables.map(name => stored_rows(name))
+      for manager in [red, blue] {
+        expect manager.get("{race}/stages/{stage}/trial").status() == 200
+      }
+
+      expect tables.map(name => stored_rows(name)) == before
+      wait(day)
+    }
   })
 }
 
