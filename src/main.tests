@@ -1,6 +1,7 @@
 // These tests run the real server on a simulated network, disk and clock. Each begins just after
 // 09:00 UTC on 2027-03-01.
 import json
+import random
 import sim
 import tasks
 import server/access_test { Customer }
@@ -14,7 +15,7 @@ import server/verbs { Verbs }
 import ./course { Section, Stage }
 import ./drafting { Rider }
 import ./effort { full_tank }
-import ./plan { Order }
+import ./plan { Action, Order }
 import ./road
 import ./roster { Entrant, Style, Team }
 import ./state { Race }
@@ -1172,6 +1173,53 @@ test "a trial changes nothing that's stored" with scenarios {
 
       expect tables.map(name => stored_rows(name)) == before
       wait(day)
+    }
+  })
+}
+
+// Up to two orders for each of team 2's six riders, of any kind, on a stage of 12 km.
+fn drawn_orders(edit rng: random.Rng) -> List<Order> {
+  var orders = List<Order>()
+  for at in 0..12 {
+    if rng.below(4) == 0 { continue }
+    (position, action) = (at % 6, Action.all[rng.below(Action.all.size)])
+    orders.push(Order {
+      rider: 21 + position,
+      km: at / 6 * 6 + rng.below(6),
+      action,
+      leader: if action is :shelter { 21 + (position + 1 + rng.below(5)) % 6 } else { none },
+      rivals: if action is :mark { [11 + rng.below(6)] } else { none },
+    })
+  }
+
+  orders
+}
+
+fn drawn_stage(edit rng: random.Rng) -> Stage {
+  sections = List.filled_by(4, _ => Section { km: 3, gradient: rng.below(41) - 20 })
+  Stage { name: "Hills", sections }
+}
+
+test "if no rival gives orders, the evening has the trial's times, energy and gaps" (seed: u32)
+    with scenarios {
+  run_as_written()
+  with_server(() => {
+    var rng = random.new(seed)
+    race = lay_out(log_in("workshop"), List.filled_by(3, _ => drawn_stage(edit rng)))
+    managers = [sign_up("ann"), sign_up("bo")]
+    for at, manager in managers {
+      enter_with(race, manager, "Team {at}", List.filled_by(6, _ => Style.all[rng.below(4)]))
+    }
+
+    for number in 1..=3 {
+      (bo, stage) = (managers[1], "{race}/stages/{number}")
+      orders = json.object().put("orders", drawn_orders(edit rng)).finish()
+      expect bo.put("{stage}/orders", orders).status() == 200
+      tried = bo.get("{stage}/trial")
+      move_clock(day)
+      wait(3s)
+      expect times_and_energies(bo.get("{stage}/result")) == times_and_energies(tried)
+      expect bo.get("{stage}/gaps").json_at("time_checks") == tried.json_at("time_checks")
     }
   })
 }
