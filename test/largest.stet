@@ -1,6 +1,6 @@
 // Rides the largest stage that the limits allow on the built server: 50 teams of six, 300 km of
-// ever-changing road, and 120 orders from each team. Then it reads every report, and checks that
-// the result outlasts a kill.
+// ever-changing road, and 120 orders from each team. Eight managers ask for a trial at once. Then
+// it reads every report, and checks that the result outlasts a kill.
 import exec
 import json
 import random
@@ -100,6 +100,17 @@ fn most_orders(edit rng: random.Rng, team: Int) -> Orders {
   Orders { orders }
 }
 
+fn try_stage(managers: [web.Client], race: Str) {
+  began = Clock.monotonic()
+  trials =
+    tasks.map(managers, manager => manager.get_json<json.Tree>("/races/{race}/stages/1/trial"))
+  Log.line("{trials.size} trials took {Clock.monotonic() - began}")
+  for trial in trials {
+    if trial.at("finishers").items().count() != 300 { panic("a rider has no time in a trial") }
+    if trial.at("time_checks").items().count() != 30 { panic("a trial lacks a time check") }
+  }
+}
+
 fn main() {
   url = settings.url("URL") else panic("URL isn't set")
   var server = start(), rng = random.new(1)
@@ -123,6 +134,7 @@ fn main() {
     panic("the race isn't full")
   }
 
+  try_stage(managers[..8], race)
   while organizer.get_json<json.Tree>("/races/{race}").at("stages_ridden").int() == 0 {
     if Clock.now() > starts_at + 30s { panic("the stage wasn't ridden") }
     _ = tasks.sleep(50ms)
