@@ -2,6 +2,7 @@
 import error
 import json { Json }
 import server/http { Request, SignedIn }
+import server/private_rows { Private }
 import server/verbs { Verbs }
 import ./access
 import ./course { Stage }
@@ -26,12 +27,31 @@ data TrialView is Json {
 }
 
 fn show(caller: SignedIn<Text>, request: Request, race: Str, stage: Int) -> TrialView {
+  // A trial has no chance in it, and takes nothing from the evening's draw.
+  claim never uses Random
+
   now = Clock.now()
   trial = database.read(request, state => set_up(caller, state, race, stage, now))
   request.compute(() => trial.ride())
 }
 
 fn set_up(caller: SignedIn<Text>, state: State, id: Str, number: Int, now: Moment) -> Trial {
+  // Only a manager in the race gets a trial, and only of the next stage, before it starts.
+  claim if succeeds {
+    state.teams.has((id, caller.id))
+      and state.races.row(id) is some(tried)
+      and number == tried.stages_ridden + 1
+      and now < tried.stage_starts_at(number)
+      and result.stage == tried.stages[number - 1]
+  }
+
+  // The riders start from the result of the race's latest stage, as they will in the evening.
+  claim if succeeds {
+    every rider in result.riders {
+      results.wakes_up_from(rider, state.results.row((id, number - 1)))
+    }
+  }
+
   race = error.found(state.races.get(id))
   stage = error.found(race.stage(number))
   _ = error.found(state.teams.get((id, caller.id)))
@@ -58,4 +78,42 @@ fn Trial.ride(self) -> TrialView {
     time_checks: reports.time_checks_view(result),
     commentary: reports.commentary_view(result),
   }
+}
+
+type Outcome = shown(TrialView) | refused(error.Error)
+
+fn outcome_for(
+  caller: SignedIn<Text>,
+  state: State,
+  race: Str,
+  stage: Int,
+  now: Moment,
+) -> Outcome {
+  trial = set_up(caller, state, race, stage, now) catch failure { return :refused(failure) }
+  :shown(trial.ride())
+}
+
+// Whatever orders a rival gives or takes back, a manager gets the same trial or the same refusal.
+// Nothing calls this, and it's only here to be proved.
+pub fn hides_a_rivals_orders(
+  edit state: State,
+  caller: SignedIn<Text>,
+  race: Str,
+  stage: Int,
+  now: Moment,
+  rivals_key: (Text, Text, Int),
+  rivals_plan: Plan?,
+) -> ProofOnly<Bool> fails nothing {
+  claim result
+
+  if rivals_key.0 == caller.id { return proof_only(true) }
+
+  before = outcome_for(caller, state, race, stage, now)
+  match rivals_plan {
+    some(orders) => state.plans.put(rivals_key, Private(rivals_key.0, orders))
+    none => state.plans.remove(rivals_key)
+  }
+
+  after = outcome_for(caller, state, race, stage, now)
+  proof_only(identical(before, after))
 }
