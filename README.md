@@ -35,6 +35,7 @@ curl $race/teams -H "Authorization: Bearer $ann" --json '{"name": "Red", "riders
 curl -X PUT $race/stages/1/orders -H "Authorization: Bearer $ann" --json '{"orders": [
   {"rider": 12, "km": 0, "action": "shelter", "leader": 11},
   {"rider": 11, "km": 62, "action": "attack"}]}'
+curl $race/stages/1/trial -H "Authorization: Bearer $ann"
 
 sleep 61
 curl $race/stages/1/commentary
@@ -51,6 +52,7 @@ curl $race/standings
 | `POST /races/:race/teams` | member | Enters one team of up to 6 riders, before the start. A race takes 50 |
 | `GET`, `DELETE /races/:race/my-team` | manager | Shows the team, or withdraws it before the start |
 | `PUT`, `GET /races/:race/stages/:n/orders` | manager | Replaces or shows the team's orders, up to 120. They close as the stage starts |
+| `GET /races/:race/stages/:n/trial` | manager | Rides the next stage now, with only the team's own orders, and saves nothing |
 | `GET /races/:race/stages/:n/result` | anyone | Places, times, gaps, bonuses, energy left and tiredness |
 | `GET /races/:race/stages/:n/gaps` | anyone | Every group and its gap, each 10 km and at the finish |
 | `GET /races/:race/stages/:n/commentary` | anyone | The story of the stage |
@@ -133,6 +135,40 @@ nobody wears is ignored. So if a rival team withdraws, a rider whose rivals have
 follows, and if a new team takes its number, they mark or chase the newcomers. Check the start list
 before the first stage.
 
+### Trying a stage
+Save your orders, and `GET /races/:race/stages/:n/trial` rides the stage there and then. You can change
+them and try again as often as you like, since a trial changes nothing. Here Red has told Ada to attack
+at km 18 of a flat 20, and the other seven finishers are left out:
+
+```json
+{"finishers": [
+  {"place": 1, "bib": 11, "rider": "Ada", "team": "Red", "seconds": 1666, "gap": 0, "bonus": 10,
+   "energy_left": 927, "tiredness": 37}],
+ "time_checks": [
+  {"km": 10, "groups": [{"gap": 0, "bibs": [11, 12, 21, 22, 23, 24, 25, 26]}]},
+  {"km": 20, "groups": [{"gap": 0, "bibs": [11]}, {"gap": 26, "bibs": [12, 21, 22, 23, 24, 25, 26]}]}],
+ "commentary": [
+  {"km": 0, "text": "The flag drops, with 20 km to ride."},
+  {"km": 18, "text": "Ada (Red) attacks."},
+  {"km": 20, "text": "Ada (Red) wins alone, 0:26 ahead of Sam (Blue)."}]}
+```
+
+A trial has the real course and rules of the road, the whole start list as it stands, and the energy
+that each rider will start with. So it's a good guide to what a plan costs, but not to who will win:
+- **Every other team just follows.** Their orders are secret, so a trial never uses them. Nobody chases
+  or marks your attack, and your own `mark` has no rival's attack to answer. In the evening, their
+  orders can change both your time and what you spend.
+- **There's no draw.** Where the evening would use it, the lower bib comes first. So equal sprinters may
+  swap places and bonuses in the evening, and the commentary may name riders in another order, or name
+  others from the same group.
+- **The start list can change** until the first stage starts.
+
+If no rival gives orders, and your orders and the start list stay the same, the evening has the trial's
+times, energy and gaps.
+
+Only the next stage can be tried, and only until it starts. One that has started gets 409 `started`,
+and a later one gets 409 `not_next`. A member with no team in the race gets 404.
+
 ## What's proved, and what's tested
 A proof covers the calls that return. That a stage is ridden to its end without a panic is only
 tested.
@@ -191,8 +227,14 @@ afford to follow in their helper's group, are only tested.
   `delete_account`. That they get 409, and that other members can leave, are only tested.
 - Saved orders are opened in just two functions, and one opens only the caller's. The other is for
   riding the stage, and checks on every call that the orders have closed. What a manager gets when
-  they ask for their orders, even a refusal, doesn't depend on a rival's. That no other reply gives
-  orders away is only tested.
+  they ask for their orders, even a refusal, doesn't depend on a rival's. Nor does their trial, or
+  its refusal. That those routes pass on the real caller, and that no other reply gives orders away,
+  are only tested.
+- A trial is set up only for a manager in the race, and only for the next stage before it starts. It's
+  set up with that stage's course, and the energy that each rider will start with. It uses no random
+  numbers, and the compiler checks that its route saves nothing. It calls the function that rides the
+  evening's stage, but that the two agree is only tested. So are that it has the whole start list and
+  the manager's orders, that the lower bib comes first, and which requests get which reply.
 
 **Checked on every change to the data:** a result has everyone on the start list exactly once; a race
 is canceled only before its start, along with its teams; orders don't outlive their team; and none
@@ -201,7 +243,8 @@ are given for a stage that has a result.
 **Tested:** the physics and the tactics, by examples and by generated races that are judged to the
 joule and compared with a slow model; that orders with no `rivals` or `gap` give the same races as
 before there were any; a whole week on the service, with each day's orders, tiredness, bonuses and
-standings; rivals who withdraw; sprints and the draw; the commentary; names, however they're typed,
-and races that were saved with older ones; who may use each route; that outsiders can't tell what
-orders were given; crashes and disk faults as a stage starts; and the largest stage on the built
-server, where 300 riders over 300 km take 0.2 to 0.5 s.
+standings; rivals who withdraw; trials, against the evening's race on generated roads and orders;
+sprints and the draw; the commentary; names, however they're typed, and races that were saved with
+older ones; who may use each route; that outsiders can't tell what orders were given; crashes and disk
+faults as a stage starts; and the largest stage on the built server, where 300 riders over 300 km take
+0.2 to 0.5 s, and a trial of them takes about 0.2 s.
