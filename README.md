@@ -170,71 +170,80 @@ Only the next stage can be tried, and only until it starts. One that has started
 and a later one gets 409 `not_next`. A member with no team in the race gets 404.
 
 ## What's proved, and what's tested
-A proof covers the calls that return. That a stage is ridden to its end without a panic is only
-tested.
+The proofs cover the road, the finish and the standings, each on its own. The steps between them are
+only tested:
+- that a stage is ridden when it's due, and to its end without a crash
+- that the road is given that day's course, the riders as they woke up, and every team's saved orders
+- that each rider takes up each order at its kilometer, and keeps to it for as long as they should
+- that the results, gaps, commentary and standings that you're sent tell what happened
 
-**Proved on the road,** for every kilometer of every stage, as groups split and merge
-(src/fair_road.stet):
-- No rider is lost or doubled, and groups reach each mark in order.
-- Each rider pays exactly what their place costs at the time that they're given. That a follower has
-  someone to follow, and that those who take turns pay for a crew of the right size, are only tested.
-- A sheltered rider arrives with a helper who paid for it, and who left the last mark in their group.
-- At most one rider pays to shelter a given leader, and they began the kilometer in that leader's
-  group. The first half is checked on every kilometer, which is ridden again if a split left two
-  helpers paying. That the fresher of those two keeps the job is only tested.
+**Proved on the road,** for every kilometer, as groups split and merge (src/fair_road.stet and
+src/fair_reactions.stet):
+- No rider is lost or doubled, and groups reach each kilometer mark in order.
+- Each rider pays exactly what their speed costs in their place: taking turns, following, sheltering
+  or sheltered. That a follower has someone to follow, and that turns are priced for the right number
+  of riders, are only tested.
+- A sheltered rider arrives with a helper who paid for it, and who began the kilometer in their group.
+- At most one rider pays to shelter a given leader. This is checked on every kilometer, which is
+  ridden again if a split left two helpers paying. That the fresher one keeps the job is only tested.
 - A rider who can afford to follow isn't left behind by anyone who began the kilometer level with
-  them or behind them, unless that's an attack from their own group, or a marker who goes with it.
+  them or behind them. The exception is an attack from their own group, with any markers who go too.
 - A marker goes only if someone attacks from their group, and a rider whom they mark leaves it as an
-  attacker or a marker (src/fair_reactions.stet). They get no shelter in that kilometer, and take no
-  turn. That they go when they should, and stay if the attack is feeble, if they can't pay or if they
-  only watch each other, is only tested.
-- A chaser takes a turn only in a kilometer that began with one of their `rivals`, or if they have none
-  the front of the race, at least `gap` ahead. That they do chase then, and that a team-mate up the
-  road stops a chase with no `rivals`, are only tested.
-- At the finish, each rider gets one place, with their own group's time and the energy they have left.
-  Places go by group, then by the faster sprint, and then by the draw, in a field of any size. How
-  fast each rider sprints, and that the saved result is made from the last mark, its slope and the
-  stage's draw, are only tested.
-- The first three in a stage's result get bonuses of 10, 6 and 4 seconds, and nobody else gets one.
+  attacker or a marker. They get no shelter in that kilometer, and take no turn. That they go when
+  they should, and stay if the attack is feeble, if they can't pay or if they only watch each other,
+  is only tested.
+- A chaser takes a turn only in a kilometer that began with one of their `rivals` at least `gap`
+  ahead. With no `rivals`, it's the front of the race that has to be. That they do chase then, and
+  that a team-mate up the road stops a chase with no `rivals`, are only tested.
 
 These take the formula for a kilometer's cost as given. It's proved only that less wind or a slower
-pace never costs more, and that someone in a group can afford the pace that it sets. Which pace that
-is, when a gap is closed, which task an order gives, and that shelter keeps a leader who can't
-afford to follow in their helper's group, are only tested.
+pace never costs more, and that someone in each group can afford to follow at its pace. These are
+only tested: which pace that is, when a gap is closed, when an attack gets clear or ends, and that
+shelter keeps a leader in the group who couldn't otherwise follow. REVIEWS.md has two cases where an
+attack breaks the rules.
 
-**Also proved:**
-- Given a group and its pace, a rider is dropped exactly when the cheapest place that's open to them
-  costs more than they have. They take turns, shelter or are sheltered exactly when the crew or the
-  orders call for it and whoever does the work can pay. Of the helpers there who could shelter a
-  leader, the one who does has the most energy, and then the lowest bib. This leaves out helpers
-  whose job has gone to someone else after a split, and who those are is only tested.
-- The standings that are worked out from a list of stage results have everyone who finished the last
-  one, in order of time, and each time is exactly the sum of stage times less bonuses. Fetching the
-  results, breaking ties and sending the standings are only tested.
-- Each rider starts a stage with their own energy from the race's latest result, plus half of what
-  was missing, or with a full tank if there's no result. A night never fully makes up for an effort,
-  and a harder day never leaves a rider fresher.
+**Proved of a group at a given pace:**
+- A rider is dropped exactly when the cheapest place that's open to them costs more than they have.
+- Riders take turns exactly when they've been picked to and can pay. Picking them is only tested.
+- A leader who is free to be sheltered gets shelter exactly when a helper there is free to give it
+  and can pay. The job goes to the one with the most energy, and then the lowest bib. A helper isn't
+  free if the job has gone to another after a split, and working that out is only tested.
+
+**Proved of results:**
+- At the finish, each rider gets one place, with their own group's time and the energy they have left.
+  Places go by group, then by the faster sprint, and then by the draw. How fast each rider sprints,
+  and that the finish is given the right groups, slope and draw, are only tested.
+- The first three in a stage get bonuses of 10, 6 and 4 seconds, and nobody else gets one.
+- The standings have everyone who finished the last stage, in order of time. Each time is exactly the
+  sum of stage times less bonuses. Fetching the race's results, and breaking ties, are only tested.
+- Each rider wakes up with their own energy from the race's latest result, plus half of what was
+  missing, or with a full tank on the first day. A night never fully makes up for an effort, and a
+  harder day never leaves a rider fresher.
+
+**Proved of who may do what,** relying on the library's store and sign-in. When each stage starts,
+that a valid request is accepted, and which refusal a bad one gets, are only tested.
+- A result never changes, and is never saved early or out of order. A race changes only by having its
+  next stage ridden.
+- Nobody enters a team or gives orders for anyone else. No orders are given once their stage has
+  started, and a start list doesn't change once its race has.
+- Only an organizer lays out or cancels a race, or removes another's team. Every account that was ever
+  made by `ORGANIZER_NAME` is an organizer's, and not just the latest.
+- Only `DELETE /me` removes an account, and the call that it makes to do so is never made for an
+  organizer. That it has no other way to remove theirs is only tested.
 - The check on a team's orders passes exactly when every rider and leader is in the team, nobody
   shelters themselves, every rival is in another team on the start list, every kilometer is before the
-  finish, and no rider has two orders at once. That the route makes this check with the race's own
+  finish, and no rider has two orders at once. That orders go through this check with the race's own
   start list, and the other limits on `rivals` and `gap`, are only tested.
-- No route or job changes a result, or saves one early or out of order. None gives orders for anyone
-  but the caller, or once the stage has started, or enters a team for anyone else, or changes a start
-  list once the race has started. Only the organizer lays out or cancels a race, or removes another's
-  team, and a race changes only by having its next stage ridden. These rely on the library's store
-  and sign-in. When each stage starts, and that a valid request is accepted, are only tested.
-- Only `DELETE /me` removes an account, and an organizer never reaches the library's
-  `delete_account`. That they get 409, and that other members can leave, are only tested.
-- Saved orders are opened in just two functions, and one opens only the caller's. The other is for
-  riding the stage, and checks on every call that the orders have closed. What a manager gets when
-  they ask for their orders, even a refusal, doesn't depend on a rival's. Nor does their trial, or
-  its refusal. That those routes pass on the real caller, and that no other reply gives orders away,
-  are only tested.
+- Saved orders are opened in just two places. One opens only the caller's. The other is for riding the
+  stage, and checks on every call that the orders have closed.
+- A rival's saved orders make no difference to what you get when you ask for your own orders or for a
+  trial, even if it's a refusal. That those routes pass on the real caller, and that no other reply
+  gives orders away, are only tested.
 - A trial is set up only for a manager in the race, and only for the next stage before it starts. It's
   set up with that stage's course, and the energy that each rider will start with. It uses no random
-  numbers, and the compiler checks that its route saves nothing. It calls the function that rides the
-  evening's stage, but that the two agree is only tested. So are that it has the whole start list and
-  the manager's orders, that the lower bib comes first, and which requests get which reply.
+  numbers, and saves nothing. It's ridden by the same code as the evening's stage, but that the two
+  agree is only tested. So is that it has the whole start list and your orders, and that the lower bib
+  comes first.
 
 **Checked on every change to the data:** a result has everyone on the start list exactly once; a race
 is canceled only before its start, along with its teams; orders don't outlive their team; and none
