@@ -891,6 +891,67 @@ test "the organizer can't delete the workshop's account" with scenarios {
   })
 }
 
+// An empty name is the same as none.
+fn restart_as(name: Str) {
+  start(["ORGANIZER_NAME={name}", "ORGANIZER_PASSWORD={name} password"])
+}
+
+// The statuses for laying out a race, removing this one's first team, and canceling it.
+fn try_organizing(member: TestClient, race: Str) -> List<Int> {
+  [member.post("/races", tour), member.delete("{race}/teams/1"), member.delete(race)].map(
+    reply => reply.status()
+  )
+}
+
+test "a former organizer is an ordinary member, whatever token they hold" with scenarios {
+  with_server(() => {
+    old_session = log_in("workshop")
+    race = "/races/{old_session.post("/races", tour.replace("03-01", "03-02")).text_at("id")}"
+    _ = enter(race, "ann")
+    restart_as("workshop2")
+
+    new_session = log_in("workshop")
+    for former in [old_session, new_session] {
+      expect try_organizing(former, race) == [403, 403, 403]
+    }
+
+    expect anonymous().get("{race}/teams").text_at("teams.0.name") == "ann"
+    expect old_session.post("{race}/teams", team_called("House")).status() == 201
+    expect new_session.delete("/me").status() == 204
+
+    organizer = log_in("workshop2")
+    expect try_organizing(organizer, race) == [201, 204, 204]
+    expect is_conflict(organizer.delete("/me"), "is_organizer")
+  })
+}
+
+test "starting with no name, a member's or a former organizer's changes nobody's powers"
+    with scenarios {
+  with_server(() => {
+    _ = sign_up("ann")
+    for name in ["workshop2", "", "ann", "workshop"] {
+      restart_as(name)
+      expect ["workshop2", "ann", "workshop"].map(who => log_in(who).post("/races", tour).status())
+        == [201, 403, 403]
+    }
+  })
+}
+
+test "of two organizers that an earlier release saved, only the one who is named stays"
+    with scenarios {
+  scenarios.run(old_or_new_main, settings: organizer_settings, () => {
+    restart_as("workshop2")
+    second = log_in("workshop2")
+    expect second.post("/old-race", "").status() == 204
+    expect second.post("/old-team", "").status() == 204
+
+    start(["BUILD=new", "ORGANIZER_NAME=workshop", "ORGANIZER_PASSWORD=workshop password"])
+    expect try_organizing(second, "/races/old") == [403, 403, 403]
+    expect second.get("/races/old/my-team").status() == 200
+    expect try_organizing(log_in("workshop"), "/races/old") == [201, 204, 204]
+  })
+}
+
 // 20 flat km, and then 10 flat km followed by 10 km at 8%.
 fn lay_out_two_days() -> Text {
   climb: List<Section> = [Section { km: 10, gradient: 0 }, Section { km: 10, gradient: 8 }]
