@@ -952,6 +952,66 @@ test "of two organizers that an earlier release saved, only the one who is named
   })
 }
 
+type Person = workshop | ann | bo | cy
+
+type Turn =
+  | start_as(Person)
+  | start_in_capitals(Person)
+  | start_unnamed
+  | join(Person)
+  | leave(Person)
+
+// Who has an account, by the first token that they got, and which of them is the organizer.
+type Club { sessions: Map<Person, TestClient>, organizer: Person, ever_appointed: Set<Person> }
+
+fn Club.take_turn(edit self, turn: Turn) {
+  match turn {
+    :start_as(person) => @start_with(person, person.name)
+    :start_in_capitals(person) => @start_with(person, person.name.upper_ascii())
+    :start_unnamed => restart_as("")
+    :join(person) => if not @sessions.has(person) { @sessions[person] = sign_up(person.name) }
+    :leave(person) => if @sessions.has(person) {
+      expect log_in(person.name).delete("/me").status()
+        == if person == @organizer { 409 } else { 204 }
+      if person != @organizer { _ = @sessions.swap_remove(person) }
+    }
+  }
+}
+
+// A name makes a new organizer if it's free, and has never made one before.
+fn Club.start_with(edit self, person: Person, typed: Str) {
+  start(["ORGANIZER_NAME={typed}", "ORGANIZER_PASSWORD={person.name} password"])
+  if @sessions.has(person) or @ever_appointed.has(person) { return }
+  @sessions[person] = log_in(person.name)
+  @ever_appointed.add(person)
+  @organizer = person
+}
+
+test "however the server is restarted and members come and go, it has just one organizer" (
+  turns: [Turn; 8],
+) with scenarios {
+  run_as_written()
+  with_server(() => {
+    var club = Club {
+      sessions: Map.of_pairs([(Person.workshop, log_in("workshop"))]),
+      organizer: :workshop,
+      ever_appointed: Set.of([Person.workshop]),
+    }
+
+    for turn in turns {
+      club.take_turn(turn)
+      organizer = club.sessions[club.organizer]
+      race = "/races/{organizer.post("/races", tour).text_at("id")}"
+      expect organizer.post("{race}/teams", team_called("House")).status() == 201
+      for person, member in club.sessions {
+        if person != club.organizer { expect try_organizing(member, race) == [403, 403, 403] }
+      }
+
+      expect try_organizing(organizer, race) == [201, 204, 204]
+    }
+  })
+}
+
 // 20 flat km, and then 10 flat km followed by 10 km at 8%.
 fn lay_out_two_days() -> Text {
   climb: List<Section> = [Section { km: 10, gradient: 0 }, Section { km: 10, gradient: 8 }]
