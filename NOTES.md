@@ -26,11 +26,13 @@
 12. A trial is ridden by the same rules of the road as the stage itself.
 13. A trial leaves no trace: the orders, the standings and the evening's race are as they would have
     been without it.
+14. Only the current organizer can lay out or cancel a race, or remove another's team.
 
 ## Other rules that a user would notice
 - The organizer is the workshop's account, which is set when the server starts. Any customer may
-  sign up and manage a team. An account that was made under an earlier `ORGANIZER_NAME` is still an
-  organizer's, so it can't be deleted either.
+  sign up and manage a team. A former organizer's name never makes an organizer again, even once
+  their account is deleted. If a new name or its password is refused, the server logs a warning and
+  starts with the organizer that it had.
 - The organizer gives the time of the first stage, and stages are exactly 24 hours apart. So in a
   week when the clocks change, the local hour changes too.
 - Bonuses are 10, 6 and 4 seconds.

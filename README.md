@@ -16,8 +16,12 @@ commentary:
     ORGANIZER_NAME=workshop ORGANIZER_PASSWORD='spokes and sprockets' tmp/main
 
 It listens on 127.0.0.1:8080 (`HOST`, `PORT`) and keeps its data in data/ (`DATA`). The organizer's
-account is made only once for each name, so if its password is lost, start the server with a new
-`ORGANIZER_NAME`. This runs a race that starts in a minute:
+account is made only once for each name, so if its password is lost or leaked, start the server with a
+new `ORGANIZER_NAME`. Whenever that name is an organizer's, new or not, every other organizer becomes an
+ordinary member for good, whatever tokens they hold. Their races and teams stay. Starting with no name,
+or an ordinary member's, changes nobody's powers.
+
+This runs a race that starts in a minute:
 
 ```sh
 api=127.0.0.1:8080
@@ -45,7 +49,7 @@ curl $race/standings
 | Route | Who | What |
 |-|-|-|
 | `POST /join`, `/login` | anyone | Returns a bearer token |
-| `POST /logout`, `DELETE /me` | member | Ends the session, or the account. An organizer can't delete theirs, and gets 409 `is_organizer` |
+| `POST /logout`, `DELETE /me` | member | Ends the session, or the account. The organizer can't delete theirs, and gets 409 `is_organizer` |
 | `POST /races` | organizer | 1 to 7 stages of up to 300 km, with gradients from -20 to 20% |
 | `DELETE /races/:race`, `…/teams/:number` | organizer | Cancels a race or removes a team, before the start |
 | `GET /races`, `/races/:race`, `…/teams` | anyone | The races (`?limit=`, and `?from=` a page's `next`), a course, a start list |
@@ -226,8 +230,9 @@ that a valid request is accepted, and which refusal a bad one gets, are only tes
   next stage ridden.
 - Nobody enters a team or gives orders for anyone else. No orders are given once their stage has
   started, and a start list doesn't change once its race has.
-- Only an organizer lays out or cancels a race, or removes another's team. Every account that was ever
-  made by `ORGANIZER_NAME` is an organizer's, and not just the latest.
+- Only an organizer lays out or cancels a race, or removes another's team. The call that changes an
+  account's role never makes it an organizer's. That starting the server takes the role from every
+  other organizer, and only when it should, is only tested.
 - Only `DELETE /me` removes an account, and the call that it makes to do so is never made for an
   organizer. That it has no other way to remove theirs is only tested.
 - The check on a team's orders passes exactly when every rider and leader is in the team, nobody

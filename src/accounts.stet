@@ -1,10 +1,12 @@
-// Signing up, logging in and leaving.
+// Signing up, logging in and leaving, and who the organizer is.
 import error
+import settings
 import server/account
 import server/http { Anyone, NoLimit, Request, Response, SignedIn }
 import server/members
+import server/rules
 import server/verbs { Verbs }
-import ./state { database, organizer_role, State }
+import ./state { database, member_role, organizer_role, State }
 
 pub fn add_routes(edit router: http.Router<Text>) {
   router.write("POST /logout", log_out)
@@ -40,4 +42,22 @@ fn leave(caller: SignedIn<Text>, request: Request) -> Response {
 
   password = account.password_if_sent(request)
   members.delete_account(request, caller, password, database, password_grace: 600s)
+}
+
+// Makes ORGANIZER_NAME's account if it's new. If that account is an organizer's, every other
+// organizer becomes an ordinary member.
+pub fn appoint_organizer() {
+  members.add_admin_from_env("ORGANIZER_NAME", "ORGANIZER_PASSWORD", database, organizer_role)
+  name = settings.text("ORGANIZER_NAME") else return
+  database.change(rules.no_caller(), (_, tx) => {
+    named = tx.members.by_name(name) else return
+    if named.role < organizer_role { return }
+
+    tx.allow_when_full()
+    for member in tx.members.list().items {
+      if member.role >= organizer_role and member.id != named.id {
+        members.set_role(edit tx, member.id, member_role, members.allowed_by_app(), database)
+      }
+    }
+  })
 }

@@ -27,6 +27,9 @@ claim never uses private_rows.read_as except [access.own_plan, access.closed_ord
 claim before members.delete_account(_, caller, _, _, _) { caller.role < organizer_role }
 claim never uses members.remove_account except [accounts.leave]
 
+// No account is ever promoted, so a former organizer is a member for good.
+claim before members.set_role(_, _, role, _, _) { role < organizer_role }
+
 fn add_routes(edit router: http.Router<Text>) {
   accounts.add_routes(edit router)
   races.add_routes(edit router)
@@ -57,7 +60,7 @@ fn main() {
   // Check the settings first, since opening the data may upgrade it, and that can't be undone.
   http_config.validate(host)
   with saved_state.Store = database.open() {
-    members.add_admin_from_env("ORGANIZER_NAME", "ORGANIZER_PASSWORD", database, organizer_role)
+    accounts.appoint_organizer()
     cores.each(config.core_count(port), _ => {
       http.serve(
         host,

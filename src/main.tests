@@ -952,6 +952,16 @@ test "of two organizers that an earlier release saved, only the one who is named
   })
 }
 
+test "the server still starts on a full disk" with scenarios {
+  with_server(() => {
+    race = lay_out_tour()
+    kill()
+    set_disk_fault(:full)
+    restart_as("workshop")
+    expect anonymous().get(race).status() == 200
+  })
+}
+
 type Person = workshop | ann | bo | cy
 
 type Turn =

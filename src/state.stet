@@ -7,6 +7,7 @@ import ./plan { Plan }
 import ./results { StageResult }
 import ./roster { Team }
 
+pub const member_role = 0
 pub const organizer_role = 1
 
 pub data Race { name: Name, starts_at: Moment, stages: Week, stages_ridden: Size = 0 }
