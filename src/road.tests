@@ -133,6 +133,40 @@ test "only the fresher helper pays, even if the group splits between them" {
     == [:sheltered, :following, :sheltering]
 }
 
+// Fresh riders of teams 1, 2 and so on.
+fn teams_of(teams: [List<Style>]) -> List<Rider> {
+  var riders = List<Rider>()
+  for at, styles in teams {
+    for position, style in styles {
+      riders.push(Rider { bib: at * 10 + position + 11, team: at + 1, style, energy: full_tank })
+    }
+  }
+
+  riders
+}
+
+fn after_draw(riders: [Rider], seed: Int) -> List<Rider> {
+  var drawn = copy riders, draw = random.new(seed)
+  draw.shuffle(edit drawn)
+  drawn
+}
+
+fn seconds(field: Field, riders: [Bib]) -> List<Int> {
+  riders.map(bib => group_of(field, bib).seconds())
+}
+
+test "seven equal workers take it in turns to rest, whatever the draw" {
+  riders = after_draw(teams_of([List.filled(6, Style.rouleur), [:rouleur]]), each(0..7))
+  everyone: [Bib] = [11, 12, 13, 14, 15, 16, 21]
+  marks = ride_stage(stage_of([(150, 0), (8, 8)]), riders, tell(everyone, 0, :work))
+  expect seconds(marks[1], everyone) == List.filled(7, 75)
+  expect kilojoules(marks[1], everyone) == List.filled(6, 992) + [996]
+  expect seconds(marks[7], everyone) == List.filled(7, 528)
+  expect kilojoules(marks[7], everyone) == List.filled(7, 951)
+  expect seconds(marks[158], everyone) == List.filled(3, 13_567) + List.filled(4, 13_554)
+  expect kilojoules(marks[158], everyone) == List.filled(7, 0)
+}
+
 test "a stage with no starters is empty" {
   expect ride_stage(stage_of([(2, 0)]), [], []).all(field => field.is_empty())
 }
