@@ -1,3 +1,4 @@
+import random
 import ./drafting { Quarry, Task }
 import ./effort { Energy, full_tank }
 import ./roster { Style }
@@ -57,4 +58,27 @@ test "a crew can pay for its turns, and one more rider never slows a group" (
 
   group.push(last.rider(group.size))
   expect set_tempo(group, outlook).pace <= tempo.pace
+}
+
+// These riders are alike but for their bibs and tanks, and any of the tanks pays for a turn.
+test "of riders who could go equally fast, the freshest take the turns, and then the lower bibs" (
+  style: Style,
+  gradient: Gradient,
+  seed: u32,
+) {
+  var rng = random.new(seed)
+  tasks: List<Task> = [:work, :chase(Quarry {}, :on), :jump]
+  task = tasks[rng.below(3)]
+  var group = List.filled_by(7 + rng.below(6), bib => {
+    Rider { bib, team: 1, style, energy: full_tank - rng.below(4), task }
+  })
+
+  rng.shuffle(edit group)
+  crew = set_tempo(group, Outlook { ..flat, gradient }).crew
+  for working in group.filter(rider => crew.has(rider.bib)) {
+    for resting in group.filter(rider => not crew.has(rider.bib)) {
+      expect working.energy > resting.energy
+        or (working.energy == resting.energy and working.bib < resting.bib)
+    }
+  }
 }

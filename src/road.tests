@@ -340,6 +340,33 @@ test "in any race, nobody is lost, mischarged, sheltered from afar or dropped un
   }
 }
 
+// Each rider's bib, time and energy, by bib.
+fn times_and_energies(field: Field) -> List<(Bib, Int, Int)> {
+  field
+    .flat_map(group => group.riders.map(rider => (rider.bib, group.clock, Int(rider.energy))))
+    .sorted()
+}
+
+// The draw could only matter where riders tie. So these have just two styles and start nearly
+// level, and all are given the same order before their own.
+test "in any race, the draw changes nobody's time or energy" (
+  styles: [Style; 2],
+  gradients: [Gradient; 12],
+  told: List<DrawnOrder>,
+  seed: u32,
+) {
+  var rng = random.new(seed)
+  starters = drawn_starters(List.filled_by(12, _ => {
+    (styles[rng.below(2)], Energy(full_tank), Small(rng.below(2)))
+  }))
+
+  opening: [Action] = [:work, :attack]
+  orders = tell(starters.map(rider => rider.bib), 0, opening[rng.below(2)]) + drawn_orders(told)
+  stage = stage_of(gradients.map(gradient => (1, gradient)))
+  expect ride_stage(stage, after_draw(starters, seed), orders).map(times_and_energies)
+    == ride_stage(stage, starters, orders).map(times_and_energies)
+}
+
 // The field with the tasks that it has as it leaves the mark at `km`.
 fn as_told(field: Field, orders: [Order], km: Int) -> Field {
   field.map(group => Group {
