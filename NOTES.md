@@ -22,11 +22,12 @@
    in full to follow.
 10. A chaser takes no turn in a kilometer that began with nobody whom they chase at least `gap` ahead.
 11. Saved orders still open, and orders without `mark`, `rivals` or `gap` give the same race as they
-    did before there were any.
+    did before there were any, except in which of equally fast riders take the turns.
 12. A trial is ridden by the same rules of the road as the stage itself.
 13. A trial leaves no trace: the orders, the standings and the evening's race are as they would have
     been without it.
 14. Only the current organizer can lay out or cancel a race, or remove another's team.
+15. The draw changes no rider's stage time or energy.
 
 ## Other rules that a user would notice
 - The organizer is the workshop's account, which is set when the server starts. Any customer may

@@ -96,8 +96,11 @@ Helpers share the job. In each kilometer, of those who could shelter a leader, o
 most energy left does, with ties to the lower bib. The others pay as followers, and their orders stand.
 
 Up to six willing riders, from any teams, share a group's turns. More of them go faster, and one who
-would slow the others just follows. If nobody works, the group rolls along at an easy pace. Riders
-who attack from a group at the same kilometer go together, and one who then follows gets a free ride.
+would slow the others just follows. Whenever a pace is set, of those who offer and could go equally
+fast, the ones with the most energy left take the turns, with ties to the lower bib. If nobody works,
+the group rolls along at an easy pace.
+
+Riders who attack from a group at the same kilometer go together, and one who then follows gets a free ride.
 A group that's caught joins its catchers, apart from anyone who can't pay for their pace. A sprint
 goes by style, slope and energy left.
 

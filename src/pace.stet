@@ -45,10 +45,13 @@ fn fastest_crew(offers: [Offer], largest: CrewSize, gradient: Gradient) -> Tempo
     var paces = offers.map(offer => {
       budget = Budget { watts: offer.watts, energy: offer.rider.energy }
       wind = drafting.wind_in_turns(size)
-      (effort.fastest_pace(offer.rider.style, gradient, wind, budget), offer.rider.bib)
+      pace = effort.fastest_pace(offer.rider.style, gradient, wind, budget)
+      (pace, offer.rider.energy, offer.rider.bib)
     })
 
-    paces.sort_by(((pace, _)) => pace)
+    // Of those who are as fast, the freshest work, and then the lower bibs. Any tie that was left
+    // would go by the order of the group, which is the draw's.
+    paces.sort_by(((pace, energy, bib)) => (pace, -energy, bib))
     pace = paces[size - 1].0
 
     prove every offer in offers {
@@ -65,7 +68,7 @@ fn fastest_crew(offers: [Offer], largest: CrewSize, gradient: Gradient) -> Tempo
     }
 
     if best is some(smaller) and smaller.pace < pace { continue }
-    best = Tempo { gradient, pace, crew: paces[..size].map(((_, bib)) => bib) }
+    best = Tempo { gradient, pace, crew: paces[..size].map(((_, _, bib)) => bib) }
   }
 
   best

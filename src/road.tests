@@ -280,10 +280,11 @@ fn checksum(marks: [Field]) -> Int {
   sum
 }
 
-// These numbers come from the last release that had no `mark`, `rivals` or `gap`.
+// These numbers come from the last release that had no `mark`, `rivals` or `gap`, with only the
+// changes that NOTES.md's rule 11 allows.
 test "orders that name no rivals and no gap give the race that they always did" {
   expect [1, 2, 3, 4].map(seed => checksum(busy_race(seed)))
-    == [52_686_087, 725_002_300, 745_693_139, 26_919_557]
+    == [579_883_755, 558_661_073, 224_208_421, 845_176_179]
 }
 
 type Small = Int where 0 <= it < 12
