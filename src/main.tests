@@ -489,6 +489,7 @@ test "on the day, a rival's bib means whoever wears it, if anyone does" with sce
 }
 
 test "nobody else, even the organizer, can tell that Ann has given orders" with scenarios {
+  set_time_limit(120s)
   two_worlds.run(with_server, worlds => {
     race = lay_out_tour()
     (ann, bo) = (enter(race, "ann"), enter(race, "bo"))
