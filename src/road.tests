@@ -3,6 +3,7 @@ import ./course { Section }
 import ./drafting { Place, Quarry, Task }
 import ./effort { Energy, full_tank }
 import ./plan { Action }
+import ./results
 import ./roster { Style }
 
 fn stage_of(sections: [(Int, Int)]) -> Stage {
@@ -165,6 +166,35 @@ test "seven equal workers take it in turns to rest, whatever the draw" {
   expect kilojoules(marks[7], everyone) == List.filled(7, 951)
   expect seconds(marks[158], everyone) == List.filled(3, 13_567) + List.filled(4, 13_554)
   expect kilojoules(marks[158], everyone) == List.filled(7, 0)
+}
+
+const climbers: [Bib] = [21, 22, 23, 24, 25, 26]
+
+// Red's sprinter attacks from the start, and is far ahead of six climbers at the foot of a climb.
+fn sprinters_break(orders: List<Order>) -> List<Field> {
+  riders = teams_of([[:sprinter], List.filled(6, Style.climber)])
+  ride_stage(stage_of([(80, 0), (6, 10), (5, 0)]), riders, tell([11], 0, :attack) + orders)
+}
+
+test "an attacker who is passed by the bunch follows from the next mark" {
+  marks = sprinters_break(tell(climbers, 80, :chase))
+  expect marks[82].map(bibs) == [[11], climbers] and marks[83].map(bibs) == [climbers, [11]]
+  expect rider_in(marks[83], 11).place == :pulling
+  expect seconds(marks[91], [11, 21]) == [9_421, 8_995] and kilojoules(marks[91], [11]) == [152]
+  expect 1_000 - results.energy_next_day(rider_in(marks[91], 11).energy) / 1_000 == 424
+}
+
+test "an attacker who is passed can be told to attack again at once" {
+  finish = sprinters_break(tell(climbers, 80, :chase) + tell([11], 83, :attack))[91]
+  expect seconds(finish, [11]) == [9_304] and kilojoules(finish, [11]) == [0]
+}
+
+test "an attacker who is passed by another goes on, until the bunch passes too" {
+  marks = sprinters_break(tell([21], 80, :attack))
+  expect marks[84].map(bibs) == [[21], [11], climbers[1..]]
+  expect marks[85].map(bibs) == [[21], climbers[1..], [11]]
+  expect seconds(marks[91], [21, 22, 11]) == [8_691, 9_147, 9_329]
+  expect kilojoules(marks[91], [21, 11]) == [376, 54]
 }
 
 test "a stage with no starters is empty" {
