@@ -523,6 +523,7 @@ fn check_kilometer(before: Field, after: Field, gradient: Gradient) {
     check_shelter(before, after, bib)
     check_drop(before, after, gradient, bib)
     check_marker(before, after, bib)
+    check_attack(before, after, bib)
   }
 }
 
@@ -593,6 +594,28 @@ fn check_marker(before: Field, after: Field, bib: Bib) {
   expect from.riders.any(rider => rider.task is :jump)
   expect from.riders.any(rider => rivals.has(rider.bib) and rider.bib != bib and is_away(rider))
   expect now.place == :following
+}
+
+// An attack ends exactly when riders with no attacker among them come from behind, and reach the
+// mark with the attacker or sooner. In a group, those who came from furthest back made the catch.
+fn check_attack(before: Field, after: Field, bib: Bib) {
+  was = rider_in(before, bib)
+  if was.task is not :jump | :press_on { return }
+
+  is_caught = after.any(group => {
+    last = bibs(group).map(other => leaving_order(before, other)).max() else panic("empty")
+    catchers = bibs(group).filter(other => leaving_order(before, other) == last)
+    group.clock <= group_of(after, bib).clock
+      and last > leaving_order(before, bib)
+      and catchers.all(other => rider_in(before, other).task is not :jump | :press_on)
+  })
+
+  expect rider_in(after, bib).task == if is_caught { :follow } else { was.task }
+}
+
+// The lowest leaves the mark first.
+fn leaving_order(before: Field, bib: Bib) -> (Int, Bool) {
+  (group_of(before, bib).clock, not is_away(rider_in(before, bib)))
 }
 
 // Anyone who started level or behind and arrived first went at a pace that this rider couldn't
@@ -714,13 +737,14 @@ fn company_of(rider: Rider, pack: Pack, idle: Set<Bib>) -> List<Rider> {
   pack.riders.filter(mate => mate == rider or (mate.task != rider.task and not idle.has(mate.bib)))
 }
 
-// Who arrives when. It keeps nothing between arrivals but a list of who is still on the road.
+// Who arrives when. It keeps nothing between arrivals but who is still on the road, and who has
+// been caught by a group with no attackers.
 fn plain_arrivals(before: Field, gradient: Gradient, seconds_to_go: Int, idle: Set<Bib>) -> Field {
   var waiting = before.flat_map(group => group.riders.map(rider => {
     Leaver { rider, order: (group.clock, not is_away(rider)) }
   }))
 
-  var after = List<Group>()
+  var after = List<Group>(), caught = Set<Bib>()
   loop {
     packs = packs_of(waiting, gradient, seconds_to_go)
     first = packs.find_min_by(pack => pack.clock + pack.tempo.pace) else return after
@@ -749,9 +773,12 @@ fn plain_arrivals(before: Field, gradient: Gradient, seconds_to_go: Int, idle: S
     }
 
     if catchers.all(rider => rider.task is not :jump | :press_on) {
-      for edit rider in riders {
-        if rider.task is :jump | :press_on { rider.task = :follow }
-      }
+      ahead = waiting.filter(each => each.order < leaving_order(before, catchers[0].bib))
+      caught.extend(ahead.map(each => each.rider.bib))
+    }
+
+    for edit rider in riders {
+      if caught.has(rider.bib) and rider.task is :jump | :press_on { rider.task = :follow }
     }
 
     waiting.retain(each => not riders.any(rider => rider.bib == each.rider.bib))
