@@ -22,7 +22,8 @@
    in full to follow.
 10. A chaser takes no turn in a kilometer that began with nobody whom they chase at least `gap` ahead.
 11. Saved orders still open, and orders without `mark`, `rivals` or `gap` give the same race as they
-    did before there were any, except in which of equally fast riders take the turns.
+    did before there were any, except in which of equally fast riders take the turns, and that an
+    attacker who can't stay with their catchers stops attacking.
 12. A trial is ridden by the same rules of the road as the stage itself.
 13. A trial leaves no trace: the orders, the standings and the evening's race are as they would have
     been without it.
@@ -59,6 +60,10 @@
 - A group in which nobody works closes no gap, except to its own attackers. So two such groups can
   stay a second apart.
 - A caught rider who gains over two seconds pays as a follower for that whole kilometer.
+- An attacker who can't stay with their catchers rides the rest of that kilometer as an attacker. An
+  order at the next mark, even to attack, still applies.
+- Where several groups come together in one kilometer, the one from furthest back makes the catch. So
+  if it has an attacker, nobody's attack ends.
 - Nobody sets a pace of over 80 km/h, except to close such a gap, so an attack on a steep descent fails.
 - A helper doesn't wait for a dropped leader, and follows when they can't pay for sheltering. A rider
   who is taking turns, or has been told to shelter someone, can't be sheltered. A helper still pays in

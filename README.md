@@ -88,7 +88,7 @@ An order names a rider by their bib, and stands from its `km` until that rider's
 | `follow` | Sits in, and feels 65% of the wind. Everyone does this until told otherwise | What the pace demands |
 | `work` | Takes steady turns on the front | Up to 6 |
 | `chase` | Takes hard turns while a rival is up the road and no team-mate is, or as `rivals` and `gap` say. Otherwise follows | Up to 14 |
-| `attack` | Jumps for a kilometer, then spreads what's left over the rest of the stage. Goes back to following if caught by a group with no attackers | Up to 42, then up to 20 |
+| `attack` | Jumps for a kilometer, then spreads what's left over the rest of the stage. If caught by a group with no attackers, follows from the next kilometer mark, even if they can't stay with it | Up to 42, then up to 20 |
 | `shelter` | Feels 80% of the wind so that `leader` feels 40%, while they're in the same group | What the pace demands |
 | `mark` | Follows, and goes with an attack that one of `rivals` leaves their group in | What the pace demands |
 

@@ -217,6 +217,7 @@ fn bring_in_all(field: Field, gradient: Gradient, seconds_to_go: Int, relieved: 
   claim is_fair_kilometer(field, result, gradient) and is_in_order(result)
 
   var moving = set_off(field, gradient, seconds_to_go), arrived = List<Group>()
+  var caught = Set<Bib>()
   while not moving.is_empty() {
     // Each rider is still moving or has arrived, and every arrival so far was fair.
     invariant is_accounted_for(field, moving, arrived) and every at, group in arrived {
@@ -234,7 +235,7 @@ fn bring_in_all(field: Field, gradient: Gradient, seconds_to_go: Int, relieved: 
     }
 
     spec were_moving = moving
-    group = bring_in_next(edit moving, gradient, relieved)
+    group = bring_in_next(edit moving, edit caught, gradient, relieved)
     proof arrival_is_fair(field, were_moving, moving, arrived, group, gradient)
     arrived.push(group)
   }
@@ -245,7 +246,15 @@ fn bring_in_all(field: Field, gradient: Gradient, seconds_to_go: Int, relieved: 
 // Brings the next group to the mark, with those who close a small gap to it, and everyone that any
 // of them catches. Each has to pay for reaching the mark at that time. Those who can't stay in
 // `moving`, and set a pace among themselves.
-fn bring_in_next(edit moving: List<Moving>, gradient: Gradient, relieved: [Bib]) -> Group {
+//
+// `caught` gathers those whom a group with no attackers has caught in this kilometer. An attacker
+// among them rides on to the mark, and follows from there.
+fn bring_in_next(
+  edit moving: List<Moving>,
+  edit caught: Set<Bib>,
+  gradient: Gradient,
+  relieved: [Bib],
+) -> Group {
   proved require is_under_way(moving, gradient)
   claim is_under_way(moving, gradient) and every each in moving { result.clock < each.due() }
   claim any each in old moving { each.due() == result.clock }
@@ -263,7 +272,8 @@ fn bring_in_next(edit moving: List<Moving>, gradient: Gradient, relieved: [Bib])
     else panic("someone can hold their own group's pace")
   prove every i in rearmost + 1..moving.size { clock < moving[i].due() }
 
-  var riders = List<Rider>(), is_attack_over = false
+  ahead = moving[..rearmost].flat_map(each => each.group.bibs())
+  var riders = List<Rider>()
   for at in 0..rearmost + 1 {
     invariant moving.size == were.size
     invariant every i in at..moving.size { identical(moving[i], were[i]) }
@@ -279,10 +289,9 @@ fn bring_in_next(edit moving: List<Moving>, gradient: Gradient, relieved: [Bib])
 
     tempo = Tempo { ..moving[at].tempo_to_arrive_at(clock), relieved: copy relieved }
     held = moving[at].take_those_who_hold(tempo)
-    if held.is_empty() { continue }
 
-    // The last of these to join came from furthest back, so they made the catch.
-    is_attack_over = not riders.is_empty() and not held.any(is_attacking)
+    // Those who came from furthest back made the catch.
+    if at == rearmost and not held.any(is_attacking) { caught.extend(ahead) }
     riders.append(held)
   }
 
@@ -290,7 +299,7 @@ fn bring_in_next(edit moving: List<Moving>, gradient: Gradient, relieved: [Bib])
   moving.retain(each => not each.group.riders.is_empty())
   proof rest_are_under_way(were, left, moving, rearmost, clock, gradient)
   spec joined = riders
-  if is_attack_over { riders = riders.map(without_attack) }
+  riders = riders.map(rider => if caught.has(rider.bib) { without_attack(rider) } else { rider })
   proof gathering_is_an_arrival(
     were,
     left,
