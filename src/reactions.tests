@@ -259,3 +259,40 @@ test "a marker up the road stops their team's plain chase, but not a chase of ri
   expect seconds(named) == List.filled(9, 5_050)
   expect kilojoules(named, chasers) == List.filled(5, 967)
 }
+
+// Ada works all day, and has an empty tank when she and Gus attack. Tom shelters Sam.
+fn spent_attack(marked: List<Bib>) -> StageResult {
+  teams = [
+    team(1, "Red", [("Ada", :rouleur)]),
+    team(2, "Blue", [("Sam", :all_rounder), ("Tom", :rouleur)]),
+    team(3, "Green", [("Gus", :rouleur)]),
+  ]
+
+  work = Order { rider: 11, km: 0, action: :work }
+  shelter = Order { rider: 22, km: 0, action: :shelter, leader: 21 }
+  ride(160, [work, shelter, mark(21, marked), attack(11, 150), attack(31, 150)], 0, teams)
+}
+
+test "a rival who never gets clear draws no marker, even if someone else attacks too" {
+  stayed = spent_attack([11])
+  expect first_bibs(stayed, 1) == [31] and seconds(stayed) == [13_197] + List.filled(3, 13_321)
+  expect kilojoules(stayed, [31, 21, 22, 11]) == [730, 1_000, 816, 0]
+  expect story(stayed).filter(line => line.starts_with("150: "))
+    == ["150: Gus (Green) attacks.", "150: Ada (Red) tries to attack, but can't get clear."]
+
+  went = spent_attack([11, 31])
+  expect first_bibs(went, 2) == [21, 31] and seconds(went)[..2] == [13_197, 13_197]
+  expect kilojoules(went, [21]) == [935]
+}
+
+test "a rival who gets clear draws a marker, even if they can't stay with another attacker" {
+  teams = [
+    team(1, "Red", [("Ada", :rouleur)]),
+    team(2, "Blue", [("Sam", :climber), ("Tom", :rouleur), ("Uma", :rouleur), ("Val", :rouleur)]),
+    team(3, "Green", [("Gus", :climber)]),
+  ]
+
+  result = ride(16, [mark(21, [11]), attack(11, 15), attack(31, 15)], 10, teams)
+  expect first_bibs(result, 3) == [21, 31, 11] and kilojoules(result, [21, 31, 11]) == [879, 867, 0]
+  expect seconds(result) == [4_431, 4_431, 4_491] + List.filled(3, 4_577)
+}
