@@ -485,6 +485,32 @@ test "the same holds when most riders are watching each other" (seed: u32) {
   }
 }
 
+// Riders 0 to 3 attack, and some are nearly spent. Each has a marker, 4 to 7, and two more riders
+// may work. The attack is judged by what comes of it when it's ridden with no markers.
+test "a marker answers a rival who would get well clear, and never one who wouldn't get clear" (
+  seed: u32,
+) {
+  var rng = random.new(seed)
+  for _ in 0..10 {
+    starters = drawn_starters(List.filled_by(10, _ => {
+      (Style.all[rng.below(4)], Energy(full_tank), Small(rng.below(12)))
+    }))
+
+    stage = stage_of([(1, rng.below(21) - 8)])
+    orders = tell([0, 1, 2, 3], 0, :attack) + tell([8, 9][..rng.below(3)], 0, :work)
+    marks = List.filled_by(4, at => Order { rider: at + 4, km: 0, action: :mark, rivals: [at] })
+    unmarked = ride_stage(stage, starters, orders)[1]
+    marked = ride_stage(stage, starters, orders + marks)[1]
+    rest = unmarked.first_where(group => bibs(group).any(bib => bib >= 4)) else panic("lost riders")
+    for rival in 0..4 {
+      lead = rest.clock - group_of(unmarked, rival).clock
+      is_drawn = rider_in(marked, rival + 4).task is :mark(_, :goes | :cant_pay)
+      if lead <= 0 { expect not is_drawn }
+      if lead > 2_000 { expect is_drawn }
+    }
+  }
+}
+
 type Climb = Int where 0 <= it <= 8
 type Reserve = Int where 0 <= it <= 15
 type Leader = Int where 0 <= it <= 1
@@ -656,18 +682,26 @@ fn plain_marking(group: [Rider], outlook: Outlook) -> List<Rider> {
   (attackers, rest) = (group.filter(is_away), group.filter(rider => not is_away(rider)))
   if attackers.is_empty() or rest.is_empty() { return riders }
   ms = pace.set_tempo(attackers, outlook).pace
-  if not (ms + 2_000 < pace.set_tempo(rest, outlook).pace) { return riders }
-
+  rest_ms = pace.set_tempo(rest, outlook).pace
+  feeble = attackers.filter(rider => plain_own_pace(rider, attackers, outlook) + 2_000 >= rest_ms)
   for _ in group {
     riders = riders.map(rider => {
       :mark(rivals, _) = rider.task else return rider
-      if not riders.any(other => is_away(other) and rivals.has(other.bib)) { return rider }
+      gone = riders.filter(other => is_away(other) and not feeble.has(other))
+      if not gone.any(other => rivals.has(other.bib)) { return rider }
       is_too_dear = effort.cost(rider.style, outlook.gradient, 65, ms) > rider.energy
       Rider { ..rider, task: :mark(rivals, if is_too_dear { :cant_pay } else { :goes }) }
     })
   }
 
   riders
+}
+
+// The attackers' pace if this one can pay to follow it, or else that of those who can't, and so on.
+fn plain_own_pace(attacker: Rider, attackers: [Rider], outlook: Outlook) -> Int {
+  ms = pace.set_tempo(attackers, outlook).pace
+  left = attackers.filter(each => effort.cost(each.style, outlook.gradient, 65, ms) > each.energy)
+  if left.has(attacker) { plain_own_pace(attacker, left, outlook) } else { ms }
 }
 
 fn plain_chases(field: Field) -> Field {
