@@ -18,8 +18,8 @@
 7. Only a stage's first three finishers get a bonus.
 8. In any kilometer, at most one rider pays to shelter a given leader, and they began it in that
    leader's group.
-9. A marker joins an attack only when a rider whom they mark leaves the same group in it, and pays
-   in full to follow.
+9. A marker joins an attack only when a rider whom they mark leaves the same group in it, as a marker
+   or at a pace of their own that gains over two seconds on the rest. They pay in full to follow.
 10. A chaser takes no turn in a kilometer that began with nobody whom they chase at least `gap` ahead.
 11. Saved orders still open, and orders without `mark`, `rivals` or `gap` give the same race as they
     did before there were any, except in which of equally fast riders take the turns, and that an
@@ -79,7 +79,7 @@
   simply follow it.
 - Straight after a kilometer's lines on attacks, the commentary names the markers who went and got
   clear, and then those who would have gone but couldn't pay, each by bib. One who went and was caught
-  in the same kilometer gets neither line.
+  in the same kilometer gets neither line, and nor does one who isn't drawn.
 - A team's chase is mentioned once in a stage, however often it stops and starts, and whoever it's after.
 - A null `leader`, `rivals` or `gap` is the same as leaving it out, and isn't shown back.
 - Two orders for one rider at the same kilometer are refused. Orders don't carry over to the next stage.

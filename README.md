@@ -118,9 +118,12 @@ holds those two to about two minutes. From km 40, 23 chases any break that has n
 **`mark`** needs one to three `rivals`. A marker takes no turns, and can be sheltered. When a rival
 starts an attack from the marker's group, or goes with one as a marker, the marker leaves with it at
 that same kilometer, if both of these hold:
-- The attackers' own pace is over two seconds a kilometer faster than the rest would go with every
-  marker staying. So a feeble attack can't draw a leader from their helper.
-- The marker can pay to follow that pace for the kilometer, with no shelter. Trying costs nothing.
+- The rival goes as a marker, or their own pace is over two seconds a kilometer faster than the rest
+  would go with every marker staying. An attacker's own pace is the attackers' pace if they can pay to
+  follow it, or else the pace of the attackers who can't, and so on. So a feeble attack can't draw a
+  leader from their helper, even if someone else attacks too.
+- The marker can pay to follow the attackers' pace for the kilometer, with no shelter. That's the pace
+  of the fastest, even if the rival can't hold it. Trying costs nothing.
 
 Markers who go count as up the road, leave their helpers behind, and can be dropped. They aren't
 attackers, and their order still stands after a catch or a drop. Markers who only watch each other go
@@ -195,10 +198,10 @@ src/fair_reactions.stet):
   ridden again if a split left two helpers paying. That the fresher one keeps the job is only tested.
 - A rider who can afford to follow isn't left behind by anyone who began the kilometer level with
   them or behind them. The exception is an attack from their own group, with any markers who go too.
-- A marker goes only if someone attacks from their group, and a rider whom they mark leaves it as an
-  attacker or a marker. They get no shelter in that kilometer, and take no turn. That they go when
-  they should, and stay if the attack is feeble, if they can't pay or if they only watch each other,
-  is only tested.
+- A marker goes only if someone attacks from their group, and a rider whom they mark attacks or
+  goes as a marker. They get no shelter in that kilometer, and take no turn. That they go when
+  they should, and stay if their rival's attack is feeble, if they can't pay or if they only watch
+  each other, is only tested.
 - A chaser takes a turn only in a kilometer that began with one of their `rivals` at least `gap`
   ahead. With no `rivals`, it's the front of the race that has to be. That they do chase then, and
   that a team-mate up the road stops a chase with no `rivals`, are only tested.
@@ -206,8 +209,7 @@ src/fair_reactions.stet):
 These take the formula for a kilometer's cost as given. It's proved only that less wind or a slower
 pace never costs more, and that someone in each group can afford to follow at its pace. These are
 only tested: which pace that is, when a gap is closed, when an attack gets clear or ends, and that
-shelter keeps a leader in the group who couldn't otherwise follow. REVIEWS.md has two cases where an
-attack breaks the rules.
+shelter keeps a leader in the group who couldn't otherwise follow.
 
 **Proved of a group at a given pace:**
 - A rider is dropped exactly when the cheapest place that's open to them costs more than they have.

@@ -1,7 +1,7 @@
 // What riders do about their rivals, which is judged afresh at the start of each kilometer.
 part fair_reactions
 
-import ./drafting { Pursuit, Quarry, Response, Rider }
+import ./drafting { Pursuit, Quarry, Response, Rider, Tempo }
 import ./pace { Outlook }
 import ./road { Field, Group }
 import ./roster { Bib }
@@ -72,12 +72,12 @@ fn with_responses(group: [Rider], outlook: Outlook) -> List<Rider> {
 
   var riders = group.map(rider => responding(rider, :stays))
   attackers = riders.filter(is_attacker)
-  var gone = attackers.map(attacker => attacker.bib)
-  if not gone.any(bib => riders.any(rider => is_watching(rider, bib))) { return riders }
+  is_watched = attackers.any(attacker => riders.any(rider => is_watching(rider, attacker.bib)))
+  if not is_watched { return riders }
 
   attack = pace.set_tempo(attackers, outlook)
   rest = pace.set_tempo(riders.filter(rider => not is_attacker(rider)), outlook)
-  if rest.pace - attack.pace <= road.within_reach { return riders }
+  var gone = gaining_on(rest, attackers, outlook)
 
   // Each rider who goes draws their own markers in turn.
   while gone.pop() is some(rival) {
@@ -89,13 +89,34 @@ fn with_responses(group: [Rider], outlook: Outlook) -> List<Rider> {
       invariant has_attacker(riders) and every bib in gone { leaves_in_attack(bib, riders) }
 
       if not is_watching(rider, rival) { continue }
-      can_pay = attack.cost(rider, :following) <= rider.energy
+      can_pay = can_pay_to_follow(rider, attack)
       rider = responding(rider, if can_pay { :goes } else { :cant_pay })
       if can_pay { gone.push(rider.bib) }
     }
   }
 
   riders
+}
+
+fn can_pay_to_follow(rider: Rider, tempo: Tempo) -> Bool {
+  tempo.cost(rider, :following) <= rider.energy
+}
+
+// The attackers whose own pace gains over two seconds on the rest. That's the attackers' pace if
+// they can pay to follow it, or else the pace of those who can't, and so on.
+fn gaining_on(rest: Tempo, attackers: [Rider], outlook: Outlook) -> List<Bib> {
+  claim every bib in result { road.has_bib(attackers, bib) }
+
+  var left = copy attackers, gaining = List<Bib>()
+  while not left.is_empty() {
+    tempo = pace.set_tempo(left, outlook)
+    if rest.pace - tempo.pace <= road.within_reach { break }
+
+    gaining.extend(left.filter(rider => can_pay_to_follow(rider, tempo)).map(rider => rider.bib))
+    left.retain(rider => not can_pay_to_follow(rider, tempo))
+  }
+
+  gaining
 }
 
 // Those who are ahead of a group, or are just leaving it, and when they passed the mark. Times are
