@@ -8,16 +8,24 @@ fn team(number: Int, name: Str, riders: [(Str, Style)]) -> Team {
   Team { number, name, riders: riders.map(((rider, style)) => Entrant { name: rider, style }) }
 }
 
-fn story(teams: [Team], sections: [(Int, Int)], orders: [Order]) -> Text {
+fn ride(teams: [Team], sections: [(Int, Int)], orders: [Order]) -> StageResult {
   stage = Stage {
     name: "Test",
     sections: sections.map(((km, gradient)) => Section { km, gradient }),
   }
 
-  result =
-    StageResult.of(stage, StartList { teams: copy teams }, results.starters(teams, none), orders)
-  result.commentary.map(remark => "{remark.km}: {remark.text}").join("\n")
+  StageResult.of(stage, StartList { teams: copy teams }, results.starters(teams, none), orders)
 }
+
+fn story(teams: [Team], sections: [(Int, Int)], orders: [Order]) -> Text {
+  ride(teams, sections, orders).commentary.map(remark => "{remark.km}: {remark.text}").join("\n")
+}
+
+fn said_at(result: StageResult, km: Int) -> List<Text> {
+  result.commentary.filter(remark => remark.km == km).map(remark => remark.text)
+}
+
+fn seconds(result: StageResult) -> List<Int> { result.finishers.map(finisher => finisher.seconds) }
 
 fn two_teams() -> List<Team> {
   [
@@ -105,6 +113,32 @@ test "the bunch's lead is given when it's in front" {
     20: The bunch leads Ada (Red) by 6:49.
     40: The bunch leads Ada (Red) by 13:54.
     """)
+}
+
+// A climber, six rouleurs and a sprinter.
+fn mixed_bunch() -> List<Team> {
+  names: [Str] = ["Sam", "Tom", "Uma", "Val", "Wes", "Xan"]
+  [
+    team(1, "Red", [("Ada", :climber)]),
+    team(2, "Blue", names.map(name => (name, Style.rouleur))),
+    team(3, "Green", [("Gus", :sprinter)]),
+  ]
+}
+
+test "a rider who leaves the bunch behind rides clear, and the bunch isn't dropped" {
+  result = ride(mixed_bunch(), [(25, 10)], [])
+  expect said_at(result, 10) == ["Gus (Green) is dropped from the bunch."]
+  expect said_at(result, 18) == ["Ada (Red) rides clear of the bunch."]
+  expect said_at(result, 20) == ["Ada (Red) leads the bunch by 2:34."]
+  expect seconds(result) == [7_102] + List.filled(6, 7_514) + [8_619]
+}
+
+test "one rider can ride clear of the bunch as another is dropped from it" {
+  orders = mixed_bunch()[1].bibs().map(rider => Order { rider, km: 0, action: :work })
+  result = ride(mixed_bunch(), [(90, 0), (16, 12)], orders)
+  expect said_at(result, 94)
+    == ["Ada (Red) rides clear of the bunch.", "Gus (Green) is dropped from the bunch."]
+  expect seconds(result) == [12_141] + List.filled(6, 12_896) + [13_635]
 }
 
 expect story([], [(5, 0)], []) == "0: Nobody takes the start."
