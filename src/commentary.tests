@@ -1,3 +1,4 @@
+import random
 import ./course { Section, Stage }
 import ./drafting { Task }
 import ./effort { full_tank }
@@ -213,9 +214,14 @@ test "however riders move, what's said is true, and a change at the front is tol
     is_clear = move.doing is :attack and stayers.all(mate => move.to < mate.to)
     if is_clear { expect covered_by.any(is_attack) } else { expect not named_in.any(is_attack) }
 
-    // Whoever loses the lead, other than to an attack from their own group, is told of.
+    // Whoever loses the lead, other than to an attack from their own group, is told of. But if
+    // they're still the bunch, it's those who left them.
     if move.from == front and stayers.any(mate => mate.to < move.to) {
-      expect covered_by.any(text => text.contains("dropped from"))
+      if moves.count(mate => mate.from == front) >= 5 and sizes[move.to] >= 5 {
+        expect remarks.any(text => text.ends_with(" clear of the bunch."))
+      } else {
+        expect covered_by.any(text => text.contains("dropped from"))
+      }
     }
 
     if move.from == front and is_lead_lost {
@@ -271,6 +277,57 @@ fn kind_of(text: Text) -> Int {
   if text.ends_with("can't get clear.") { return 2 }
   if text.ends_with("can't go with the attack.") { return 4 }
   if text.ends_with(" with the attack.") { 3 } else { 5 }
+}
+
+// The position that most of these riders have, and of two the one that's ahead.
+fn commonest(positions: [Position]) -> Int {
+  counts = List.filled_by(4, at => positions.count(position => position == at))
+  counts.find(counts.max() else panic("no groups")) else panic("no groups")
+}
+
+// The line that says this of the riders who match, if any do.
+fn line_on(moves: [Move], one: Str, many: Str, matches: fn(Move) -> Bool) -> List<Text> {
+  bibs = List.filled_by(moves.size, bib_of).filter(bib => matches(moves[bib / 10 - 1]))
+  if bibs.is_empty() { return [] }
+  names = Commentator { start_list: start_list_of(moves) }.names(bibs)
+  ["{names} {if bibs.size == 1 { one } else { many }} the bunch."]
+}
+
+// The bunch is the first five to ten riders. Up to four more start ahead of it or behind it.
+test "however the bunch splits, only those behind it are dropped, and those ahead ride clear" (
+  seed: u32,
+) {
+  var rng = random.new(seed)
+  for _ in 0..20 {
+    (size, usual) = (5 + rng.below(6), rng.below(4))
+    doings: [Doing] = [:attack, :go_with, :follow, :follow, :follow, :work]
+    moves = List.filled_by(size + rng.below(5), at => Move {
+      from: if at < size { 1 } else { 2 * rng.below(2) },
+      to: if rng.below(2) == 0 { usual } else { rng.below(4) },
+      doing: doings[rng.below(doings.size)],
+    })
+
+    (bunch, ends) = (moves[..size], moves.map(move => move.to))
+    largest_part = commonest(bunch.map(move => move.to))
+    is_still_bunch = largest_part == commonest(ends) and ends.count(to => to == largest_part) >= 5
+
+    // Drops are counted from the first who wasn't in an attack, or from the bunch if that's behind.
+    stayers = bunch.filter(move => move.doing is not :attack | :go_with)
+    first =
+      (stayers.min_by(move => move.to) else bunch.min_by(move => move.to))?.to else panic("empty")
+    kept_up = if is_still_bunch { max(first, largest_part) } else { first }
+    clear = line_on(moves, "rides clear of", "ride clear of", move => {
+      stayers.has(move) and move.to < kept_up
+    })
+
+    dropped = line_on(moves, "is dropped from", "are dropped from", move => {
+      bunch.has(move) and move.to > kept_up
+    })
+
+    expect remarks_on(moves)
+        .filter(text => text.contains(" clear of ") or text.contains(" from the bunch"))
+      == clear + dropped
+  }
 }
 
 type GroupSize = Int where 1 <= it <= 7
