@@ -42,6 +42,10 @@
   stage, though the commentary shows what came of them. Managers' account names are never shown.
 - The commentary follows the front of the race and the bunch, which is the largest group if it has
   five riders or more. Drops and catches elsewhere show only in the gaps.
+- If those who'd be called dropped from the bunch include its largest part, and that part is in the
+  bunch at that mark, those ahead of it "ride clear of the bunch" instead. Those behind it are dropped,
+  in the next line. Attackers, and markers who went with them, count towards a part's size, but aren't
+  said to ride clear. Of two parts or groups of the same size, the one ahead counts as the larger.
 - At every 20th km before the finish, the commentary gives the front group's lead over the next, if
   there's more than one group. A lead of under a second can be given as 0:00.
 - A course can't be edited. The organizer cancels the race and lays it out again, and teams have to

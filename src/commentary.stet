@@ -183,10 +183,26 @@ fn Commentator.note_drops(edit self, km: Int, in_attacks: Set<Bib>, before: Fiel
 
     // An attack drops nobody but those who are in it.
     stayed = group.bibs().filter(bib => not in_attacks.has(bib))
-    kept_on = if stayed.is_empty() { group.bibs() } else { stayed }
-    best = kept_on.map(bib => now[bib]).min() else panic("a group has a rider")
-    @report(km, group.bibs().filter(bib => now[bib] > best), "is", "are", " dropped from {from}")
+    ends = group.bibs().map(bib => now[bib])
+    var kept_up =
+      stayed.map(bib => now[bib]).min() else ends.min() else panic("a group has a rider")
+
+    // The bunch isn't dropped from itself. Those ahead of it have ridden clear.
+    main = largest_part(ends)
+    if from == "the bunch" and main > kept_up and title(after, main) == "the bunch" {
+      @report(km, stayed.filter(bib => now[bib] < main), "rides", "ride", " clear of the bunch")
+      kept_up = main
+    }
+
+    @report(km, group.bibs().filter(bib => now[bib] > kept_up), "is", "are", " dropped from {from}")
   }
+}
+
+// Where the largest part of a group is, given each rider's position. A tie goes to the part ahead.
+fn largest_part(ends: [Size]) -> Size {
+  parts = ends.sorted().chunks_by(at => at).map(part => (part[0], part.size))
+  (at, _) = parts.max_by(((_, size)) => size) else panic("a group has a rider")
+  at
 }
 
 // Where groups have merged, the largest has caught those ahead, and those behind have come across.
