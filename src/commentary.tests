@@ -142,6 +142,32 @@ test "one rider can ride clear of the bunch as another is dropped from it" {
   expect seconds(result) == [12_141] + List.filled(6, 12_896) + [13_635]
 }
 
+test "a lone leader who is told to attack at every kilometer is said to attack once" {
+  teams = [team(1, "Red", [("Ada", :rouleur), ("Bea", :rouleur)])]
+  orders = List.filled_by(20, km => Order { rider: 11, km, action: :attack })
+  expect story(teams, [(20, 0)], orders) == """
+    0: The flag drops, with 20 km to ride.
+    0: Ada (Red) attacks.
+    20: Ada (Red) wins alone, 7:29 ahead of Bea (Red).
+    """
+
+  winner = ride(teams, [(20, 0)], orders).finishers[0]
+  expect (winner.bib, winner.seconds, winner.energy_left / 1_000) == (11, 1_366, 43)
+}
+
+test "nothing is said of an attack by a rider who is alone behind the bunch" {
+  names: [Str] = ["Sam", "Tom", "Uma", "Val", "Wes", "Xan"]
+  teams = [
+    team(1, "Red", [("Ada", :sprinter)]),
+    team(2, "Blue", names.map(name => (name, Style.climber))),
+  ]
+
+  orders = teams[1].bibs().map(rider => Order { rider, km: 80, action: :chase })
+    + [0, 83].map(km => Order { rider: 11, km, action: :attack })
+  expect said_at(ride(teams, [(80, 0), (6, 10), (5, 0)], orders), 83)
+    == ["Ada (Red) is passed by the bunch."]
+}
+
 expect story([], [(5, 0)], []) == "0: Nobody takes the start."
 
 expect story([team(1, "Red", [("Ada", :climber)])], [(5, 0)], [])
