@@ -237,8 +237,15 @@ test "however riders move, what's said is true, and a change at the front is tol
     covered_by = named_in + remarks.filter(text => text.contains(" others"))
     stayers = moves.filter(mate => mate.from == move.from and mate.doing is not :attack | :go_with)
 
-    is_clear = move.doing is :attack and stayers.all(mate => move.to < mate.to)
+    // An attack needs someone to attack from. It's then said either to get clear or to fail.
+    is_attacker = move.doing is :attack and moves.count(mate => mate.from == move.from) > 1
+    is_clear = is_attacker and stayers.all(mate => move.to < mate.to)
     if is_clear { expect covered_by.any(is_attack) } else { expect not named_in.any(is_attack) }
+    if is_attacker and not is_clear {
+      expect covered_by.any(is_failed_attack)
+    } else {
+      expect not named_in.any(is_failed_attack)
+    }
 
     // Whoever loses the lead, other than to an attack from their own group, is told of. But if
     // they're still the bunch, it's those who left them.
@@ -275,6 +282,8 @@ fn is_attack(text: Text) -> Bool {
   (text.ends_with(" attack.") or text.ends_with(" attacks.")) and not text.contains(" with the ")
 }
 
+fn is_failed_attack(text: Text) -> Bool { text.ends_with("can't get clear.") }
+
 test "however riders move round an attack, markers are told of truly, and straight after it" (
   attacker: Move,
   others: [Move; 3],
@@ -300,7 +309,7 @@ test "however riders move round an attack, markers are told of truly, and straig
 // A kilometer's lines come in this order.
 fn kind_of(text: Text) -> Int {
   if is_attack(text) { return 1 }
-  if text.ends_with("can't get clear.") { return 2 }
+  if is_failed_attack(text) { return 2 }
   if text.ends_with("can't go with the attack.") { return 4 }
   if text.ends_with(" with the attack.") { 3 } else { 5 }
 }
