@@ -81,6 +81,7 @@
 - An attack counts as clear in the commentary if only markers who went with it stay with it, and those
   that it leaves aren't said to be dropped. One that's too feeble to draw a marker isn't clear if they
   simply follow it.
+- A rider who begins a kilometer alone is left out of its lines on attacks, but rides as they're told.
 - Straight after a kilometer's lines on attacks, the commentary names the markers who went and got
   clear, and then those who would have gone but couldn't pay, each by bib. One who went and was caught
   in the same kilometer gets neither line, and nor does one who isn't drawn.

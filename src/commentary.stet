@@ -140,9 +140,11 @@ fn Commentator.note_attacks(
     if not is_held { clear.add(bib) }
   }
 
-  held = attackers.filter(bib => not clear.has(bib))
+  // A rider who began the kilometer alone had nobody to attack.
+  in_company = attackers.filter(bib => before[was[bib]].riders.size > 1)
+  held = in_company.filter(bib => not clear.has(bib))
   went = markers_who(after, :goes).filter(bib => clear.has(bib))
-  @report(km, attackers.filter(bib => clear.has(bib)), "attacks", "attack")
+  @report(km, in_company.filter(bib => clear.has(bib)), "attacks", "attack")
   @report(km, held, "tries", "try", " to attack, but can't get clear")
   @report(km, went, "goes", "go", " with the attack")
   @report(km, markers_who(after, :cant_pay), "can't go", "can't go", " with the attack")
