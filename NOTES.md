@@ -1,9 +1,7 @@
 # Notes
 
 ## Open questions
-- Should a trial ever use rivals' orders? The ticket asks for a trial "as near to the evening's race
-  as it can be", but one that used them would show them to any manager, against rule 5. So a trial
-  uses only the caller's orders, and every other team follows.
+None.
 
 ## Rules that must always hold
 1. My rider is dropped when holding the group's pace would take more energy than they have, and
@@ -60,7 +58,8 @@
 - An overall tie goes to the lower sum of stage places, and then to the better place in the last stage.
 - A group that would reach a kilometer mark within two seconds of another closes the gap if those who
   are taking turns can all pay for the faster pace, even past their order's usual cost. Anyone that it
-  passes on the way may follow it. An attack that would gain two seconds or less is simply followed.
+  passes on the way may follow it. An attack that would gain two seconds or less is simply followed,
+  unless it gets clear by closing a gap ahead.
 - A group in which nobody works closes no gap, except to its own attackers. So two such groups can
   stay a second apart.
 - A caught rider who gains over two seconds pays as a follower for that whole kilometer.
@@ -68,7 +67,8 @@
   order at the next mark, even to attack, still applies.
 - Where several groups come together in one kilometer, the one from furthest back makes the catch. So
   if it has an attacker, nobody's attack ends.
-- Nobody sets a pace of over 80 km/h, except to close such a gap, so an attack on a steep descent fails.
+- Nobody sets a pace of over 80 km/h, except to close such a gap, so an attack on a steep descent fails
+  unless it closes one.
 - A helper doesn't wait for a dropped leader, and follows when they can't pay for sheltering. A rider
   who is taking turns, or has been told to shelter someone, can't be sheltered. A helper still pays in
   the kilometer where their leader is dropped.
@@ -93,4 +93,8 @@
 - Names that were saved before README.md's rules for names stay as they are, and those races run.
 - A team gets the lowest free number, and team 3's bibs are 31, 32 and so on.
 - When a member deletes their account, their orders go, and so do their teams in races that haven't
-  started. In other races their team stays, and rides on without orders.
+  started. In other races their team stays, and rides on without orders. If they delete it moments
+  before a start, or before the server stops, their team may still start, and even ride its orders.
+- Nothing stops one person from filling a race with teams from many accounts.
+- A manager isn't told when a rival's bib changes hands. While nobody wears it, orders that name it
+  stay saved, but get 400 if they're sent again.

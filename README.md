@@ -67,12 +67,13 @@ Times are in seconds, and energy is in kilojoules.
 A new name for a race, a stage, a team or a rider needs a letter or a digit that isn't invisible, or
 gets 400. "Invisible" means Unicode's default ignorable characters. Two names are the same if they
 differ only in case, in how an accent was typed, in invisible characters, or in the kind or
-length of a run of white space. A team with a rival's name gets 409 `name_taken`, and one with two
-riders of the same name gets 400. Riders of different teams may share one. Names are kept and shown
-as typed.
+length of a run of white space, apart from the Turkish ones under Limits. A team with a rival's name
+gets 409 `name_taken`, and one with two riders of the same name gets 400. Riders of different teams may
+share one. Names are kept and shown as typed.
 
 Look-alikes are still allowed, so a team can pass for another by using Cyrillic е for e, or by adding
-a blank symbol such as U+2800. The organizer can remove it before the start.
+a blank symbol such as U+2800. The organizer can remove it before the start, though its manager is
+free to enter again.
 
 ## How to race
 A `climber` is best uphill, a `rouleur` is best on the flat, and a `sprinter` is fastest in a flat
@@ -88,7 +89,7 @@ An order names a rider by their bib, and stands from its `km` until that rider's
 | `follow` | Sits in, and feels 65% of the wind. Everyone does this until told otherwise | What the pace demands |
 | `work` | Takes steady turns on the front | Up to 6 |
 | `chase` | Takes hard turns while a rival is up the road and no team-mate is, or as `rivals` and `gap` say. Otherwise follows | Up to 14 |
-| `attack` | Jumps for a kilometer, then spreads what's left over the rest of the stage. If caught by a group with no attackers, follows from the next kilometer mark, even if they can't stay with it | Up to 42, then up to 20 |
+| `attack` | Jumps for a kilometer, then spreads what's left over the rest of the stage. If caught by a group with no attackers, follows from the next kilometer mark, even if they can't stay with it | Up to 42, then up to 20, at their own pace |
 | `shelter` | Feels 80% of the wind so that `leader` feels 40%, while they're in the same group | What the pace demands |
 | `mark` | Follows, and goes with an attack that one of `rivals` leaves their group in | What the pace demands |
 
@@ -98,11 +99,11 @@ most energy left does, with ties to the lower bib. The others pay as followers, 
 Up to six willing riders, from any teams, share a group's turns. More of them go faster, and one who
 would slow the others just follows. Whenever a pace is set, of those who offer and could go equally
 fast, the ones with the most energy left take the turns, with ties to the lower bib. If nobody works,
-the group rolls along at an easy pace.
+the group rolls along at its best riders' easy pace.
 
-Riders who attack from a group at the same kilometer go together, and one who then follows gets a free ride.
-A group that's caught joins its catchers, apart from anyone who can't pay for their pace. A sprint
-goes by style, slope and energy left.
+Riders who attack from a group at the same kilometer go together, and one who then follows takes no
+turns, but still pays for the pace. A group that's caught joins its catchers, apart from anyone who
+can't pay for their pace. A sprint goes by style, slope and energy left.
 
 ### Answering rivals
 These orders have Blue's leader, 21, go whenever 11 or 32 does. Meanwhile 22 lets anyone else go, and
@@ -178,6 +179,21 @@ times, energy and gaps.
 
 Only the next stage can be tried, and only until it starts. One that has started gets 409 `started`,
 and a later one gets 409 `not_next`. A member with no team in the race gets 404.
+
+## Limits
+- **A trial never uses rivals' orders,** since that would give them away.
+- **A group in which nobody works goes at its best riders' easy pace, which can empty the others.**
+  Over 25 km at 10%, one climber with no orders leaves six rouleurs with almost nothing. No order lets
+  them sit up, and a helper can do the same to their own leader.
+- **Following a stronger attacker can cost over 42 a minute.** On 1 km at 10%, a rouleur who attacks at
+  the same time as a climber pays 82 a minute.
+- **An attack that gains two seconds or less can still get clear, without its markers, by closing a gap
+  ahead.**
+- **Turkish names can differ only in case,** and still count as different, as "Kırmızı" and "KIRMIZI"
+  do, or "İpek" and "ipek".
+- **A team may still start if its account is deleted moments before the start, or before the server
+  stops.** The team is taken out just after the account goes, so the start can come first, or can pass
+  while the server is down.
 
 ## What's proved, and what's tested
 The proofs cover the road, the finish and the standings, each on its own. The steps between them are
@@ -261,9 +277,10 @@ are given for a stage that has a result.
 
 **Tested:** the physics and the tactics, by examples and by generated races that are judged to the
 joule and compared with a slow model; that orders with no `rivals` or `gap` give the same races as
-before there were any; a whole week on the service, with each day's orders, tiredness, bonuses and
-standings; rivals who withdraw; trials, against the evening's race on generated roads and orders;
-sprints and the draw; the commentary; names, however they're typed, and races that were saved with
-older ones; who may use each route; that outsiders can't tell what orders were given; crashes and disk
-faults as a stage starts; and the largest stage on the built server, where 300 riders over 300 km take
-0.2 to 0.5 s, and a trial of them takes about 0.2 s.
+before there were any, apart from the two changes in NOTES.md's rule 11; a whole week on the service,
+with each day's orders, tiredness, bonuses and standings; rivals who withdraw; trials, against the
+evening's race on generated roads and orders; sprints and the draw, and that the draw changes nobody's
+time or energy; the commentary; names, however they're typed, and races that were saved with older
+ones; who may use each route, and who is the organizer after any series of restarts; that outsiders
+can't tell what orders were given; crashes and disk faults as a stage starts; and the largest stage on
+the built server, where 300 riders over 300 km take 0.2 to 0.5 s, and a trial of them takes about 0.2 s.

@@ -1,5 +1,9 @@
 # Reviews
 
+Nothing below is still open. Bugs 2 and 4 are fixed, and so are the questions on the draw, an earlier
+organizer and "dropped from the bunch". The owner settled the rest as the program has them, and
+README.md and NOTES.md say so.
+
 ## 2027-01-07, of ed131af
 Three small bugs, each seen on the built server. I found no lost data, panic, leak of orders or
 wrong overall time.
