@@ -30,9 +30,9 @@ None.
 
 ## Other rules that a user would notice
 - The organizer is the workshop's account, which is set when the server starts. Any customer may
-  sign up and manage a team. A former organizer's name never makes an organizer again, even once
-  their account is deleted. If a new name or its password is refused, the server logs a warning and
-  starts with the organizer that it had.
+  sign up and manage a team. A name that the server has started with, whether an organizer's or a
+  member's, makes no new organizer, even once its account is deleted. If a new name or its password is
+  refused, the server logs a warning and starts with the organizer that it had.
 - The organizer gives the time of the first stage, and stages are exactly 24 hours apart. So in a
   week when the clocks change, the local hour changes too.
 - Bonuses are 10, 6 and 4 seconds.

@@ -938,6 +938,20 @@ test "starting with no name, a member's or a former organizer's changes nobody's
   })
 }
 
+test "a name that the server has started with makes no organizer once it's free" with scenarios {
+  with_server(() => {
+    ann = sign_up("ann")
+    restart_as("ann")
+    restart_as("workshop2")
+    for (name, member) in [("ann", ann), ("workshop", log_in("workshop"))] {
+      expect member.delete("/me").status() == 204
+      restart_as(name)
+      expect sign_up(name).post("/races", tour).status() == 403
+      expect log_in("workshop2").post("/races", tour).status() == 201
+    }
+  })
+}
+
 test "of two organizers that an earlier release saved, only the one who is named stays"
     with scenarios {
   scenarios.run(old_or_new_main, settings: organizer_settings, () => {
@@ -973,7 +987,7 @@ type Turn =
   | leave(Person)
 
 // Who has an account, by the first token that they got, and which of them is the organizer.
-type Club { sessions: Map<Person, TestClient>, organizer: Person, ever_appointed: Set<Person> }
+type Club { sessions: Map<Person, TestClient>, organizer: Person, names_used: Set<Person> }
 
 fn Club.take_turn(edit self, turn: Turn) {
   match turn {
@@ -989,12 +1003,13 @@ fn Club.take_turn(edit self, turn: Turn) {
   }
 }
 
-// A name makes a new organizer if it's free, and has never made one before.
+// A name makes a new organizer if it's free, and the server has never started with it before.
 fn Club.start_with(edit self, person: Person, typed: Str) {
   start(["ORGANIZER_NAME={typed}", "ORGANIZER_PASSWORD={person.name} password"])
-  if @sessions.has(person) or @ever_appointed.has(person) { return }
+  is_new = not @sessions.has(person) and not @names_used.has(person)
+  @names_used.add(person)
+  if not is_new { return }
   @sessions[person] = log_in(person.name)
-  @ever_appointed.add(person)
   @organizer = person
 }
 
@@ -1006,7 +1021,7 @@ test "however the server is restarted and members come and go, it has just one o
     var club = Club {
       sessions: Map.of_pairs([(Person.workshop, log_in("workshop"))]),
       organizer: :workshop,
-      ever_appointed: Set.of([Person.workshop]),
+      names_used: Set.of([Person.workshop]),
     }
 
     for turn in turns {
