@@ -25,7 +25,7 @@ const organizer_settings: [Str] = [
   "ORGANIZER_PASSWORD=workshop password",
 ]
 
-fn with_server(scenario: fn()) { scenarios.run(main, settings: organizer_settings, scenario) }
+pub fn with_server(scenario: fn()) { scenarios.run(main, settings: organizer_settings, scenario) }
 
 fn sign_up(name: Str) -> TestClient {
   as_user(name).with_login(anonymous().post("/join", "name={name}&password={name}+password", :form))
@@ -46,55 +46,6 @@ const tour = """
 // Returns the race's path.
 fn lay_out_tour() -> Text {
   "/races/{log_in("workshop").post("/races", tour).text_at("id")}"
-}
-
-test "the organizer lays out a race, which anyone can see after a crash" with scenarios {
-  with_server(() => {
-    race = lay_out_tour()
-    kill()
-    start([])
-
-    shown = anonymous().get(race)
-    expect shown.text_at("stages.1.starts_at") == "2027-03-02T19:00:00.000Z"
-    expect shown.int_at("stages.1.km") == 40
-    expect shown.int_at("stages.1.meters_climbed") == 700
-    expect anonymous().get("/races/missing").status() == 404
-  })
-}
-
-test "races are listed in pages, newest first" with scenarios {
-  with_server(() => {
-    (older, newer) = (lay_out_tour(), lay_out_tour())
-    wait(day)
-    first = anonymous().get("/races?limit=1")
-    expect "/races/{first.text_at("races.0.id")}" == newer
-    expect (first.int_at("races.0.stages_ridden"), first.int_at("races.0.stages")) == (1, 2)
-    second = anonymous().get("/races?limit=1&from={first.text_at("next")}")
-    expect "/races/{second.text_at("races.0.id")}" == older
-  })
-}
-
-test "a race needs an organizer, a start that's ahead and roads that can be ridden" with scenarios {
-  with_server(() => {
-    expect anonymous().post("/races", tour).status() == 401
-    expect sign_up("ann").post("/races", tour).status() == 403
-
-    organizer = log_in("workshop")
-    mistakes: List<(Str, Str)> = [
-      ("2027-03-01T19", "2027-03-01T08"),
-      ("2027-03-01T19", "9999-12-31T19"),
-      (`"km": 60`, `"km": 0`),
-      (`"km": 30`, `"km": 291`),
-      (`"gradient": 7`, `"gradient": 21`),
-      (`[{"km": 60, "gradient": 0}]`, "[]"),
-      ("Spring Tour", " "),
-      ("Spring Tour", `Spring\nTour`),
-    ]
-
-    for (right, wrong) in mistakes {
-      expect organizer.post("/races", tour.replace(right, wrong)).status() == 400
-    }
-  })
 }
 
 // A climber, a rouleur and a sprinter, in that order.
@@ -617,16 +568,6 @@ fn hilly_stage(number: Int) -> Stage {
   ]
 
   Stage { name: "Day {number}", sections }
-}
-
-test "the most detailed course that's allowed is accepted, even as indented JSON" with scenarios {
-  run_as_written()
-  with_server(() => {
-    stage = Stage { name: "Rough", sections: List.filled(300, Section { km: 1, gradient: -10 }) }
-    race = json.object().put("name", "Week").put("starts_at", "2027-03-01T19:00:00Z")
-    indented = json.pretty(race.put("stages", List.filled(7, stage)).finish())
-    expect log_in("workshop").post("/races", indented).status() == 201
-  })
 }
 
 // These differ from day to day, and from team to team. Everyone rests on the fifth day.

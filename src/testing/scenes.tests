@@ -1,0 +1,49 @@
+// What the tests of the routes share. They run the real server on a simulated network, disk and
+// clock, and each begins just after 09:00 UTC on 2027-03-01.
+//
+// A `send_` helper returns the reply, for the test to judge. The others expect to succeed.
+import json { Json }
+import server/scenarios { Reply, TestClient, anonymous, as_user, kill, start }
+
+pub fn crash_and_restart() {
+  kill()
+  start([])
+}
+
+// Ann's password is "ann password", and so on.
+pub fn signed_up(name: Str) -> TestClient {
+  as_user(name).with_login(anonymous().post("/join", "name={name}&password={name}+password", :form))
+}
+
+pub fn logged_in(name: Str) -> TestClient {
+  as_user(name)
+    .with_login(anonymous().post("/login", "name={name}&password={name}+password", :form))
+}
+
+// These don't use the program's own types, so they can hold what it has to refuse.
+pub data SectionForm is Json { km: Int, gradient: Int }
+pub data StageForm is Json { name: Text, sections: List<SectionForm> }
+
+pub data RaceForm is Json {
+  name: Text = "Spring Tour",
+  starts_at: Text = "2027-03-01T19:00:00Z",  // this evening
+  stages: List<StageForm>,
+}
+
+// Each section is a length in km and a gradient.
+pub fn stage_form(name: Str, sections: [(Int, Int)]) -> StageForm {
+  StageForm { name, sections: sections.map(((km, gradient)) => SectionForm { km, gradient }) }
+}
+
+pub const tour = RaceForm {
+  stages: [stage_form("The Levels", [(60, 0)]), stage_form("Beacon Hill", [(30, 0), (10, 7)])],
+}
+
+pub fn send_race(member: TestClient, form: RaceForm) -> Reply {
+  member.post("/races", json.encode(form))
+}
+
+// Returns the race's path.
+pub fn lay_out(form: RaceForm, organizer: TestClient? = none) -> Text {
+  "/races/{send_race(organizer else logged_in("workshop"), form).text_at("id")}"
+}
