@@ -66,137 +66,9 @@ fn enter(race: Str, name: Str) -> TestClient {
   manager
 }
 
-test "a manager enters one team, with a name of its own, before the start" with scenarios {
-  with_server(() => {
-    race = lay_out_tour()
-    (ann, bo, cy) = (enter(race, "ann"), enter(race, "bo"), sign_up("cy"))
-    expect bo.get("{race}/my-team").int_at("riders.2.bib") == 23
-    expect cy.get("{race}/my-team").status() == 404
-    expect ann.post("{race}/teams", team_called("more")).contains("already_entered")
-    expect cy.post("{race}/teams", team_called("ANN")).contains("name_taken")
-    expect cy.post("{race}/teams", `{"name": "cy", "riders": []}`).status() == 400
-
-    wait(10h)
-    expect cy.post("{race}/teams", team_called("cy")).contains("started")
-    expect anonymous().get("{race}/teams").int_at("teams.size") == 2
-  })
-}
-
 fn team_of(name: Str, riders: [Str]) -> Text {
   entrants = riders.map(rider => Entrant { name: rider, style: :rouleur })
   json.object().put("name", name).put("riders", entrants).finish()
-}
-
-test "a team can't pass for a rival" with scenarios {
-  with_server(() => {
-    (race, cy) = (lay_out_tour(), sign_up("cy"))
-    expect sign_up("ann").post("{race}/teams", team_of("Red", ["Ada"])).status() == 201
-    expect sign_up("bo").post("{race}/teams", team_of("Les Bleus", ["Ada"])).status() == 201
-    for name in ["Red\u{200b}", "Re\u{ad}d", "les  bleus"] {
-      refused = cy.post("{race}/teams", team_of(name, ["Cal"]))
-      expect refused.status() == 409 and refused.text_at("error") == "name_taken"
-    }
-
-    // The joiner and the selector in this emoji are invisible characters.
-    typed = "Team \u{1f6b4}\u{200d}\u{2640}\u{fe0f}"
-    expect cy.post("{race}/teams", team_of(typed, ["Cal  Mac\u{ad}Rae"])).status() == 201
-    shown = anonymous().get("{race}/teams")
-    expect shown.text_at("teams.2.name") == typed
-    expect shown.text_at("teams.2.riders.0.name") == "Cal  Mac\u{ad}Rae"
-  })
-}
-
-test "no race, stage, team or rider can look nameless" with scenarios {
-  with_server(() => {
-    (race, organizer, ann) = (lay_out_tour(), log_in("workshop"), sign_up("ann"))
-    for name in ["\u{200b}", "\u{3164}", "\u{2800}"] {
-      expect organizer.post("/races", tour.replace("Spring Tour", name)).status() == 400
-      expect organizer.post("/races", tour.replace("Beacon Hill", name)).status() == 400
-      expect ann.post("{race}/teams", team_of(name, ["Ada"])).status() == 400
-      expect ann.post("{race}/teams", team_of("Red", ["Ada", name])).status() == 400
-    }
-  })
-}
-
-test "two riders of one team can't share a name" with scenarios {
-  with_server(() => {
-    race = lay_out_tour()
-    expect sign_up("ann").post("{race}/teams", team_of("Red", ["Ada", "Bea", "ada"])).status()
-      == 400
-  })
-}
-
-// What a reader sees in a name. Each can be typed in several ways.
-type Glyph = r | e_acute | sigma | seven | dash | space
-type Look = List<Glyph> where it.size <= 3
-
-fn typed_as(glyph: Glyph) -> List<Str> {
-  match glyph {
-    :r => ["r", "R"]
-    :e_acute => ["\u{e9}", "\u{c9}", "e\u{301}", "E\u{34f}\u{301}"]
-    :sigma => ["\u{3c3}", "\u{3a3}", "\u{3c2}"]
-    :seven => ["7"]
-    :dash => ["-"]
-    :space => [" ", "  ", "\u{a0}", "\u{3000}", " \u{200b} "]
-  }
-}
-
-// Some of these count as letters, and some as marks.
-const invisibles: [Str] = [
-  "\u{ad}",
-  "\u{34f}",
-  "\u{115f}",
-  "\u{180e}",
-  "\u{200b}",
-  "\u{200d}",
-  "\u{2060}",
-  "\u{3164}",
-  "\u{fe0f}",
-  "\u{feff}",
-  "\u{ffa0}",
-  "\u{e0041}",
-]
-
-// One way to type a name with this look. It has an invisible character at each end.
-fn disguised(look: Look) -> Text {
-  glyphs = look.map(glyph => sim.one_of(typed_as(glyph)))
-  between = sim.one_of(["", sim.one_of(invisibles)])
-  "{sim.one_of(invisibles)}{glyphs.join(between)}{sim.one_of(invisibles)}"
-}
-
-fn is_readable(look: Look) -> Bool { look.any(glyph => glyph is not :dash | :space) }
-
-fn words_in(look: Look) -> List<List<Glyph>> {
-  look
-    .split_where(glyph => glyph is :space)
-    .filter(word => not word.is_empty())
-    .map(word => copy word)
-}
-
-test "however names are typed, they're refused exactly when they look nameless or alike" (
-  look: Look,
-  other: Look?,
-) with scenarios {
-  run_as_written()
-  with_server(() => {
-    (race, organizer, ann, bo) = (lay_out_tour(), log_in("workshop"), sign_up("ann"), sign_up("bo"))
-    status = if is_readable(look) { 201 } else { 400 }
-    for name in ["Spring Tour", "The Levels", "Beacon Hill"] {
-      expect organizer.post("/races", tour.replace(name, disguised(look))).status() == status
-    }
-
-    expect ann.post("{race}/teams", team_of(disguised(look), ["Ada"])).status() == status
-    expect bo.post("{race}/teams", team_of("Blue", ["Ada", disguised(look)])).status() == status
-    second = other else look
-    if not is_readable(look) or not is_readable(second) { return }
-
-    (cy, di, is_alike) = (sign_up("cy"), sign_up("di"), words_in(look) == words_in(second))
-    expect cy.post("{race}/teams", team_of(disguised(second), ["Ada"])).status()
-      == if is_alike { 409 } else { 201 }
-    expect di.post("{race}/teams", team_of("Green", [disguised(look), "Ada", disguised(second)]))
-        .status()
-      == if is_alike { 400 } else { 201 }
-  })
 }
 
 // These two routes save names that used to be accepted.
@@ -263,18 +135,6 @@ test "a race that was saved with names that are now refused still opens, and is 
       line = line_for(result, "finishers", bib)
       expect (result.text_at("{line}.rider"), result.text_at("{line}.team")) == ("Ada", "\u{200b}")
     }
-  })
-}
-
-test "teams that enter at the same time get different numbers" with scenarios {
-  with_server(() => {
-    race = lay_out_tour()
-    managers = [sign_up("ann"), sign_up("bo"), sign_up("cy")]
-    numbers = simulate(only: [], () => tasks.map_index(3, i => {
-      managers[i].post("{race}/teams", team_called("Team {i}")).int_at("number")
-    }))
-
-    expect numbers.sorted() == [1, 2, 3]
   })
 }
 

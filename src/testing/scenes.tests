@@ -4,6 +4,7 @@
 // A `send_` helper returns the reply, for the test to judge. The others expect to succeed.
 import json { Json }
 import server/scenarios { Reply, TestClient, anonymous, as_user, kill, start }
+import ./fixtures { TeamForm, team }
 
 pub fn crash_and_restart() {
   kill()
@@ -46,4 +47,24 @@ pub fn send_race(member: TestClient, form: RaceForm) -> Reply {
 // Returns the race's path.
 pub fn lay_out(form: RaceForm, organizer: TestClient? = none) -> Text {
   "/races/{send_race(organizer else logged_in("workshop"), form).text_at("id")}"
+}
+
+// For tests in which it hardly matters who rides.
+pub fn trio(name: Str) -> TeamForm {
+  team(name, [("Goat", :climber), ("Diesel", :rouleur), ("Rocket", :sprinter)])
+}
+
+pub fn send_team(manager: TestClient, race: Str, form: TeamForm) -> Reply {
+  manager.post("{race}/teams", json.encode(form))
+}
+
+// Signs up a manager, and enters their team.
+pub fn enter_team(race: Str, manager_name: Str, form: TeamForm) -> TestClient {
+  manager = signed_up(manager_name)
+  expect send_team(manager, race, form).status() == 201
+  manager
+}
+
+pub fn is_conflict(reply: Reply, code: Str) -> Bool {
+  reply.status() == 409 and reply.text_at("error") == code
 }

@@ -1,0 +1,33 @@
+import tasks
+import server/scenarios { anonymous, wait }
+import ./main { with_server }
+import ./testing/fixtures { team }
+import ./testing/scenes { enter_team, is_conflict, lay_out, send_team, signed_up, tour, trio }
+
+test "a manager enters one team, with a name of its own, before the start" with scenarios {
+  with_server(() => {
+    (race, cy) = (lay_out(tour), signed_up("cy"))
+    (ann, bo) = (enter_team(race, "ann", trio("Red")), enter_team(race, "bo", trio("Blue")))
+    expect bo.get("{race}/my-team").int_at("riders.2.bib") == 23
+    expect cy.get("{race}/my-team").status() == 404
+    expect is_conflict(send_team(ann, race, trio("Green")), "already_entered")
+    expect is_conflict(send_team(cy, race, trio("RED")), "name_taken")
+    expect send_team(cy, race, team("Green", [])).status() == 400
+
+    wait(10h)
+    expect is_conflict(send_team(cy, race, trio("Green")), "started")
+    expect anonymous().get("{race}/teams").int_at("teams.size") == 2
+  })
+}
+
+test "teams that enter at the same time get different numbers" with scenarios {
+  with_server(() => {
+    race = lay_out(tour)
+    managers = [signed_up("ann"), signed_up("bo"), signed_up("cy")]
+    numbers = simulate(only: [], () => tasks.map_index(3, i => {
+      send_team(managers[i], race, trio("Team {i}")).int_at("number")
+    }))
+
+    expect numbers.sorted() == [1, 2, 3]
+  })
+}
