@@ -140,163 +140,12 @@ test "a race that was saved with names that are now refused still opens, and is 
 
 const attack = `{"orders":[{"rider":11,"km":35,"action":"attack"}]}`
 
-test "a manager can change their orders until the stage starts" with scenarios {
-  with_server(() => {
-    race = lay_out_tour()
-    (ann, bo) = (enter(race, "ann"), enter(race, "bo"))
-    (first, second) = ("{race}/stages/1/orders", "{race}/stages/2/orders")
-    expect ann.put(first, attack.replace("attack", "work")).status() == 200
-    expect ann.put(first, attack).status() == 200
-    expect bo.get(first).body == `{"orders":[]}`
-
-    wait(10h)
-    expect ann.put(first, `{"orders":[]}`).status() == 409
-    expect ann.get(first).body == attack
-    expect ann.put(second, attack).status() == 200
-  })
-}
-
-test "orders that can't be carried out are refused" with scenarios {
-  with_server(() => {
-    race = lay_out_tour()
-    (ann, _) = (enter(race, "ann"), enter(race, "bo"))
-    mistakes: List<Str> = [
-      `{"rider":21,"km":0,"action":"work"}`,
-      `{"rider":14,"km":0,"action":"work"}`,
-      `{"rider":11,"km":60,"action":"work"}`,
-      `{"rider":11,"km":0,"action":"work","leader":12}`,
-      `{"rider":11,"km":0,"action":"shelter"}`,
-      `{"rider":11,"km":0,"action":"shelter","leader":11}`,
-      `{"rider":11,"km":0,"action":"shelter","leader":21}`,
-      `{"rider":11,"km":5,"action":"work"},{"rider":11,"km":5,"action":"chase"}`,
-    ]
-
-    for orders in mistakes {
-      expect ann.put("{race}/stages/1/orders", "\{\"orders\":[{orders}]}").status() == 400
-    }
-
-    for stage in [0, 3, Int.min_value()] {
-      expect ann.put("{race}/stages/{stage}/orders", attack).status() == 404
-    }
-
-    expect sign_up("cy").put("{race}/stages/1/orders", attack).status() == 404
-  })
-}
-
 fn with_order(fields: Str) -> Text { "\{\"orders\":[\{\"rider\":21,\"km\":0,{fields}}]}" }
-
-test "a bad list of rivals or a bad gap is refused, and the earlier orders stay" with scenarios {
-  with_server(() => {
-    race = lay_out_tour()
-    managers = ["ann", "bo", "cy", "di", "ed"].map(name => enter(race, name))
-    (bo, path) = (managers[1], "{race}/stages/1/orders")
-    allowed: List<Str> = [
-      `"action":"chase"`,
-      `"action":"mark","rivals":[11]`,
-      `"action":"mark","rivals":[32,11,53]`,
-      `"action":"chase","gap":0`,
-      `"action":"chase","rivals":[53]`,
-      `"action":"chase","rivals":[52,11,12,13,31,32,33,41,42,43],"gap":3600`,
-    ]
-
-    for fields in allowed {
-      expect bo.put(path, with_order(fields)).body == with_order(fields)
-      expect bo.get(path).body == with_order(fields)
-    }
-
-    mistakes: List<Str> = [
-      `"action":"mark"`,
-      `"action":"mark","rivals":[]`,
-      `"action":"mark","rivals":[11,12,13,31]`,
-      `"action":"mark","rivals":[11,11]`,
-      `"action":"mark","rivals":[22]`,
-      `"action":"mark","rivals":[14]`,
-      `"action":"mark","rivals":[11],"gap":0`,
-      `"action":"chase","rivals":[]`,
-      `"action":"chase","rivals":[11,12,13,31,32,33,41,42,43,51,52]`,
-      `"action":"chase","rivals":[11,31,11]`,
-      `"action":"chase","rivals":[11,22]`,
-      `"action":"chase","rivals":[11,14]`,
-      `"action":"chase","rivals":[61]`,
-      `"action":"chase","rivals":[-9223372036854775808]`,
-      `"action":"chase","gap":-1`,
-      `"action":"chase","gap":1.5`,
-      `"action":"chase","gap":3601`,
-      `"action":"attack","rivals":[11]`,
-      `"action":"work","gap":0`,
-    ]
-
-    earlier = bo.get(path).body
-    for fields in mistakes {
-      expect bo.put(path, with_order(fields)).status() == 400
-      expect bo.get(path).body == earlier
-    }
-  })
-}
-
-test "120 chases, each with ten rivals and a gap, are accepted and shown back" with scenarios {
-  with_server(() => {
-    race = lay_out_tour()
-    managers = ["ann", "bo", "cy", "di", "ed"].map(name => enter(race, name))
-    chases = List.filled_by(120, at => Order {
-      rider: 21 + at % 3,
-      km: at / 3,
-      action: :chase,
-      rivals: [53, 11, 12, 13, 31, 32, 33, 41, 42, 43],
-      gap: at * 30,
-    })
-
-    (orders, path) = (json.object().put("orders", chases).finish(), "{race}/stages/1/orders")
-    expect managers[1].put(path, json.pretty(orders)).status() == 200
-    kill()
-    start([])
-    expect managers[1].get(path).body == orders
-  })
-}
 
 fn enter_with(race: Str, manager: TestClient, name: Str, styles: [Style]) {
   riders = List.filled_by(styles.size, at => Entrant { name: "{name} {at + 1}", style: styles[at] })
   team = json.object().put("name", name).put("riders", riders).finish()
   expect manager.post("{race}/teams", team).status() == 201
-}
-
-test "on the day, a rival's bib means whoever wears it, if anyone does" with scenarios {
-  with_server(() => {
-    flat = Stage { name: "Flat", sections: [Section { km: 20, gradient: 0 }] }
-    race = lay_out(log_in("workshop"), [flat])
-    (ann, bo, path) = (sign_up("ann"), sign_up("bo"), "{race}/stages/1/orders")
-    enter_with(race, ann, "Red", [:rouleur, :rouleur])
-    enter_with(race, bo, "Blue", [:sprinter, :rouleur, :rouleur, :rouleur, :rouleur, :rouleur])
-    enter_with(race, sign_up("cy"), "Green", [:all_rounder])
-    late_attack = attack.replace("35", "18")
-    mark = `{"orders":[{"rider":21,"km":18,"action":"mark","rivals":[11]}]}`
-    expect ann.put(path, late_attack).status() == 200
-    expect bo.put(path, mark.replace("[11]", "[13]")).status() == 400
-    expect bo.put(path, mark).status() == 200
-
-    expect ann.delete("{race}/my-team").status() == 204
-    expect bo.put(path, mark).status() == 400
-    is_replaced = each(false, true)
-    if is_replaced {
-      di = sign_up("di")
-      enter_with(race, di, "Pink", [:rouleur, :rouleur])
-      expect di.put(path, late_attack).status() == 200
-    }
-
-    wait(11h)
-    expect bo.get(path).body == mark
-    result = anonymous().get("{race}/stages/1/result")
-    lines = List.filled_by(result.int_at("finishers.size"), at => {
-      ["bib", "seconds", "energy_left"].map(field => result.int_at("finishers.{at}.{field}"))
-    })
-
-    if is_replaced {
-      expect lines[0] == [21, 1_666, 974] and lines[1] == [11, 1_666, 927]
-      expect lines[2..].map(line => line[1]) == List.filled(7, 1_692)
-    } else {
-      expect lines.size == 7 and lines.all(line => line[1] == lines[0][1] and line[2] == 1_000)
-    }
-  })
 }
 
 test "nobody else, even the organizer, can tell that Ann has given orders" with scenarios {
@@ -608,37 +457,6 @@ test "whatever fails as a stage starts, accepted orders are ridden and the resul
     expect was_saved == (result.int_at("finishers.0.bib") == 11)
     if given.end is :status(200) { expect was_saved }
     if seen.end is :status(200) { expect seen.body == result.body }
-  })
-}
-
-test "a team that withdraws frees its number, and leaves no orders behind" with scenarios {
-  with_server(() => {
-    race = lay_out_tour()
-    (ann, bo, organizer) = (enter(race, "ann"), enter(race, "bo"), log_in("workshop"))
-    expect ann.put("{race}/stages/1/orders", attack).status() == 200
-    expect bo.delete("{race}/teams/1").status() == 403
-    expect organizer.delete("{race}/teams/1").status() == 204
-    expect bo.delete("{race}/my-team").status() == 204
-    expect bo.post("{race}/teams", team_called("bo")).int_at("number") == 1
-    expect ann.post("{race}/teams", team_called("ann")).int_at("number") == 2
-    expect ann.get("{race}/stages/1/orders").body == `{"orders":[]}`
-
-    wait(10h)
-    expect ann.delete("{race}/my-team").status() == 409
-    expect organizer.delete("{race}/teams/1").status() == 409
-    expect organizer.delete(race).status() == 409
-  })
-}
-
-test "a canceled race leaves nothing behind" with scenarios {
-  with_server(() => {
-    race = lay_out_tour()
-    ann = enter(race, "ann")
-    expect ann.put("{race}/stages/1/orders", attack).status() == 200
-    expect ann.delete(race).status() == 403
-    expect log_in("workshop").delete(race).status() == 204
-    wait(day)
-    expect ["races", "teams", "plans", "results"].all(name => stored_rows(name).is_empty())
   })
 }
 

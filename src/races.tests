@@ -1,7 +1,9 @@
-import server/scenarios { anonymous, day, wait }
+import server/scenarios { anonymous, day, stored_rows, wait }
 import ./main { with_server }
+import ./testing/fixtures { attack }
 import ./testing/scenes {
-  RaceForm, crash_and_restart, lay_out, logged_in, send_race, signed_up, stage_form, tour,
+  RaceForm, crash_and_restart, enter_team, give_orders, lay_out, logged_in, send_race, signed_up,
+  stage_form, tour, trio,
 }
 
 test "the organizer lays out a race, which anyone can see after a crash" with scenarios {
@@ -56,5 +58,17 @@ test "races are listed in pages, newest first" with scenarios {
     expect (first.int_at("races.0.stages_ridden"), first.int_at("races.0.stages")) == (1, 2)
     second = anonymous().get("/races?limit=1&from={first.text_at("next")}")
     expect "/races/{second.text_at("races.0.id")}" == older
+  })
+}
+
+test "a canceled race leaves nothing behind" with scenarios {
+  with_server(() => {
+    race = lay_out(tour)
+    ann = enter_team(race, "ann", trio("Red"))
+    give_orders(ann, race, 1, attack([11], km: 35))
+    expect ann.delete(race).status() == 403
+    expect logged_in("workshop").delete(race).status() == 204
+    wait(day)
+    expect ["races", "teams", "plans", "results"].all(name => stored_rows(name).is_empty())
   })
 }

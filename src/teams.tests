@@ -1,8 +1,10 @@
 import tasks
 import server/scenarios { anonymous, wait }
 import ./main { with_server }
-import ./testing/fixtures { team }
-import ./testing/scenes { enter_team, is_conflict, lay_out, send_team, signed_up, tour, trio }
+import ./testing/fixtures { attack, team }
+import ./testing/scenes {
+  enter_team, give_orders, is_conflict, lay_out, logged_in, send_team, signed_up, tour, trio,
+}
 
 test "a manager enters one team, with a name of its own, before the start" with scenarios {
   with_server(() => {
@@ -29,5 +31,24 @@ test "teams that enter at the same time get different numbers" with scenarios {
     }))
 
     expect numbers.sorted() == [1, 2, 3]
+  })
+}
+
+test "a team that withdraws frees its number, and leaves no orders behind" with scenarios {
+  with_server(() => {
+    (race, organizer) = (lay_out(tour), logged_in("workshop"))
+    (ann, bo) = (enter_team(race, "ann", trio("Red")), enter_team(race, "bo", trio("Blue")))
+    give_orders(ann, race, 1, attack([11], km: 35))
+    expect bo.delete("{race}/teams/1").status() == 403
+    expect organizer.delete("{race}/teams/1").status() == 204
+    expect bo.delete("{race}/my-team").status() == 204
+    expect send_team(bo, race, trio("Blue")).int_at("number") == 1
+    expect send_team(ann, race, trio("Red")).int_at("number") == 2
+    expect ann.get("{race}/stages/1/orders").body == `{"orders":[]}`
+
+    wait(10h)
+    expect ann.delete("{race}/my-team").status() == 409
+    expect organizer.delete("{race}/teams/1").status() == 409
+    expect organizer.delete(race).status() == 409
   })
 }

@@ -4,6 +4,7 @@
 // A `send_` helper returns the reply, for the test to judge. The others expect to succeed.
 import json { Json }
 import server/scenarios { Reply, TestClient, anonymous, as_user, kill, start }
+import ../plan { Order }
 import ./fixtures { TeamForm, team }
 
 pub fn crash_and_restart() {
@@ -63,6 +64,22 @@ pub fn enter_team(race: Str, manager_name: Str, form: TeamForm) -> TestClient {
   manager = signed_up(manager_name)
   expect send_team(manager, race, form).status() == 201
   manager
+}
+
+// Orders as they're sent, and as they're shown back.
+pub fn orders_json(orders: List<Order>) -> Text { json.object().put("orders", orders).finish() }
+
+pub fn send_orders(manager: TestClient, race: Str, stage: Int, orders: List<Order>) -> Reply {
+  manager.put("{race}/stages/{stage}/orders", orders_json(orders))
+}
+
+pub fn give_orders(manager: TestClient, race: Str, stage: Int, orders: List<Order>) {
+  expect send_orders(manager, race, stage, orders).status() == 200
+}
+
+// One field of each finisher, from first to last.
+pub fn column(reply: Reply, field: Str) -> List<Int> {
+  List.filled_by(reply.int_at("finishers.size"), at => reply.int_at("finishers.{at}.{field}"))
 }
 
 pub fn is_conflict(reply: Reply, code: Str) -> Bool {
