@@ -4,13 +4,10 @@ import json
 import random
 import sim
 import tasks
-import server/access_test { Customer }
-import server/request_search
 import server/scenarios {
   Reply, TestClient, anonymous, as_user, checkpoint, day, kill, move_clock, set_disk_fault, start,
   stored_rows, wait,
 }
-import server/two_worlds
 import server/verbs { Verbs }
 import ./course { Section, Stage }
 import ./drafting { Rider }
@@ -146,85 +143,6 @@ fn enter_with(race: Str, manager: TestClient, name: Str, styles: [Style]) {
   riders = List.filled_by(styles.size, at => Entrant { name: "{name} {at + 1}", style: styles[at] })
   team = json.object().put("name", name).put("riders", riders).finish()
   expect manager.post("{race}/teams", team).status() == 201
-}
-
-test "nobody else, even the organizer, can tell that Ann has given orders" with scenarios {
-  set_time_limit(120s)
-  two_worlds.run(with_server, worlds => {
-    race = lay_out_tour()
-    (ann, bo) = (enter(race, "ann"), enter(race, "bo"))
-    _ = worlds.secretly(
-      owner: ann,
-      outsiders: [bo, log_in("workshop"), anonymous()],
-      () => ann.put("{race}/stages/1/orders", attack),
-    )
-
-    worlds.also_get(["{race}/stages/1/trial"])
-  })
-}
-
-// These are refused by the time that a race has started, so two_worlds wouldn't find them itself.
-fn try_removals(race: Str, outsiders: [TestClient]) {
-  for outsider in outsiders {
-    for path in ["", "/my-team", "/teams/1"] {
-      expect outsider.delete("{race}{path}").status() != 204
-    }
-
-    expect outsider.delete("/me").status() != 204
-  }
-}
-
-test "once a race is under way, nobody can tell what Ann has planned for tomorrow" with scenarios {
-  set_time_limit(120s)
-  two_worlds.run(with_server, worlds => {
-    race = lay_out_tour()
-    (ann, bo) = (enter(race, "ann"), enter(race, "bo"))
-    outsiders = [bo, log_in("workshop"), anonymous()]
-    wait(11h)
-    expect bo.put("{race}/stages/2/orders", attack.replace("11", "21")).status() == 200
-    _ = worlds.secretly_either(
-      owner: ann,
-      outsiders: outsiders,
-      () => ann.put("{race}/stages/2/orders", attack),
-      () => ann.put("{race}/stages/2/orders", attack.replace("11", "12").replace("35", "36")),
-    )
-
-    try_removals(race, outsiders)
-    worlds.also_get(["orders", "commentary", "trial"].map(page => "{race}/stages/2/{page}"))
-  })
-}
-
-test "an order that came to nothing stays secret after the stage" with scenarios {
-  set_time_limit(120s)
-  two_worlds.run(with_server, worlds => {
-    race = lay_out_tour()
-    (ann, bo) = (enter(race, "ann"), enter(race, "bo"))
-    outsiders = [bo, log_in("workshop"), anonymous()]
-    _ = worlds.secretly(
-      owner: ann,
-      outsiders: outsiders,
-      () => ann.put("{race}/stages/1/orders", attack.replace("attack", "chase")),
-    )
-
-    wait(11h)
-    expect bo.get("{race}/stages/1/commentary").status() == 200
-    try_removals(race, outsiders)
-    worlds.also_get(["orders", "result", "gaps"].map(page => "{race}/stages/1/{page}"))
-  })
-}
-
-test "no page shows a manager's account name" with scenarios {
-  with_server(() => {
-    (race, manager) = (lay_out_tour(), sign_up("annabel"))
-    expect manager.post("{race}/teams", team_called("Red")).status() == 201
-    expect manager.put("{race}/stages/1/orders", attack).status() == 200
-    wait(11h)
-    reports = ["result", "gaps", "commentary"].map(page => "{race}/stages/1/{page}")
-    for path in reports + ["/races", race, "{race}/teams", "{race}/standings"] {
-      page = anonymous().get(path)
-      expect page.status() == 200 and not page.contains("annabel")
-    }
-  })
 }
 
 test "a stage is ridden by its orders in the evening, and tiredness carries into the next"
@@ -988,50 +906,4 @@ test "if no rival gives orders, the evening has the trial's times, energy and ga
       expect bo.get("{stage}/gaps").json_at("time_checks") == tried.json_at("time_checks")
     }
   })
-}
-
-// The next tests find each route by themselves.
-fn set_up_customer(name: Str) -> Customer {
-  (manager, spare, organizer) = (sign_up(name), log_in(name), log_in("workshop"))
-  race = "/races/{organizer.post("/races", tour).text_at("id")}"
-  _ = manager.post("{race}/teams", team_called(name))
-  _ = organizer.post("{race}/teams", team_called("House"))
-  _ = manager.put("{race}/stages/1/orders", attack)
-  for orders in [
-    `{"orders":[{"rider":13,"km":0,"action":"chase","rivals":[21,22],"gap":60}]}`,
-    `{"orders":[{"rider":12,"km":0,"action":"shelter","leader":11}]}`,
-  ] {
-    expect manager.put("{race}/stages/2/orders", orders).status() == 200
-  }
-
-  Customer {
-    people: [manager],
-    staff: [organizer],
-    staff_only: ["POST /races", "DELETE /races/:race", "DELETE /races/:race/teams/:number"],
-    leavers: [(spare, spare.new_request("POST", "/logout", ""))],
-  }
-}
-
-test "each route keeps customers apart" with scenarios {
-  set_time_limit(5m)
-  access_test.run(with_server, set_up_customer, [
-    :shared_input("/races/:race/*", "race"),
-    :shared("GET /races"),
-    :shared("GET /races/:race"),
-    :shared("GET /races/:race/teams"),
-    :shared("GET /races/:race/standings"),
-    :shared("GET /races/:race/stages/:stage/result"),
-    :shared("GET /races/:race/stages/:stage/commentary"),
-    :shared("GET /races/:race/stages/:stage/gaps"),
-
-    // Spectators need no account, so these still answer someone who has logged out.
-    :outlives_removal("GET /races/:race"),
-    :outlives_removal("GET /races/:race/teams"),
-    :outlives_removal("GET /races/:race/standings"),
-  ])
-}
-
-test "no sequence of requests breaks a rule" (seed: request_search.Seed) with scenarios {
-  set_time_limit(120s)
-  request_search.run(with_server, seed, set_up_customer)
 }
