@@ -10,10 +10,7 @@ import server/scenarios {
 }
 import server/verbs { Verbs }
 import ./course { Section, Stage }
-import ./drafting { Rider }
-import ./effort { full_tank }
 import ./plan { Action, Order }
-import ./road
 import ./roster { Entrant, Style, Team }
 import ./state { Race }
 
@@ -145,237 +142,16 @@ fn enter_with(race: Str, manager: TestClient, name: Str, styles: [Style]) {
   expect manager.post("{race}/teams", team).status() == 201
 }
 
-test "a stage is ridden by its orders in the evening, and tiredness carries into the next"
-    with scenarios {
-  with_server(() => {
-    race = lay_out_tour()
-    (ann, _) = (enter(race, "ann"), enter(race, "bo"))
-    expect ann.put("{race}/stages/1/orders", attack).status() == 200
-    wait(9h + 59m)
-    expect ann.get("{race}/stages/1/result").contains("not_ridden")
-
-    wait(2m)
-    first = anonymous().get("{race}/stages/1/result")
-    expect first.int_at("finishers.size") == 6
-    expect first.text_at("finishers.0.rider") == "ann Goat"
-      and first.int_at("finishers.0.bonus") == 10
-    expect first.int_at("finishers.1.gap") > 0
-    gaps = anonymous().get("{race}/stages/1/gaps")
-    expect gaps.json_at("time_checks.2")
-      == `{"km":30,"groups":[{"gap":0,"bibs":[11,12,13,21,22,23]}]}`
-    expect gaps.int_at("time_checks.5.groups.1.gap") == first.int_at("finishers.1.gap")
-    told = anonymous().get("{race}/stages/1/commentary")
-    expect told.json_at("commentary.1") == `{"km":35,"text":"ann Goat (ann) attacks."}`
-    tiredness = first.int_at("finishers.0.tiredness")
-    expect tiredness > 200 and ann.get("{race}/stages/2/result").status() == 404
-
-    // With no orders the two climbers spend nothing, so the fresher one wins.
-    wait(day)
-    second = anonymous().get("{race}/stages/2/result")
-    expect second.text_at("finishers.0.rider") == "bo Goat"
-    var energies = List.filled_by(6, at => {
-      (second.int_at("finishers.{at}.bib"), second.int_at("finishers.{at}.energy_left"))
-    })
-
-    energies.sort()
-    expect energies[0] == (11, 1_000 - tiredness)
-  })
-}
-
 // Returns the race's path. Its first stage is this evening.
 fn lay_out(organizer: TestClient, stages: [Stage]) -> Text {
   race = json.object().put("name", "Week").put("starts_at", "2027-03-01T19:00:00Z")
   "/races/{organizer.post("/races", race.put("stages", stages).finish()).text_at("id")}"
 }
 
-fn hilly_stage(number: Int) -> Stage {
-  sections: List<Section> = [
-    Section { km: 20 + number, gradient: 0 },
-    Section { km: 3, gradient: number },
-  ]
-
-  Stage { name: "Day {number}", sections }
-}
-
-// These differ from day to day, and from team to team. Everyone rests on the fifth day.
-fn orders_for(team: Int, stage: Int) -> List<Order> {
-  if stage == 5 { return [] }
-  [
-    Order { rider: team * 10 + (stage + team) % 3 + 1, km: stage * team, action: :attack },
-    Order { rider: team * 10 + (stage + team + 1) % 3 + 1, km: 15, action: :work },
-  ]
-}
-
-// The first two teams of `team_called`, as they start a race.
-fn fresh_riders() -> List<Rider> {
-  styles: [Style] = [:climber, :rouleur, :sprinter]
-  List.filled_by(6, i => {
-    team = i / 3 + 1
-    Rider { bib: team * 10 + i % 3 + 1, team, style: styles[i % 3], energy: full_tank }
-  })
-}
-
-// The test rides each stage too, and carries the riders' tiredness by itself.
-test "each stage of a week is ridden on its own road, by its own orders, on yesterday's legs"
-    with scenarios {
-  with_server(() => {
-    (organizer, stages) = (log_in("workshop"), List.filled_by(7, at => hilly_stage(at + 1)))
-    (race, idle_race) = (lay_out(organizer, stages), lay_out(organizer, stages))
-    for at, name in ["ann", "bo"] {
-      manager = enter(race, name)
-      expect manager.post("{idle_race}/teams", team_called(name)).status() == 201
-      for stage in 1..=7 {
-        orders = json.object().put("orders", orders_for(at + 1, stage)).finish()
-        expect manager.put("{race}/stages/{stage}/orders", orders).status() == 200
-      }
-    }
-
-    var riders = fresh_riders(), totals = Map<Int, Int>()
-    for stage in 1..=7 {
-      if stage == 4 {
-        kill()
-        start([])
-      }
-
-      wait(day)
-      result = anonymous().get("{race}/stages/{stage}/result")
-      orders = orders_for(1, stage) + orders_for(2, stage)
-      marks = road.ride_stage(stages[stage - 1], riders, orders)
-      for group in marks[marks.size - 1] {
-        for finisher in group.riders {
-          (bib, seconds) = (finisher.bib, group.clock / 1_000)
-          line = line_for(result, "finishers", bib)
-          rested = finisher.energy + (full_tank - finisher.energy) / 2
-          expect result.int_at("{line}.seconds") == seconds
-          expect result.int_at("{line}.energy_left") == finisher.energy / 1_000
-          expect result.int_at("{line}.tiredness") == 1_000 - rested / 1_000
-
-          bonus = [10, 6, 4, 0, 0, 0][result.int_at("{line}.place") - 1]
-          totals.get_or_insert(bib, 0) += seconds - bonus
-          riders[(bib / 10 - 1) * 3 + bib % 10 - 1].energy = rested
-        }
-      }
-
-      overall = anonymous().get("{race}/standings")
-      for bib, total in totals {
-        expect overall.int_at("{line_for(overall, "standings", bib)}.seconds") == total
-      }
-
-      // The same managers gave no orders in the other race.
-      idle = anonymous().get("{idle_race}/stages/{stage}/result")
-      expect idle.int_at("{line_for(idle, "finishers", 11)}.tiredness") == 0
-    }
-
-    expect riders.all(rider => rider.energy < full_tank)
-    wait(day * 2)
-    shown = anonymous().get(race)
-    expect shown.int_at("stages_ridden") == 7
-    expect shown.text_at("stages.6.starts_at") == "2027-03-07T19:00:00.000Z"
-  })
-}
-
 // The path to a rider's line in one of a reply's lists.
 fn line_for(reply: Reply, list: Str, bib: Int) -> Text {
   lines = List.filled_by(reply.int_at("{list}.size"), at => "{list}.{at}")
   lines.first_where(line => reply.int_at("{line}.bib") == bib) else panic("a rider has no line")
-}
-
-// A fair draw would fail this less than once in a million runs.
-test "a tie is settled by a new draw for each stage of each race" with scenarios {
-  with_server(() => {
-    (organizer, managers) = (log_in("workshop"), [sign_up("ann"), sign_up("bo")])
-    sprint = Stage { name: "Sprint", sections: [Section { km: 1, gradient: 0 }] }
-    weeks = List.filled_by(4, _ => lay_out(organizer, List.filled(7, sprint)))
-    for race in weeks {
-      for at, manager in managers {
-        expect manager.post("{race}/teams", team_called("Team {at}")).status() == 201
-      }
-    }
-
-    wait(day * 7)
-    winners = weeks.map(race => List.filled_by(7, at => {
-      anonymous().get("{race}/stages/{at + 1}/result").int_at("finishers.0.bib")
-    }))
-
-    expect winners.all(week => week.all(bib => bib is 13 | 23))  // the two sprinters
-    expect winners.any(week => week.has(13) and week.has(23))
-    expect winners.any(week => week != winners[0])
-  })
-}
-
-test "the standings that are sent add up from the results that were sent" with scenarios {
-  with_server(() => {
-    (race, other_race) = (lay_out_tour(), lay_out_tour())
-    (ann, _, _) = (enter(race, "ann"), enter(race, "bo"), enter(other_race, "cy"))
-    expect ann.put("{race}/stages/1/orders", attack).status() == 200
-    expect ann.get("{race}/standings").body == `{"stages_ridden":0,"standings":[]}`
-
-    var totals = Map<Int, Int>()
-    for stage in 1..=2 {
-      wait(day)
-      (result, overall) = (ann.get("{race}/stages/{stage}/result"), ann.get("{race}/standings"))
-      for at in 0..6 {
-        line = "finishers.{at}"
-        totals.get_or_insert(result.int_at("{line}.bib"), 0) += result.int_at("{line}.seconds")
-          - result.int_at("{line}.bonus")
-      }
-
-      expect overall.int_at("stages_ridden") == stage and overall.int_at("standings.size") == 6
-      for at in 0..6 {
-        seconds = overall.int_at("standings.{at}.seconds")
-        expect totals.get(overall.int_at("standings.{at}.bib")) == seconds
-        expect totals.values().min() == seconds - overall.int_at("standings.{at}.gap")
-      }
-    }
-  })
-}
-
-test "stages that were missed while the server was down are ridden when it's back" with scenarios {
-  with_server(() => {
-    (race, empty) = (lay_out_tour(), lay_out_tour())
-    _ = enter(race, "ann")
-    kill()
-    wait(day * 3)
-    start([])
-    wait(1m)
-    for stage in 1..=2 {
-      expect anonymous().get("{race}/stages/{stage}/result").int_at("finishers.size") == 3
-      expect anonymous().get("{empty}/stages/{stage}/result").int_at("finishers.size") == 0
-    }
-  })
-}
-
-test "a start that falls between two milliseconds is ridden on time" with scenarios {
-  with_server(() => {
-    id = log_in("workshop")
-      .post("/races", tour.replace("19:00:00Z", "09:01:00.0005Z"))
-      .text_at("id")
-    since = checkpoint()
-    wait(61s)
-    expect anonymous().get("/races/{id}").int_at("stages_ridden") == 1
-    expect not since.was_logged("panic")
-  })
-}
-
-test "whatever fails as a stage starts, accepted orders are ridden and the result stays"
-    with scenarios {
-  with_server(() => {
-    race = lay_out_tour()
-    (ann, _) = (enter(race, "ann"), enter(race, "bo"))
-    wait(Moment.from_seconds(1_803_927_600) - Clock.now() - 20ms)  // just before 19:00
-    (given, seen) = simulate(() => {
-      reply = ann.put("{race}/stages/1/orders", attack)
-      wait(2s)
-      (reply, ann.get("{race}/stages/1/result"))
-    })
-
-    wait(2m)
-    result = ann.get("{race}/stages/1/result")
-    was_saved = ann.get("{race}/stages/1/orders").body == attack
-    expect was_saved == (result.int_at("finishers.0.bib") == 11)
-    if given.end is :status(200) { expect was_saved }
-    if seen.end is :status(200) { expect seen.body == result.body }
-  })
 }
 
 test "a member who leaves is taken out of coming races, and their team finishes a current one"

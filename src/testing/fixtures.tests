@@ -1,7 +1,27 @@
-// The one way that tests write down a team and its orders.
+// The one way that tests write down a stage, a team and its orders.
 import json { Json }
+import ../course { Section, Stage }
+import ../drafting { Rider }
+import ../effort { full_tank }
 import ../plan { Order }
 import ../roster { Bib, Style }
+
+// Each section is a length in km and a gradient.
+pub fn stage_of(sections: [(Int, Int)]) -> Stage {
+  Stage { name: "Test", sections: sections.map(((km, gradient)) => Section { km, gradient }) }
+}
+
+// For the road alone, which needs no names. Takes the styles of teams 1, 2 and so on.
+pub fn fresh_riders(teams: [List<Style>]) -> List<Rider> {
+  var riders = List<Rider>()
+  for at, styles in teams {
+    for position, style in styles {
+      riders.push(Rider { bib: at * 10 + position + 11, team: at + 1, style, energy: full_tank })
+    }
+  }
+
+  riders
+}
 
 // A team as its manager enters it. It doesn't use the program's own type, so it can hold what the
 // program has to refuse.

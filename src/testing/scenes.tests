@@ -3,13 +3,18 @@
 //
 // A `send_` helper returns the reply, for the test to judge. The others expect to succeed.
 import json { Json }
-import server/scenarios { Reply, TestClient, anonymous, as_user, kill, start }
+import server/scenarios { Reply, TestClient, anonymous, as_user, kill, start, wait }
 import ../plan { Order }
 import ./fixtures { TeamForm, team }
 
 pub fn crash_and_restart() {
   kill()
   start([])
+}
+
+// Waits until 19:00 on the first day, less this much.
+pub fn wait_until_evening(less: Duration) {
+  wait(Moment.from_seconds(1_803_927_600) - Clock.now() - less)
 }
 
 // Ann's password is "ann password", and so on.
@@ -52,7 +57,7 @@ pub fn lay_out(form: RaceForm, organizer: TestClient? = none) -> Text {
 
 // For tests in which it hardly matters who rides.
 pub fn trio(name: Str) -> TeamForm {
-  team(name, [("Goat", :climber), ("Diesel", :rouleur), ("Rocket", :sprinter)])
+  team(name, [("{name} Goat", :climber), ("{name} Diesel", :rouleur), ("{name} Rocket", :sprinter)])
 }
 
 pub fn send_team(manager: TestClient, race: Str, form: TeamForm) -> Reply {
@@ -80,6 +85,12 @@ pub fn give_orders(manager: TestClient, race: Str, stage: Int, orders: List<Orde
 // One field of each finisher, from first to last.
 pub fn column(reply: Reply, field: Str) -> List<Int> {
   List.filled_by(reply.int_at("finishers.size"), at => reply.int_at("finishers.{at}.{field}"))
+}
+
+// The path to a rider's line in one of a reply's lists.
+pub fn line_for(reply: Reply, list: Str, bib: Int) -> Text {
+  lines = List.filled_by(reply.int_at("{list}.size"), at => "{list}.{at}")
+  lines.first_where(line => reply.int_at("{line}.bib") == bib) else panic("a rider has no line")
 }
 
 pub fn is_conflict(reply: Reply, code: Str) -> Bool {
