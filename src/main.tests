@@ -13,6 +13,7 @@ import ./course { Section, Stage }
 import ./plan { Action, Order }
 import ./roster { Entrant, Style, Team }
 import ./state { Race }
+import ./testing/scenes { restart_as, try_organizing }
 
 const organizer_settings: [Str] = [
   "ORGANIZER_NAME=workshop",
@@ -132,8 +133,6 @@ test "a race that was saved with names that are now refused still opens, and is 
   })
 }
 
-const attack = `{"orders":[{"rider":11,"km":35,"action":"attack"}]}`
-
 fn with_order(fields: Str) -> Text { "\{\"orders\":[\{\"rider\":21,\"km\":0,{fields}}]}" }
 
 fn enter_with(race: Str, manager: TestClient, name: Str, styles: [Style]) {
@@ -152,117 +151,6 @@ fn lay_out(organizer: TestClient, stages: [Stage]) -> Text {
 fn line_for(reply: Reply, list: Str, bib: Int) -> Text {
   lines = List.filled_by(reply.int_at("{list}.size"), at => "{list}.{at}")
   lines.first_where(line => reply.int_at("{line}.bib") == bib) else panic("a rider has no line")
-}
-
-test "a member who leaves is taken out of coming races, and their team finishes a current one"
-    with scenarios {
-  with_server(() => {
-    current = lay_out_tour()
-    coming =
-      "/races/{log_in("workshop").post("/races", tour.replace("03-01", "04-01")).text_at("id")}"
-    ann = enter(current, "ann")
-    expect ann.post("{coming}/teams", team_called("ann")).status() == 201
-    for stage in 1..=2 {
-      expect ann.put("{current}/stages/{stage}/orders", attack).status() == 200
-    }
-
-    wait(11h)
-    expect stored_rows("plans").size == 2
-    expect ann.call("DELETE", "/me", `{"password":"ann password"}`).status() == 204
-    wait(day)
-    expect stored_rows("plans").is_empty()
-    expect anonymous().get("{coming}/teams").int_at("teams.size") == 0
-    expect anonymous().get("{current}/stages/2/result").int_at("finishers.size") == 3
-  })
-}
-
-test "an old session needs the password to delete the account" with scenarios {
-  with_server(() => {
-    ann = sign_up("ann")
-    wait(day)
-    expect ann.delete("/me").status() == 403
-    expect ann.call("DELETE", "/me", `{"password":"ann password"}`).status() == 204
-  })
-}
-
-test "the organizer can't delete the workshop's account" with scenarios {
-  with_server(() => {
-    organizer = log_in("workshop")
-    for pause in [0s, day] {  // A new session needs no password, and an old one does.
-      wait(pause)
-      for body in ["", `{"password":"workshop password"}`, `{"password":"a wrong one"}`] {
-        refused = organizer.call("DELETE", "/me", body)
-        expect refused.status() == 409 and refused.text_at("error") == "is_organizer"
-      }
-    }
-
-    expect organizer.post("/races", tour.replace("03-01", "04-01")).status() == 201
-    expect anonymous().post("/join", "name=workshop&password=a+new+password", :form).status() == 409
-
-    kill()
-    start([])
-    expect log_in("workshop").post("/races", tour.replace("03-01", "04-01")).status() == 201
-  })
-}
-
-// An empty name is the same as none.
-fn restart_as(name: Str) {
-  start(["ORGANIZER_NAME={name}", "ORGANIZER_PASSWORD={name} password"])
-}
-
-// The statuses for laying out a race, removing this one's first team, and canceling it.
-fn try_organizing(member: TestClient, race: Str) -> List<Int> {
-  [member.post("/races", tour), member.delete("{race}/teams/1"), member.delete(race)].map(
-    reply => reply.status()
-  )
-}
-
-test "a former organizer is an ordinary member, whatever token they hold" with scenarios {
-  with_server(() => {
-    old_session = log_in("workshop")
-    race = "/races/{old_session.post("/races", tour.replace("03-01", "03-02")).text_at("id")}"
-    _ = enter(race, "ann")
-    restart_as("workshop2")
-
-    new_session = log_in("workshop")
-    for former in [old_session, new_session] {
-      expect try_organizing(former, race) == [403, 403, 403]
-    }
-
-    expect anonymous().get("{race}/teams").text_at("teams.0.name") == "ann"
-    expect old_session.post("{race}/teams", team_called("House")).status() == 201
-    expect new_session.delete("/me").status() == 204
-
-    organizer = log_in("workshop2")
-    expect try_organizing(organizer, race) == [201, 204, 204]
-    expect is_conflict(organizer.delete("/me"), "is_organizer")
-  })
-}
-
-test "starting with no name, a member's or a former organizer's changes nobody's powers"
-    with scenarios {
-  with_server(() => {
-    _ = sign_up("ann")
-    for name in ["workshop2", "", "ann", "workshop"] {
-      restart_as(name)
-      expect ["workshop2", "ann", "workshop"].map(who => log_in(who).post("/races", tour).status())
-        == [201, 403, 403]
-    }
-  })
-}
-
-test "a name that the server has started with makes no organizer once it's free" with scenarios {
-  with_server(() => {
-    ann = sign_up("ann")
-    restart_as("ann")
-    restart_as("workshop2")
-    for (name, member) in [("ann", ann), ("workshop", log_in("workshop"))] {
-      expect member.delete("/me").status() == 204
-      restart_as(name)
-      expect sign_up(name).post("/races", tour).status() == 403
-      expect log_in("workshop2").post("/races", tour).status() == 201
-    }
-  })
 }
 
 test "of two organizers that an earlier release saved, only the one who is named stays"
@@ -287,67 +175,6 @@ test "the server still starts on a full disk" with scenarios {
     set_disk_fault(:full)
     restart_as("workshop")
     expect anonymous().get(race).status() == 200
-  })
-}
-
-type Person = workshop | ann | bo | cy
-
-type Turn =
-  | start_as(Person)
-  | start_in_capitals(Person)
-  | start_unnamed
-  | join(Person)
-  | leave(Person)
-
-// Who has an account, by the first token that they got, and which of them is the organizer.
-type Club { sessions: Map<Person, TestClient>, organizer: Person, names_used: Set<Person> }
-
-fn Club.take_turn(edit self, turn: Turn) {
-  match turn {
-    :start_as(person) => @start_with(person, person.name)
-    :start_in_capitals(person) => @start_with(person, person.name.upper_ascii())
-    :start_unnamed => restart_as("")
-    :join(person) => if not @sessions.has(person) { @sessions[person] = sign_up(person.name) }
-    :leave(person) => if @sessions.has(person) {
-      expect log_in(person.name).delete("/me").status()
-        == if person == @organizer { 409 } else { 204 }
-      if person != @organizer { _ = @sessions.swap_remove(person) }
-    }
-  }
-}
-
-// A name makes a new organizer if it's free, and the server has never started with it before.
-fn Club.start_with(edit self, person: Person, typed: Str) {
-  start(["ORGANIZER_NAME={typed}", "ORGANIZER_PASSWORD={person.name} password"])
-  is_new = not @sessions.has(person) and not @names_used.has(person)
-  @names_used.add(person)
-  if not is_new { return }
-  @sessions[person] = log_in(person.name)
-  @organizer = person
-}
-
-test "however the server is restarted and members come and go, it has just one organizer" (
-  turns: [Turn; 8],
-) with scenarios {
-  run_as_written()
-  with_server(() => {
-    var club = Club {
-      sessions: Map.of_pairs([(Person.workshop, log_in("workshop"))]),
-      organizer: :workshop,
-      names_used: Set.of([Person.workshop]),
-    }
-
-    for turn in turns {
-      club.take_turn(turn)
-      organizer = club.sessions[club.organizer]
-      race = "/races/{organizer.post("/races", tour).text_at("id")}"
-      expect organizer.post("{race}/teams", team_called("House")).status() == 201
-      for person, member in club.sessions {
-        if person != club.organizer { expect try_organizing(member, race) == [403, 403, 403] }
-      }
-
-      expect try_organizing(organizer, race) == [201, 204, 204]
-    }
   })
 }
 

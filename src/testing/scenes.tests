@@ -12,6 +12,11 @@ pub fn crash_and_restart() {
   start([])
 }
 
+// Restarts the server with this ORGANIZER_NAME. An empty name is the same as none.
+pub fn restart_as(name: Str) {
+  start(["ORGANIZER_NAME={name}", "ORGANIZER_PASSWORD={name} password"])
+}
+
 // Waits until 19:00 on the first day, less this much.
 pub fn wait_until_evening(less: Duration) {
   wait(Moment.from_seconds(1_803_927_600) - Clock.now() - less)
@@ -53,6 +58,12 @@ pub fn send_race(member: TestClient, form: RaceForm) -> Reply {
 // Returns the race's path.
 pub fn lay_out(form: RaceForm, organizer: TestClient? = none) -> Text {
   "/races/{send_race(organizer else logged_in("workshop"), form).text_at("id")}"
+}
+
+// The statuses for laying out a race, removing this one's first team, and canceling it.
+pub fn try_organizing(member: TestClient, race: Str) -> List<Int> {
+  replies = [send_race(member, tour), member.delete("{race}/teams/1"), member.delete(race)]
+  replies.map(reply => reply.status())
 }
 
 // For tests in which it hardly matters who rides.
