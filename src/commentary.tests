@@ -1,50 +1,36 @@
 import random
-import ./course { Section, Stage }
 import ./drafting { Task }
 import ./effort { full_tank }
-import ./results { StageResult }
-import ./roster { Entrant, Style, Team }
+import ./testing/fixtures { TeamForm, alike, attack, chase, shelter, team, work }
+import ./testing/rides { first_bibs, kilojoules, ride, said_at, seconds, start_list_of, story }
 
-fn team(number: Int, name: Str, riders: [(Str, Style)]) -> Team {
-  Team { number, name, riders: riders.map(((rider, style)) => Entrant { name: rider, style }) }
-}
+const two_teams: List<TeamForm> = [
+  team("Red", [("Ada", :climber), ("Bea", :rouleur), ("Cal", :rouleur), ("Dot", :sprinter)]),
+  team("Blue", [("Eve", :climber), ("Fay", :rouleur), ("Gus", :all_rounder)]),
+]
 
-fn ride(teams: [Team], sections: [(Int, Int)], orders: [Order]) -> StageResult {
-  stage = Stage {
-    name: "Test",
-    sections: sections.map(((km, gradient)) => Section { km, gradient }),
-  }
+// The sprinter can't stay with the climbers for long.
+const climbers_and_sprinter: List<TeamForm> = [
+  team("Red", alike(:climber, ["Ada", "Bea", "Cal", "Dot", "Eve", "Fay"])),
+  team("Blue", [("Gus", :sprinter)]),
+]
 
-  StageResult.of(stage, StartList { teams: copy teams }, results.starters(teams, none), orders)
-}
+const blue_names: [Str] = ["Sam", "Tom", "Uma", "Val", "Wes", "Xan"]
+const all_of_blue: [Bib] = [21, 22, 23, 24, 25, 26]
 
-fn story(teams: [Team], sections: [(Int, Int)], orders: [Order]) -> Text {
-  ride(teams, sections, orders).commentary.map(remark => "{remark.km}: {remark.text}").join("\n")
-}
-
-fn said_at(result: StageResult, km: Int) -> List<Text> {
-  result.commentary.filter(remark => remark.km == km).map(remark => remark.text)
-}
-
-fn seconds(result: StageResult) -> List<Int> { result.finishers.map(finisher => finisher.seconds) }
-
-fn two_teams() -> List<Team> {
-  [
-    team(1, "Red", [("Ada", :climber), ("Bea", :rouleur), ("Cal", :rouleur), ("Dot", :sprinter)]),
-    team(2, "Blue", [("Eve", :climber), ("Fay", :rouleur), ("Gus", :all_rounder)]),
-  ]
-}
+const mixed_bunch: List<TeamForm> = [
+  team("Red", [("Ada", :climber)]),
+  team("Blue", alike(:rouleur, blue_names)),
+  team("Green", [("Gus", :sprinter)]),
+]
 
 test "a break, a chase and a summit finish" {
-  orders = [
-    Order { rider: 22, km: 2, action: :attack },
-    Order { rider: 12, km: 25, action: :chase },
-    Order { rider: 13, km: 25, action: :chase },
-    Order { rider: 14, km: 25, action: :shelter, leader: 11 },
-    Order { rider: 11, km: 74, action: :attack },
-  ]
+  orders = attack([22], km: 2)
+    + chase([12, 13], km: 25)
+    + shelter([14], km: 25, leader: 11)
+    + attack([11], km: 74)
 
-  expect story(two_teams(), [(40, 0), (5, 6), (5, -6), (20, 0), (8, 8)], orders) == """
+  expect story(ride(two_teams, [(40, 0), (5, 6), (5, -6), (20, 0), (8, 8)], orders)) == """
     0: The flag drops, with 78 km to ride.
     2: Fay (Blue) attacks.
     20: Fay (Blue) leads the bunch by 1:26.
@@ -61,73 +47,50 @@ test "a break, a chase and a summit finish" {
 }
 
 test "an attack on a steep descent goes nowhere" {
-  expect story(two_teams(), [(2, -15)], [Order { rider: 11, km: 0, action: :attack }])
-    .contains("0: Ada (Red) tries to attack, but can't get clear.")
-}
-
-// Six climbers, and a sprinter who can't stay with them for long.
-fn climbers_and_sprinter() -> List<Team> {
-  names: [Str] = ["Ada", "Bea", "Cal", "Dot", "Eve", "Fay"]
-  [team(1, "Red", names.map(name => (name, Style.climber))), team(2, "Blue", [("Gus", :sprinter)])]
+  expect said_at(ride(two_teams, [(2, -15)], attack([11], km: 0)), 0)
+    .has("Ada (Red) tries to attack, but can't get clear.")
 }
 
 test "a spent rider who is told to attack is said to be dropped" {
-  orders = [Order { rider: 11, km: 0, action: :work }, Order { rider: 21, km: 9, action: :attack }]
-  expect story(climbers_and_sprinter(), [(12, 8)], orders).contains("""
+  orders = work([11], km: 0) + attack([21], km: 9)
+  expect story(ride(climbers_and_sprinter, [(12, 8)], orders)).contains("""
     9: Gus (Blue) tries to attack, but can't get clear.
     10: Gus (Blue) is dropped from the bunch.
     """)
 }
 
 test "a leader who can't stay with those who catch them is said to be passed" {
-  attacks = List.filled_by(20, at => Order { rider: 21, km: 20 + at, action: :attack })
-  orders = attacks + [Order { rider: 11, km: 40, action: :work }]
-  told = story(climbers_and_sprinter(), [(40, 0), (12, 8)], orders)
+  attacks = List.filled_by(20, at => attack([21], km: 20 + at)).join([])
+  told = story(ride(climbers_and_sprinter, [(40, 0), (12, 8)], attacks + work([11], km: 40)))
   expect told.contains("40: Gus (Blue) leads the bunch by 5:55.")
   expect told.contains("Gus (Blue) is passed by the bunch.")
 }
 
 test "a worker who has been dropped isn't said to set the pace" {
-  told = story(climbers_and_sprinter(), [(25, 8)], [Order { rider: 21, km: 0, action: :work }])
+  told = story(ride(climbers_and_sprinter, [(25, 8)], work([21], km: 0)))
   expect told.contains("Gus (Blue) is dropped from the bunch.")
   expect not told.contains("The pace is being set")
 }
 
 test "one rider's lead over another is given every 20 km" {
-  teams = [team(1, "Red", [("Ada", :rouleur)]), team(2, "Blue", [("Fay", :rouleur)])]
-  expect story(teams, [(50, 0)], [Order { rider: 11, km: 0, action: :attack }]).contains("""
+  teams = [team("Red", [("Ada", :rouleur)]), team("Blue", [("Fay", :rouleur)])]
+  expect story(ride(teams, [(50, 0)], attack([11], km: 0))).contains("""
     20: Ada (Red) leads by 4:31.
     40: Ada (Red) leads by 9:10.
     """)
-  expect not story(teams, [(50, 0)], []).contains("lead")
+  expect not story(ride(teams, [(50, 0)], [])).contains("lead")
 }
 
 test "the bunch's lead is given when it's in front" {
-  names: [Str] = ["Bea", "Cal", "Dot", "Eve", "Fay", "Gus"]
-  teams = [
-    team(1, "Red", [("Ada", :rouleur)]),
-    team(2, "Blue", names.map(name => (name, Style.rouleur))),
-  ]
-
-  orders = teams[1].bibs().map(rider => Order { rider, km: 0, action: :attack })
-  expect story(teams, [(50, 0)], orders).contains("""
+  teams = [team("Red", [("Ada", :rouleur)]), team("Blue", alike(:rouleur, blue_names))]
+  expect story(ride(teams, [(50, 0)], attack(all_of_blue, km: 0))).contains("""
     20: The bunch leads Ada (Red) by 6:49.
     40: The bunch leads Ada (Red) by 13:54.
     """)
 }
 
-// A climber, six rouleurs and a sprinter.
-fn mixed_bunch() -> List<Team> {
-  names: [Str] = ["Sam", "Tom", "Uma", "Val", "Wes", "Xan"]
-  [
-    team(1, "Red", [("Ada", :climber)]),
-    team(2, "Blue", names.map(name => (name, Style.rouleur))),
-    team(3, "Green", [("Gus", :sprinter)]),
-  ]
-}
-
 test "a rider who leaves the bunch behind rides clear, and the bunch isn't dropped" {
-  result = ride(mixed_bunch(), [(25, 10)], [])
+  result = ride(mixed_bunch, [(25, 10)], [])
   expect said_at(result, 10) == ["Gus (Green) is dropped from the bunch."]
   expect said_at(result, 18) == ["Ada (Red) rides clear of the bunch."]
   expect said_at(result, 20) == ["Ada (Red) leads the bunch by 2:34."]
@@ -135,43 +98,38 @@ test "a rider who leaves the bunch behind rides clear, and the bunch isn't dropp
 }
 
 test "one rider can ride clear of the bunch as another is dropped from it" {
-  orders = mixed_bunch()[1].bibs().map(rider => Order { rider, km: 0, action: :work })
-  result = ride(mixed_bunch(), [(90, 0), (16, 12)], orders)
+  result = ride(mixed_bunch, [(90, 0), (16, 12)], work(all_of_blue, km: 0))
   expect said_at(result, 94)
     == ["Ada (Red) rides clear of the bunch.", "Gus (Green) is dropped from the bunch."]
   expect seconds(result) == [12_141] + List.filled(6, 12_896) + [13_635]
 }
 
 test "a lone leader who is told to attack at every kilometer is said to attack once" {
-  teams = [team(1, "Red", [("Ada", :rouleur), ("Bea", :rouleur)])]
-  orders = List.filled_by(20, km => Order { rider: 11, km, action: :attack })
-  expect story(teams, [(20, 0)], orders) == """
+  teams = [team("Red", alike(:rouleur, ["Ada", "Bea"]))]
+  result = ride(teams, [(20, 0)], List.filled_by(20, km => attack([11], km)).join([]))
+  expect story(result) == """
     0: The flag drops, with 20 km to ride.
     0: Ada (Red) attacks.
     20: Ada (Red) wins alone, 7:29 ahead of Bea (Red).
     """
 
-  winner = ride(teams, [(20, 0)], orders).finishers[0]
-  expect (winner.bib, winner.seconds, winner.energy_left / 1_000) == (11, 1_366, 43)
+  expect first_bibs(result, 1) == [11]
+  expect seconds(result, [11]) == [1_366] and kilojoules(result, [11]) == [43]
 }
 
 test "nothing is said of an attack by a rider who is alone behind the bunch" {
-  names: [Str] = ["Sam", "Tom", "Uma", "Val", "Wes", "Xan"]
-  teams = [
-    team(1, "Red", [("Ada", :sprinter)]),
-    team(2, "Blue", names.map(name => (name, Style.climber))),
-  ]
-
-  orders = teams[1].bibs().map(rider => Order { rider, km: 80, action: :chase })
-    + [0, 83].map(km => Order { rider: 11, km, action: :attack })
+  teams = [team("Red", [("Ada", :sprinter)]), team("Blue", alike(:climber, blue_names))]
+  orders = chase(all_of_blue, km: 80) + attack([11], km: 0) + attack([11], km: 83)
   expect said_at(ride(teams, [(80, 0), (6, 10), (5, 0)], orders), 83)
     == ["Ada (Red) is passed by the bunch."]
 }
 
-expect story([], [(5, 0)], []) == "0: Nobody takes the start."
+expect story(ride([], [(5, 0)], [])) == "0: Nobody takes the start."
 
-expect story([team(1, "Red", [("Ada", :climber)])], [(5, 0)], [])
+expect story(ride([team("Red", [("Ada", :climber)])], [(5, 0)], []))
   .ends_with("5: Ada (Red) wins unopposed.")
+
+// The rest of the tests make up the groups, and ride nothing.
 
 // A rider's group at each end of a kilometer, where 0 is the front, and what they did in it.
 type Position = Int where 0 <= it <= 3
@@ -181,10 +139,8 @@ data Move { from: Position, to: Position, doing: Doing }
 // Each rider is alone in a team, and rider 2 is "R2 (T2)".
 fn bib_of(number: Int) -> Bib { number * 10 + 11 }
 
-fn start_list_of(moves: [Move]) -> StartList {
-  StartList {
-    teams: List.filled_by(moves.size, at => team(at + 1, "T{at}", [("R{at}", :rouleur)])),
-  }
+fn start_list_for(moves: [Move]) -> StartList {
+  start_list_of(List.filled_by(moves.size, at => team("T{at}", [("R{at}", :rouleur)])))
 }
 
 table task_for(doing: Doing) -> Task {
@@ -215,12 +171,10 @@ fn remarks_on(moves: [Move]) -> List<Text> {
   marks = [field_of(moves, move => move.from), field_of(moves, move => move.to)]
   var orders = List<Order>()
   for number, move in moves {
-    if move.doing is :attack {
-      orders.push(Order { rider: bib_of(number), km: 0, action: :attack })
-    }
+    if move.doing is :attack { orders += attack([bib_of(number)], km: 0) }
   }
 
-  told = tell(marks, [0], orders, marks[1].flat_map(group => group.bibs()), start_list_of(moves))
+  told = tell(marks, [0], orders, marks[1].flat_map(group => group.bibs()), start_list_for(moves))
   told[..told.size - 1].map(remark => remark.text)
 }
 
@@ -324,7 +278,7 @@ fn commonest(positions: [Position]) -> Int {
 fn line_on(moves: [Move], one: Str, many: Str, matches: fn(Move) -> Bool) -> List<Text> {
   bibs = List.filled_by(moves.size, bib_of).filter(bib => matches(moves[bib / 10 - 1]))
   if bibs.is_empty() { return [] }
-  names = Commentator { start_list: start_list_of(moves) }.names(bibs)
+  names = Commentator { start_list: start_list_for(moves) }.names(bibs)
   ["{names} {if bibs.size == 1 { one } else { many }} the bunch."]
 }
 
@@ -382,7 +336,7 @@ test "whatever the groups, the lead is given at every 20th km before the finish"
   var field = field_of(moves, move => move.to)
   for at in 0..field.size { field[at].clock = at * (seconds_apart * 1_000 + 1) }
   placings = field.flat_map(group => group.bibs())
-  told = tell(List.filled(61, field), List.filled(60, 0), [], placings, start_list_of(moves))
+  told = tell(List.filled(61, field), List.filled(60, 0), [], placings, start_list_for(moves))
 
   // Nobody changes groups, so there's nothing else to say between the start and the finish.
   leads = told[1..told.size - 1]

@@ -1,9 +1,9 @@
-import ./course { Section, Stage }
 import ./drafting { Task }
 import ./effort { full_tank }
-import ./plan { Order }
-import ./results { StageResult }
-import ./roster { Entrant, StartList, Style, Team }
+import ./testing/fixtures {
+  TeamForm, alike, attack, blue_team, chase, follow, mark, red_team, shelter, team, work,
+}
+import ./testing/rides { first_bibs, kilojoules, ride, said_at, seconds, story }
 
 fn rouleur(bib: Bib, task: Task = :follow) -> Rider {
   Rider { bib, team: bib / 10, style: :rouleur, energy: full_tank, task }
@@ -40,11 +40,11 @@ test "a gap is judged in whole seconds, as the time checks give it" {
 }
 
 test "a rival who is just leaving is up the road by 0, and one who stays isn't up the road" {
-  attack = [Group { clock: 0, riders: [rouleur(11, :jump), rouleur(12)] }]
-  expect is_chasing(attack, Quarry { rivals: [11] })
-  expect not is_chasing(attack, Quarry { rivals: [11], gap: 1 })
-  expect not is_chasing(attack, Quarry { gap: 1 })
-  expect not is_chasing(attack, Quarry { rivals: [12] })
+  field = [Group { clock: 0, riders: [rouleur(11, :jump), rouleur(12)] }]
+  expect is_chasing(field, Quarry { rivals: [11] })
+  expect not is_chasing(field, Quarry { rivals: [11], gap: 1 })
+  expect not is_chasing(field, Quarry { gap: 1 })
+  expect not is_chasing(field, Quarry { rivals: [12] })
 }
 
 test "a chase of rivals goes by them alone, whoever else is up the road" {
@@ -110,189 +110,141 @@ test "a marker isn't drawn by an attack from another group, or by one that's und
 }
 
 // The rest are whole stages, each its race's first.
-fn team(number: Int, name: Str, riders: [(Str, Style)]) -> Team {
-  Team { number, name, riders: riders.map(((rider, style)) => Entrant { name: rider, style }) }
-}
-
-fn three_teams() -> List<Team> {
-  rouleurs = List.filled_by(5, at => (["Tom", "Uma", "Val", "Wes", "Xan"][at], Style.rouleur))
-  [
-    team(1, "Red", [("Ada", :rouleur), ("Bea", :rouleur)]),
-    team(2, "Blue", [("Sam", Style.sprinter)] + rouleurs),
-    team(3, "Green", [("Gil", :all_rounder)]),
-  ]
-}
-
-fn ride(km: Int, orders: [Order], gradient: Int = 0, teams: [Team] = three_teams()) -> StageResult {
-  stage = Stage { name: "Test", sections: [Section { km, gradient }] }
-  StageResult.of(stage, StartList { teams: copy teams }, results.starters(teams, none), orders)
-}
-
-fn attack(rider: Bib, km: Int) -> Order { Order { rider, km, action: :attack } }
-
-fn mark(rider: Bib, rivals: List<Bib>, km: Int = 0) -> Order {
-  Order { rider, km, action: :mark, rivals }
-}
-
+const three_teams: List<TeamForm> = [red_team, blue_team, team("Green", [("Gil", :all_rounder)])]
 const chasers: [Bib] = [22, 23, 24, 25, 26]
 
-fn chase(km: Int, rivals: List<Bib>? = none, gap: Int? = none) -> List<Order> {
-  chasers.map(rider => Order { rider, km, action: :chase, rivals, gap })
-}
-
-fn seconds(result: StageResult) -> List<Int> { result.finishers.map(finisher => finisher.seconds) }
-
-fn kilojoules(result: StageResult, bibs: [Bib]) -> List<Int> {
-  bibs.map(bib => result.finishers[result.position_of(bib)].energy_left / 1_000)
-}
-
-fn first_bibs(result: StageResult, count: Size) -> List<Bib> {
-  result.finishers[..count].map(finisher => finisher.bib)
-}
-
-fn story(result: StageResult) -> List<Text> {
-  result.commentary.map(remark => "{remark.km}: {remark.text}")
-}
-
 test "a chase with a gap holds a break on a leash, until it's told to bring it back" {
-  orders = [attack(11, 0)] + chase(0, gap: 120)
-  held = ride(60, orders)
+  orders = attack([11], km: 0) + chase(chasers, km: 0, gap: 120)
+  held = ride(three_teams, [(60, 0)], orders)
   expect held.time_checks.map(each => each.groups[1].gap) == [65, 122, 125, 119, 118, 120]
-  expect story(held).filter(line => line.contains("chase"))
+  expect story(held).lines().filter(line => line.contains("chase"))
     == ["20: The chase is taken up by Blue."]
   expect first_bibs(held, 1) == [11] and seconds(held)[0] == 4_681
   expect kilojoules(held, chasers) == List.filled(5, 674)
 
-  caught = ride(60, orders + chase(40))
+  caught = ride(three_teams, [(60, 0)], orders + chase(chasers, km: 40))
   expect seconds(caught) == List.filled(9, 4_690)
   expect kilojoules(caught, chasers) == List.filled(5, 544)
-  expect story(caught).count(line => line.contains("chase")) == 1
+  expect story(caught).count("chase") == 1
 }
 
 test "a team lets a harmless break go, and chases only a dangerous one" {
-  result = ride(60, [attack(11, 0), attack(31, 20)] + chase(0, [31], 60))
+  attacks = attack([11], km: 0) + attack([31], km: 20)
+  result = ride(three_teams, [(60, 0)], attacks + chase(chasers, km: 0, rivals: [31], gap: 60))
   expect result.time_checks[2].groups.map(group => group.gap) == [0, 97, 153]
   expect first_bibs(result, 2) == [11, 31]
   expect seconds(result) == [4_681, 4_736] + List.filled(7, 4_801)
 }
 
 test "a marker goes with their rival's late attack, and lets anyone else's go" {
-  marked = ride(20, [attack(11, 18), mark(21, [11], 18)])
+  late_attack = attack([11], km: 18)
+  marked = ride(three_teams, [(20, 0)], late_attack + mark([21], km: 18, rivals: [11]))
   expect first_bibs(marked, 2) == [21, 11] and kilojoules(marked, [21, 11]) == [974, 927]
   expect seconds(marked) == [1_666, 1_666] + List.filled(7, 1_692)
-  expect story(marked)[1..] == [
+  expect story(marked).lines()[1..] == [
     "18: Ada (Red) attacks.",
     "18: Sam (Blue) goes with the attack.",
     "20: Sam (Blue) wins a sprint of 2, ahead of Ada (Red).",
   ]
 
-  unmarked = ride(20, [attack(11, 18), mark(21, [12], 18)])
+  unmarked = ride(three_teams, [(20, 0)], late_attack + mark([21], km: 18, rivals: [12]))
   expect first_bibs(unmarked, 1) == [11] and kilojoules(unmarked, [21]) == [1_000]
   expect seconds(unmarked) == [1_666] + List.filled(8, 1_692)
 }
 
 test "a marker who goes draws their own markers, but two who only watch each other stay" {
-  chain = ride(20, [attack(11, 18), mark(21, [31]), mark(31, [12, 11])])
+  late_attack = attack([11], km: 18)
+  orders = late_attack + mark([21], km: 0, rivals: [31])
+  chain = ride(three_teams, [(20, 0)], orders + mark([31], km: 0, rivals: [12, 11]))
   expect first_bibs(chain, 3) == [21, 31, 11] and kilojoules(chain, [21, 31, 11]) == [974, 979, 927]
   expect seconds(chain)[..3] == [1_666, 1_666, 1_666]
-  expect story(chain).has("18: Sam (Blue) and Gil (Green) go with the attack.")
+  expect said_at(chain, 18).has("Sam (Blue) and Gil (Green) go with the attack.")
 
-  expect ride(20, [attack(11, 18), mark(21, [31]), mark(31, [21])]) == ride(20, [attack(11, 18)])
+  expect ride(three_teams, [(20, 0)], orders + mark([31], km: 0, rivals: [21]))
+    == ride(three_teams, [(20, 0)], late_attack)
 }
 
 test "a marker's order still stands after a catch" {
-  sits_up = Order { rider: 11, km: 6, action: :follow }
-  result = ride(40, [attack(11, 5), sits_up, attack(11, 38), mark(21, [11])])
+  two_attacks = attack([11], km: 5) + follow([11], km: 6) + attack([11], km: 38)
+  result = ride(three_teams, [(40, 0)], two_attacks + mark([21], km: 0, rivals: [11]))
   expect first_bibs(result, 2) == [21, 11] and kilojoules(result, [21, 11]) == [957, 879]
   expect seconds(result) == [3_358, 3_358] + List.filled(7, 3_385)
-  expect story(result).filter(line => line.contains(" with the "))
+  expect story(result).lines().filter(line => line.contains(" with the "))
     == ["5: Sam (Blue) goes with the attack.", "38: Sam (Blue) goes with the attack."]
 }
 
-fn climb(orders: [Order]) -> StageResult {
+test "a marker who can't pay stays, and loses nothing by trying" {
   teams = [
-    team(1, "Red", [("Ada", :climber), ("Bea", :climber), ("Cal", :climber)]),
-    team(2, "Blue", [("Sam", :sprinter), ("Tom", :climber), ("Uma", :climber)]),
+    team("Red", alike(:climber, ["Ada", "Bea", "Cal"])),
+    team("Blue", [("Sam", :sprinter), ("Tom", :climber), ("Uma", :climber)]),
   ]
 
-  ride(13, orders, 8, teams)
-}
-
-test "a marker who can't pay stays, and loses nothing by trying" {
-  result = climb([mark(21, [11]), mark(22, [11]), attack(11, 12)])
+  orders = mark([22], km: 0, rivals: [11]) + attack([11], km: 12)
+  result = ride(teams, [(13, 8)], mark([21], km: 0, rivals: [11]) + orders)
   expect first_bibs(result, 2) == [22, 11] and kilojoules(result, [22, 11, 21]) == [907, 891, 31]
   expect seconds(result) == [2_951, 2_951] + List.filled(4, 3_029)
-  expect story(result).filter(line => line.starts_with("12: ")) == [
-    "12: Ada (Red) attacks.",
-    "12: Tom (Blue) goes with the attack.",
-    "12: Sam (Blue) can't go with the attack.",
+  expect said_at(result, 12) == [
+    "Ada (Red) attacks.",
+    "Tom (Blue) goes with the attack.",
+    "Sam (Blue) can't go with the attack.",
   ]
 
-  expect result.finishers == climb([mark(22, [11]), attack(11, 12)]).finishers
-}
-
-// 22 shelters 21, and the rest of Blue work.
-fn lead_out() -> List<Order> {
-  chasers[1..].map(rider => Order { rider, km: 0, action: :work })
-    + [Order { rider: 22, km: 0, action: :shelter, leader: 21 }]
+  expect result.finishers == ride(teams, [(13, 8)], orders).finishers
 }
 
 test "a feeble attack can't draw a leader from their helper, and a strong one does" {
-  descent = ride(10, lead_out() + [mark(21, [11]), attack(11, 9)], -6)
+  lead_out = work([23, 24, 25, 26], km: 0) + shelter([22], km: 0, leader: 21)
+  marking = mark([21], km: 0, rivals: [11])
+  descent = ride(three_teams, [(10, -6)], lead_out + marking + attack([11], km: 9))
   expect seconds(descent) == List.filled(9, 456) and kilojoules(descent, [22]) == [910]
-  expect descent == ride(10, lead_out() + [attack(11, 9)], -6)
+  expect descent == ride(three_teams, [(10, -6)], lead_out + attack([11], km: 9))
 
-  level = ride(20, lead_out() + [mark(21, [11]), attack(11, 18)])
+  level = ride(three_teams, [(20, 0)], lead_out + marking + attack([11], km: 18))
   expect first_bibs(level, 2) == [21, 11] and kilojoules(level, [21, 11, 22]) == [974, 880, 832]
   expect seconds(level) == [1_512, 1_512] + List.filled(7, 1_521)
-  expect kilojoules(ride(20, lead_out() + [attack(11, 18)]), [22]) == [819]
+  expect kilojoules(ride(three_teams, [(20, 0)], lead_out + attack([11], km: 18)), [22]) == [819]
 }
 
 test "a marker up the road stops their team's plain chase, but not a chase of rivals" {
-  orders = [attack(11, 0), mark(21, [11])]
-  plain = ride(60, orders + chase(0))
+  orders = attack([11], km: 0) + mark([21], km: 0, rivals: [11])
+  plain = ride(three_teams, [(60, 0)], orders + chase(chasers, km: 0))
   expect first_bibs(plain, 2) == [21, 11] and kilojoules(plain, [21]) == [787]
   expect seconds(plain) == [4_681, 4_681] + List.filled(7, 5_077)
-  expect plain == ride(60, orders)
+  expect plain == ride(three_teams, [(60, 0)], orders)
 
-  named = ride(60, orders + chase(0, [11]))
+  named = ride(three_teams, [(60, 0)], orders + chase(chasers, km: 0, rivals: [11]))
   expect seconds(named) == List.filled(9, 5_050)
   expect kilojoules(named, chasers) == List.filled(5, 967)
 }
 
-// Ada works all day, and has an empty tank when she and Gus attack. Tom shelters Sam.
-fn spent_attack(marked: List<Bib>) -> StageResult {
+test "a rival who never gets clear draws no marker, even if someone else attacks too" {
   teams = [
-    team(1, "Red", [("Ada", :rouleur)]),
-    team(2, "Blue", [("Sam", :all_rounder), ("Tom", :rouleur)]),
-    team(3, "Green", [("Gus", :rouleur)]),
+    team("Red", [("Ada", :rouleur)]),
+    team("Blue", [("Sam", :all_rounder), ("Tom", :rouleur)]),
+    team("Green", [("Gus", :rouleur)]),
   ]
 
-  work = Order { rider: 11, km: 0, action: :work }
-  shelter = Order { rider: 22, km: 0, action: :shelter, leader: 21 }
-  ride(160, [work, shelter, mark(21, marked), attack(11, 150), attack(31, 150)], 0, teams)
-}
-
-test "a rival who never gets clear draws no marker, even if someone else attacks too" {
-  stayed = spent_attack([11])
+  // Ada works all day, and has an empty tank when she and Gus attack. Tom shelters Sam.
+  orders = work([11], km: 0) + shelter([22], km: 0, leader: 21) + attack([11, 31], km: 150)
+  stayed = ride(teams, [(160, 0)], orders + mark([21], km: 0, rivals: [11]))
   expect first_bibs(stayed, 1) == [31] and seconds(stayed) == [13_197] + List.filled(3, 13_321)
   expect kilojoules(stayed, [31, 21, 22, 11]) == [730, 1_000, 816, 0]
-  expect story(stayed).filter(line => line.starts_with("150: "))
-    == ["150: Gus (Green) attacks.", "150: Ada (Red) tries to attack, but can't get clear."]
+  expect said_at(stayed, 150)
+    == ["Gus (Green) attacks.", "Ada (Red) tries to attack, but can't get clear."]
 
-  went = spent_attack([11, 31])
+  went = ride(teams, [(160, 0)], orders + mark([21], km: 0, rivals: [11, 31]))
   expect first_bibs(went, 2) == [21, 31] and seconds(went)[..2] == [13_197, 13_197]
   expect kilojoules(went, [21]) == [935]
 }
 
 test "a rival who gets clear draws a marker, even if they can't stay with another attacker" {
   teams = [
-    team(1, "Red", [("Ada", :rouleur)]),
-    team(2, "Blue", [("Sam", :climber), ("Tom", :rouleur), ("Uma", :rouleur), ("Val", :rouleur)]),
-    team(3, "Green", [("Gus", :climber)]),
+    team("Red", [("Ada", :rouleur)]),
+    team("Blue", [("Sam", :climber), ("Tom", :rouleur), ("Uma", :rouleur), ("Val", :rouleur)]),
+    team("Green", [("Gus", :climber)]),
   ]
 
-  result = ride(16, [mark(21, [11]), attack(11, 15), attack(31, 15)], 10, teams)
+  result = ride(teams, [(16, 10)], mark([21], km: 0, rivals: [11]) + attack([11, 31], km: 15))
   expect first_bibs(result, 3) == [21, 31, 11] and kilojoules(result, [21, 31, 11]) == [879, 867, 0]
   expect seconds(result) == [4_431, 4_431, 4_491] + List.filled(3, 4_577)
 }
