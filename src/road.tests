@@ -5,6 +5,17 @@ import ./effort { Energy, full_tank }
 import ./plan { Action }
 import ./results
 import ./roster { Style }
+import ./testing/rides { after_draw, bibs, group_of, rider_in }
+import ./testing/road_checks { check_kilometer }
+
+pub fn an_hour_from_home(gradient: Gradient) -> Outlook {
+  Outlook { gradient, seconds_to_go: 3_600 }
+}
+
+// One kilometer, in which everyone keeps the task that they have.
+pub fn ride_km(field: Field, gradient: Gradient = 0) -> Field {
+  ride_kilometer(field, gradient, an_hour_from_home(gradient).seconds_to_go)
+}
 
 fn stage_of(sections: [(Int, Int)]) -> Stage {
   Stage { name: "Test", sections: sections.map(((km, gradient)) => Section { km, gradient }) }
@@ -22,16 +33,6 @@ fn peloton() -> List<Rider> {
 fn tell(riders: [Bib], km: Int, action: Action) -> List<Order> {
   riders.map(rider => Order { rider, km, action })
 }
-
-fn group_of(field: Field, bib: Bib) -> Group {
-  field.first_where(group => group.riders.any(rider => rider.bib == bib)) else panic("a lost rider")
-}
-
-fn rider_in(field: Field, bib: Bib) -> Rider {
-  group_of(field, bib).riders.first_where(rider => rider.bib == bib) else panic("a lost rider")
-}
-
-fn bibs(group: Group) -> List<Bib> { group.riders.map(rider => rider.bib).sorted() }
 
 test "with no orders, a flat stage ends in one bunch and costs nothing" {
   finish = ride_stage(stage_of([(150, 0)]), peloton(), [])[150]
@@ -118,7 +119,7 @@ fn split_helpers(energy_ahead: Energy, energy_behind: Energy) -> Field {
   ]
 
   before: Field = [Group { clock: 0, riders }]
-  after = ride_kilometer(before, 8, 3_600)
+  after = ride_km(before, 8)
   expect after.map(bibs) == [[12, 21], [11, 13]]
   check_kilometer(before, after, 8)
   after
@@ -144,12 +145,6 @@ fn teams_of(teams: [List<Style>]) -> List<Rider> {
   }
 
   riders
-}
-
-fn after_draw(riders: [Rider], seed: Int) -> List<Rider> {
-  var drawn = copy riders, draw = random.new(seed)
-  draw.shuffle(edit drawn)
-  drawn
 }
 
 fn seconds(field: Field, riders: [Bib]) -> List<Int> {
@@ -209,10 +204,10 @@ fn alone(bib: Bib, clock: Int, energy: Energy = full_tank, task: Task = :follow)
 const easy_km = effort.easy_pace(:rouleur, 0)
 
 fn after_flat_km(field: Field) -> List<(Int, List<Bib>)> {
-  ride_kilometer(field, 0, 3_600).map(group => (group.clock, bibs(group)))
+  ride_km(field).map(group => (group.clock, bibs(group)))
 }
 
-const work_km = ride_kilometer([alone(11, 0, task: :work)], 0, 3_600)[0].clock
+const work_km = ride_km([alone(11, 0, task: :work)])[0].clock
 
 // A rouleur who is working, and would reach the next mark at `arrival`.
 fn worker_due_at(bib: Bib, arrival: Int, energy: Energy = full_tank) -> Group {
@@ -227,10 +222,10 @@ test "a gap of two seconds is closed, and one of a millisecond more isn't" {
 
 test "closing a gap has to be paid for" {
   price = effort.cost(:rouleur, 0, 100, work_km - 2_000)
-  closed = ride_kilometer([alone(11, 0), worker_due_at(21, easy_km + 2_000, price)], 0, 3_600)
+  closed = ride_km([alone(11, 0), worker_due_at(21, easy_km + 2_000, price)])
   expect closed.size == 1 and rider_in(closed, 21).energy == 0
 
-  left = ride_kilometer([alone(11, 0), worker_due_at(21, easy_km + 2_000, price - 1)], 0, 3_600)
+  left = ride_km([alone(11, 0), worker_due_at(21, easy_km + 2_000, price - 1)])
   expect left.size == 2
   expect rider_in(left, 21).energy == price - 1 - effort.cost(:rouleur, 0, 100, work_km)
 }
@@ -245,8 +240,8 @@ test "a group in which nobody works closes no gap, except to its own attacker" {
 
 test "a worker who is caught on the line has paid for the wind" {
   caught = alone(11, 0, task: :work)
-  jump_km = ride_kilometer([alone(21, 0, task: :jump)], 0, 3_600)[0].clock
-  after = ride_kilometer([caught, alone(21, work_km - jump_km - 1, task: :jump)], 0, 3_600)
+  jump_km = ride_km([alone(21, 0, task: :jump)])[0].clock
+  after = ride_km([caught, alone(21, work_km - jump_km - 1, task: :jump)])
   expect after.size == 1
   expect full_tank - rider_in(after, 11).energy == effort.cost(:rouleur, 0, 100, work_km - 1)
 }
@@ -315,507 +310,4 @@ fn checksum(marks: [Field]) -> Int {
 test "orders that name no rivals and no gap give the race that they always did" {
   expect [1, 2, 3, 4].map(seed => checksum(busy_race(seed)))
     == [579_883_755, 558_661_073, 224_208_421, 845_176_179]
-}
-
-type Small = Int where 0 <= it < 12
-type Few = List<Small> where 1 <= it.size <= 3
-type ShortGap = Int where 0 <= it <= 30
-
-data DrawnOrder {
-  rider: Small,
-  km: Small,
-  action: Action,
-  leader: Small,
-  rivals: Few?,
-  gap: ShortGap?,
-}
-
-fn different(bibs: Few) -> List<Bib> { Set.of(bibs.map(bib => Int(bib))).keys() }
-
-// Each rider has a style, and an energy that's halved so many times.
-fn drawn_starters(drawn: [(Style, Energy, Small)]) -> List<Rider> {
-  List.filled_by(drawn.size, i => {
-    (style, energy, halvings) = drawn[i]
-    Rider { bib: i, team: i / 4, style, energy: energy >> halvings }
-  })
-}
-
-fn drawn_orders(told: [DrawnOrder]) -> List<Order> {
-  told.map(order => Order {
-    rider: order.rider,
-    km: order.km,
-    action: order.action,
-    leader: if order.action is :shelter { order.leader } else { none },
-    rivals: match order.action {
-      :chase => order.rivals.map(different)
-      :mark => different(order.rivals else [order.leader])
-      else => none
-    },
-    gap: if order.action is :chase { order.gap.map(gap => Int(gap)) } else { none },
-  })
-}
-
-test "in any race, nobody is lost, mischarged, sheltered from afar or dropped unfairly" (
-  drawn: [(Style, Energy, Small); 12],
-  gradients: [Gradient; 12],
-  told: List<DrawnOrder>,
-) {
-  (starters, orders) = (drawn_starters(drawn), drawn_orders(told))
-  marks = ride_stage(stage_of(gradients.map(gradient => (1, gradient))), starters, orders)
-  expect marks[0] == [Group { clock: 0, riders: starters }]
-  for km, gradient in gradients {
-    seconds_to_go = gradients[km..].sum(ahead => effort.easy_pace(:all_rounder, ahead)) / 1_000
-    before = plain_reactions(as_told(marks[km], orders, km), Outlook { gradient, seconds_to_go })
-    check_kilometer(before, marks[km + 1], gradient)
-    expect marks[km + 1] == plain_kilometer(before, gradient, seconds_to_go)
-  }
-}
-
-// Each rider's bib, time and energy, by bib.
-fn times_and_energies(field: Field) -> List<(Bib, Int, Int)> {
-  field
-    .flat_map(group => group.riders.map(rider => (rider.bib, group.clock, Int(rider.energy))))
-    .sorted()
-}
-
-// The draw could only matter where riders tie. So these have just two styles and start nearly
-// level, and all are given the same order before their own.
-test "in any race, the draw changes nobody's time or energy" (
-  styles: [Style; 2],
-  gradients: [Gradient; 12],
-  told: List<DrawnOrder>,
-  seed: u32,
-) {
-  var rng = random.new(seed)
-  starters = drawn_starters(List.filled_by(12, _ => {
-    (styles[rng.below(2)], Energy(full_tank), Small(rng.below(2)))
-  }))
-
-  opening: [Action] = [:work, :attack]
-  orders = tell(starters.map(rider => rider.bib), 0, opening[rng.below(2)]) + drawn_orders(told)
-  stage = stage_of(gradients.map(gradient => (1, gradient)))
-  expect ride_stage(stage, after_draw(starters, seed), orders).map(times_and_energies)
-    == ride_stage(stage, starters, orders).map(times_and_energies)
-}
-
-// The field with the tasks that it has as it leaves the mark at `km`.
-fn as_told(field: Field, orders: [Order], km: Int) -> Field {
-  field.map(group => Group {
-    ..group,
-    riders: group.riders.map(rider => {
-      standing: Task = if rider.task is :jump { :press_on } else { rider.task }
-      order = orders.last_where(order => order.rider == rider.bib and order.km == km)
-      Rider { ..rider, task: order?.task() else standing }
-    }),
-  })
-}
-
-type Doing = follow | work | chase(Few?, ShortGap) | jump | press_on | shelter(Small) | mark(Few)
-type Tenths = Int where 0 <= it <= 60
-
-// A rider, and the tenths of a second since the one before, if they aren't in the same group.
-data DrawnRider { style: Style, energy: Energy, halvings: Small, doing: Doing, gap: Tenths? }
-
-fn drawn_field(drawn: [DrawnRider]) -> Field {
-  var field = List<Group>(), clock = 0
-  for bib, each in drawn {
-    clock += (each.gap else 0) * 100
-    if field.last()?.clock != clock { field.push(Group { clock, riders: [] }) }
-    task: Task = match each.doing {
-      :follow => :follow
-      :work => :work
-      :chase(rivals, gap) => :chase(Quarry { rivals: rivals.map(different), gap }, :off)
-      :jump => :jump
-      :press_on => :press_on
-      :shelter(leader) => :shelter(leader)
-      :mark(rivals) => :mark(different(rivals), :stays)
-    }
-
-    energy = each.energy >> each.halvings
-    field[field.size - 1].riders.push(Rider { bib, team: bib % 3, style: each.style, energy, task })
-  }
-
-  field
-}
-
-// A generated race seldom has three groups within a few seconds, which is where they merge.
-test "the same holds when groups are only seconds apart" (
-  drawn: [DrawnRider; 12],
-  gradient: Gradient,
-) {
-  check_against_model(drawn_field(drawn), gradient)
-}
-
-fn check_against_model(field: Field, gradient: Gradient) {
-  outlook = Outlook { gradient, seconds_to_go: 3_600 }
-  before = reactions.react(field, outlook)
-  expect before == plain_reactions(field, outlook)
-  after = ride_kilometer(before, gradient, 3_600)
-  check_kilometer(before, after, gradient)
-  expect after == plain_kilometer(before, gradient, 3_600)
-}
-
-// Nor does it often have a crowd of markers round an attack. Here a few groups are full of them,
-// along with helpers, workers and chasers, and some riders are nearly spent.
-test "the same holds when most riders are watching each other" (seed: u32) {
-  var rng = random.new(seed)
-  for _ in 0..10 {
-    drawn = List.filled_by(12, _ => {
-      rivals = List.filled_by(1 + rng.below(3), _ => Small(rng.below(12)))
-      doing: Doing = match rng.below(12) {
-        0 | 1 => :jump
-        2 => :work
-        3 => :shelter(rivals[0])
-        4 => :chase(none, rng.below(3))
-        5 => :chase(rivals, rng.below(3))
-        else => :mark(rivals)
-      }
-
-      gap = if rng.below(8) == 0 { rng.below(60) } else { 0 }
-      DrawnRider {
-        style: Style.all[rng.below(4)],
-        energy: full_tank,
-        halvings: rng.below(10),
-        doing,
-        gap,
-      }
-    })
-
-    check_against_model(drawn_field(drawn), rng.below(15) - 6)
-  }
-}
-
-// Riders 0 to 3 attack, and some are nearly spent. Each has a marker, 4 to 7, and two more riders
-// may work. The attack is judged by what comes of it when it's ridden with no markers.
-test "a marker answers a rival who would get well clear, and never one who wouldn't get clear" (
-  seed: u32,
-) {
-  var rng = random.new(seed)
-  for _ in 0..10 {
-    starters = drawn_starters(List.filled_by(10, _ => {
-      (Style.all[rng.below(4)], Energy(full_tank), Small(rng.below(12)))
-    }))
-
-    stage = stage_of([(1, rng.below(21) - 8)])
-    orders = tell([0, 1, 2, 3], 0, :attack) + tell([8, 9][..rng.below(3)], 0, :work)
-    marks = List.filled_by(4, at => Order { rider: at + 4, km: 0, action: :mark, rivals: [at] })
-    unmarked = ride_stage(stage, starters, orders)[1]
-    marked = ride_stage(stage, starters, orders + marks)[1]
-    rest = unmarked.first_where(group => bibs(group).any(bib => bib >= 4)) else panic("lost riders")
-    for rival in 0..4 {
-      lead = rest.clock - group_of(unmarked, rival).clock
-      is_drawn = rider_in(marked, rival + 4).task is :mark(_, :goes | :cant_pay)
-      if lead <= 0 { expect not is_drawn }
-      if lead > 2_000 { expect is_drawn }
-    }
-  }
-}
-
-type Climb = Int where 0 <= it <= 8
-type Reserve = Int where 0 <= it <= 15
-type Leader = Int where 0 <= it <= 1
-
-// Nor does it often have several tired helpers for one leader. Here riders 0 and 1 are the leaders,
-// and a fresh rider sets a pace that splits them from some of their helpers.
-test "the same holds when tired helpers share two leaders" (
-  leaders: [(Style, Reserve); 2],
-  helpers: [(Style, Reserve, Leader); 8],
-  gradient: Climb,
-) {
-  tired = leaders.map(((style, reserve)) => (style, reserve * 500, Task.follow))
-    + helpers.map(((style, reserve, leader)) => (style, reserve * 5_000, Task.shelter(leader)))
-
-  var riders: List<Rider> = [
-    Rider { bib: 10, team: 1, style: :climber, energy: full_tank, task: :work },
-  ]
-  for bib, (style, energy, task) in reverse tired {
-    riders.push(Rider { bib, team: 0, style, energy, task })
-  }
-
-  before: Field = [Group { clock: 0, riders }]
-  after = ride_kilometer(before, gradient, 3_600)
-  check_kilometer(before, after, gradient)
-  expect after == plain_kilometer(before, gradient, 3_600)
-}
-
-// This judges a kilometer from outside, by the times and the energy at its two ends.
-fn check_kilometer(before: Field, after: Field, gradient: Gradient) {
-  everyone = before.flat_map(group => bibs(group)).sorted()
-  expect after.flat_map(group => bibs(group)).sorted() == everyone
-  for at in 1..after.size { expect after[at - 1].clock < after[at].clock }
-  for group in after { check_wind(before, group, gradient) }
-  for bib in everyone {
-    check_price(before, after, gradient, bib)
-    check_shelter(before, after, bib)
-    check_drop(before, after, gradient, bib)
-    check_marker(before, after, bib)
-    check_attack(before, after, bib)
-  }
-}
-
-// Those of a group who left the last mark last had nobody else to follow. So one of them paid for
-// being on the front, unless they went no faster than up to three of them can for nothing.
-fn check_wind(before: Field, group: Group, gradient: Gradient) {
-  left_at = group.riders.map(rider => group_of(before, rider.bib).clock).max() else panic("empty")
-  last_away = group.riders.filter(rider => group_of(before, rider.bib).clock == left_at)
-  is_easy = [(1, 100), (2, 85), (3, 80)].any(((crew, wind)) => {
-    crew <= last_away.count(rider => {
-      effort.cost(rider.style, gradient, wind, group.clock - left_at) == 0
-    })
-  })
-
-  expect is_easy or last_away.any(rider => rider.place is :pulling)
-}
-
-// A rider pays for their place and their time, to the joule.
-fn check_price(before: Field, after: Field, gradient: Gradient, bib: Bib) {
-  (from, to) = (group_of(before, bib), group_of(after, bib))
-  (was, now) = (rider_in(before, bib), rider_in(after, bib))
-
-  // Turns are shared only with those who left the mark together.
-  crew = from.riders.count(mate => {
-    is_away(mate) == is_away(was)
-      and to.riders.any(rider => rider.bib == mate.bib and rider.place is :pulling)
-  })
-
-  wind = match now.place {
-    :pulling => [100, 85, 80, 77, 76, 75][crew - 1]
-    :sheltering => 80
-    :following => 65
-    :sheltered => 40
-  }
-
-  expect was.energy - now.energy == effort.cost(was.style, gradient, wind, to.clock - from.clock)
-  expect (now.team, now.style) == (was.team, was.style)
-
-  // Nobody is put in a dearer place than their orders call for.
-  if now.place is :pulling {
-    expect was.task is :work | :chase(_, :on) | :jump | :press_on
-  }
-
-  if now.place is :sheltering {
-    expect was.task is :shelter(leader) and bibs(from).has(leader)
-  }
-}
-
-fn check_shelter(before: Field, after: Field, bib: Bib) {
-  has_helper = group_of(after, bib).riders
-    .any(helper => { helper.task == :shelter(bib) and helper.place is :sheltering })
-
-  expect (rider_in(after, bib).place is :sheltered) == has_helper
-
-  // Wherever they end the kilometer, at most one rider has paid.
-  helpers = after.flat_map(group => group.riders).filter(rider => rider.task == :shelter(bib))
-  expect helpers.count(helper => helper.place is :sheltering) <= 1
-}
-
-// A marker goes only with an attack from their own group that has a rival of theirs in it, and gets
-// no shelter. Whatever happens, they go on marking the same riders.
-fn check_marker(before: Field, after: Field, bib: Bib) {
-  (from, was, now) = (group_of(before, bib), rider_in(before, bib), rider_in(after, bib))
-  :mark(rivals, response) = was.task else return
-  expect now.task == was.task
-  if response is not :goes { return }
-
-  expect from.riders.any(rider => rider.task is :jump)
-  expect from.riders.any(rider => rivals.has(rider.bib) and rider.bib != bib and is_away(rider))
-  expect now.place == :following
-}
-
-// An attack ends exactly when riders with no attacker among them come from behind, and reach the
-// mark with the attacker or sooner. In a group, those who came from furthest back made the catch.
-fn check_attack(before: Field, after: Field, bib: Bib) {
-  was = rider_in(before, bib)
-  if was.task is not :jump | :press_on { return }
-
-  is_caught = after.any(group => {
-    last = bibs(group).map(other => leaving_order(before, other)).max() else panic("empty")
-    catchers = bibs(group).filter(other => leaving_order(before, other) == last)
-    group.clock <= group_of(after, bib).clock
-      and last > leaving_order(before, bib)
-      and catchers.all(other => rider_in(before, other).task is not :jump | :press_on)
-  })
-
-  expect rider_in(after, bib).task == if is_caught { :follow } else { was.task }
-}
-
-// The lowest leaves the mark first.
-fn leaving_order(before: Field, bib: Bib) -> (Int, Bool) {
-  (group_of(before, bib).clock, not is_away(rider_in(before, bib)))
-}
-
-// Anyone who started level or behind and arrived first went at a pace that this rider couldn't
-// afford, even with any shelter that they gave. Only an attack from the same group is let off.
-fn check_drop(before: Field, after: Field, gradient: Gradient, bib: Bib) {
-  (from, was) = (group_of(before, bib), rider_in(before, bib))
-  for group in after {
-    if bibs(group).has(bib) { return }
-    for other in group.riders {
-      lead = from.clock - group_of(before, other.bib).clock
-      has_attacked = is_away(rider_in(before, other.bib)) and not is_away(was)
-      if lead > 0 or (lead == 0 and has_attacked) { continue }
-
-      wind = if other.task == :shelter(bib) and other.place is :sheltering { 40 } else { 65 }
-      expect effort.cost(was.style, gradient, wind, group.clock - from.clock) > was.energy
-    }
-  }
-}
-
-fn is_away(rider: Rider) -> Bool { rider.task is :jump | :mark(_, :goes) }
-
-// A slow model of what riders do about their rivals, from README.md and NOTES.md.
-fn plain_reactions(field: Field, outlook: Outlook) -> Field {
-  var staying = copy field
-  for edit group in staying {
-    for edit rider in group.riders {
-      if rider.task is :mark(rivals, _) { rider.task = :mark(rivals, :stays) }
-    }
-  }
-
-  plain_chases(plain_chases(staying)
-    .map(group => Group { ..group, riders: plain_marking(group.riders, outlook) }))
-}
-
-// Every marker looks round again and again, until nobody else can have gone.
-fn plain_marking(group: [Rider], outlook: Outlook) -> List<Rider> {
-  var riders = copy group
-  (attackers, rest) = (group.filter(is_away), group.filter(rider => not is_away(rider)))
-  if attackers.is_empty() or rest.is_empty() { return riders }
-  ms = pace.set_tempo(attackers, outlook).pace
-  rest_ms = pace.set_tempo(rest, outlook).pace
-  feeble = attackers.filter(rider => plain_own_pace(rider, attackers, outlook) + 2_000 >= rest_ms)
-  for _ in group {
-    riders = riders.map(rider => {
-      :mark(rivals, _) = rider.task else return rider
-      gone = riders.filter(other => is_away(other) and not feeble.has(other))
-      if not gone.any(other => rivals.has(other.bib)) { return rider }
-      is_too_dear = effort.cost(rider.style, outlook.gradient, 65, ms) > rider.energy
-      Rider { ..rider, task: :mark(rivals, if is_too_dear { :cant_pay } else { :goes }) }
-    })
-  }
-
-  riders
-}
-
-// The attackers' pace if this one can pay to follow it, or else that of those who can't, and so on.
-fn plain_own_pace(attacker: Rider, attackers: [Rider], outlook: Outlook) -> Int {
-  ms = pace.set_tempo(attackers, outlook).pace
-  left = attackers.filter(each => effort.cost(each.style, outlook.gradient, 65, ms) > each.energy)
-  if left.has(attacker) { plain_own_pace(attacker, left, outlook) } else { ms }
-}
-
-fn plain_chases(field: Field) -> Field {
-  field.map(group => Group {
-    ..group,
-    riders: group.riders.map(rider => {
-      :chase(quarry, _) = rider.task else return rider
-      ahead = field.flat_map(other => other.riders.filter(each => {
-        other.clock < group.clock or (other.clock == group.clock and is_away(each))
-      }))
-
-      far_ahead = ahead.filter(each => {
-        group.clock / 1_000 - group_of(field, each.bib).clock / 1_000 >= quarry.gap
-      })
-
-      is_on = match quarry.rivals {
-        some(rivals) => far_ahead.any(each => rivals.has(each.bib))
-        none => not far_ahead.is_empty() and ahead.all(each => each.team != rider.team)
-      }
-
-      Rider { ..rider, task: :chase(quarry, if is_on { :on } else { :off }) }
-    }),
-  })
-}
-
-// A rider as they leave a mark. Those with the same `order` leave together, and the lowest leads.
-data Leaver { rider: Rider, order: (Int, Bool) }
-
-// The riders of one group who have yet to reach the next mark, and the tempo that they'd set.
-data Pack { riders: List<Rider>, clock: Int, tempo: Tempo }
-
-fn packs_of(waiting: [Leaver], gradient: Gradient, seconds_to_go: Int) -> List<Pack> {
-  var packs = List<Pack>()
-  for order in Set.of(waiting.map(each => each.order)).keys().sorted() {
-    riders = waiting.filter(each => each.order == order).map(each => each.rider)
-    tempo = pace.set_tempo(riders, Outlook { gradient, seconds_to_go })
-    packs.push(Pack { riders, clock: order.0, tempo })
-  }
-
-  packs
-}
-
-// A slow model of a kilometer, from README.md and NOTES.md. It first lets every helper shelter who
-// can. Wherever several do, only the one with the most energy is left with the job.
-fn plain_kilometer(before: Field, gradient: Gradient, seconds_to_go: Int) -> Field {
-  riders = before.flat_map(group => group.riders)
-  var idle = Set<Bib>()
-  loop {
-    after = plain_arrivals(before, gradient, seconds_to_go, idle)
-    able = riders.filter(rider => rider_in(after, rider.bib).place is :sheltering)
-    best = able.filter(helper => able.all(other => {
-      other.task != helper.task
-        or other.energy < helper.energy
-        or (other.energy == helper.energy and other.bib >= helper.bib)
-    }))
-
-    if best.size == able.size { return after }
-    for rider in riders {
-      if best.any(helper => helper.task == rider.task and helper != rider) { idle.add(rider.bib) }
-    }
-  }
-}
-
-// Whom a rider's place depends on, if no helper gives way to another.
-fn company_of(rider: Rider, pack: Pack, idle: Set<Bib>) -> List<Rider> {
-  if idle.has(rider.bib) { return [rider] }
-  pack.riders.filter(mate => mate == rider or (mate.task != rider.task and not idle.has(mate.bib)))
-}
-
-// Who arrives when. It keeps nothing between arrivals but who is still on the road, and who has
-// been caught by a group with no attackers.
-fn plain_arrivals(before: Field, gradient: Gradient, seconds_to_go: Int, idle: Set<Bib>) -> Field {
-  var waiting = before.flat_map(group => group.riders.map(rider => {
-    Leaver { rider, order: (group.clock, not is_away(rider)) }
-  }))
-
-  var after = List<Group>(), caught = Set<Bib>()
-  loop {
-    packs = packs_of(waiting, gradient, seconds_to_go)
-    first = packs.find_min_by(pack => pack.clock + pack.tempo.pace) else return after
-    clock = packs[first].clock + packs[first].tempo.pace
-
-    // From the back: a pack comes along if one behind it is coming. Or else it has to be close
-    // enough, and be on time, work its way there or follow its own attackers.
-    var riders = List<Rider>(), catchers = List<Rider>()
-    for pack in reverse packs {
-      (late, ms) = (pack.clock + pack.tempo.pace - clock, clock - pack.clock)
-      crew = pack.riders.filter(rider => pack.tempo.crew.has(rider.bib))
-      is_working = late <= 2_000 and not crew.is_empty() and crew.all(rider => {
-        wind = [100, 85, 80, 77, 76, 75][crew.size - 1]
-        effort.cost(rider.style, gradient, wind, ms) <= rider.energy
-      })
-
-      follows_attack = late <= 2_000 and pack.clock == packs[first].clock
-      if riders.is_empty() and not (late == 0 or is_working or follows_attack) { continue }
-      tempo = Tempo { gradient, pace: ms, crew: if is_working { copy pack.tempo.crew } else { [] } }
-      held = pack.riders.filter_map(rider => {
-        drafting.hold_pace(rider, company_of(rider, pack, idle), tempo)
-      })
-
-      if riders.is_empty() { catchers = held }
-      riders = held + riders
-    }
-
-    if catchers.all(rider => rider.task is not :jump | :press_on) {
-      ahead = waiting.filter(each => each.order < leaving_order(before, catchers[0].bib))
-      caught.extend(ahead.map(each => each.rider.bib))
-    }
-
-    for edit rider in riders {
-      if caught.has(rider.bib) and rider.task is :jump | :press_on { rider.task = :follow }
-    }
-
-    waiting.retain(each => not riders.any(rider => rider.bib == each.rider.bib))
-    after.push(Group { clock, riders })
-  }
 }

@@ -1,6 +1,9 @@
 // Rides a stage with no server, and reads what came of it.
+import random
+import ../drafting { Rider }
 import ../plan { Order }
 import ../results { StageResult }
+import ../road { Field, Group }
 import ../roster { Bib, Entrant, StartList, Team }
 import ./fixtures { TeamForm, stage_of }
 
@@ -19,6 +22,12 @@ pub fn start_list_of(teams: [TeamForm]) -> StartList {
 pub fn ride(teams: [TeamForm], sections: [(Int, Int)], orders: [Order]) -> StageResult {
   start_list = start_list_of(teams)
   StageResult.of(stage_of(sections), start_list, results.starters(start_list.teams, none), orders)
+}
+
+pub fn after_draw(riders: [Rider], seed: Int) -> List<Rider> {
+  var drawn = copy riders, draw = random.new(seed)
+  draw.shuffle(edit drawn)
+  drawn
 }
 
 pub fn first_bibs(result: StageResult, count: Size) -> List<Bib> {
@@ -44,3 +53,13 @@ pub fn story(result: StageResult) -> Text {
 pub fn said_at(result: StageResult, km: Int) -> List<Text> {
   result.commentary.filter(remark => remark.km == km).map(remark => remark.text)
 }
+
+pub fn group_of(field: Field, bib: Bib) -> Group {
+  field.first_where(group => group.riders.any(rider => rider.bib == bib)) else panic("a lost rider")
+}
+
+pub fn rider_in(field: Field, bib: Bib) -> Rider {
+  group_of(field, bib).riders.first_where(rider => rider.bib == bib) else panic("a lost rider")
+}
+
+pub fn bibs(group: Group) -> List<Bib> { group.riders.map(rider => rider.bib).sorted() }
