@@ -1,6 +1,7 @@
 import random
-import ./course { Section }
 import ./roster { Entrant, Style }
+import ./testing/fixtures { stage_of, team }
+import ./testing/rides { after_draw, start_list_of }
 
 fn rider(bib: Bib, style: Style, energy: Energy = full_tank) -> Rider {
   Rider { bib, team: 1, style, energy }
@@ -33,20 +34,11 @@ test "a sprint goes by the road, by freshness, and then by the draw" {
 
 // Four teams of six ride 10 flat km with no orders. All are climbers but 44, 45 and 46.
 fn bunch_sprint(seed: Int) -> List<Finisher> {
-  var teams = List.filled_by(4, at => Team {
-    number: at + 1,
-    name: "Team {at}",
-    riders: List.filled(6, Entrant { name: "A", style: :climber }),
-  })
-
-  for at, style in [Style.rouleur, :all_rounder, :sprinter] {
-    teams[3].riders[3 + at].style = style
-  }
-
-  var riders = starters(teams, none), draw = random.new(seed)
-  draw.shuffle(edit riders)
-  stage = Stage { name: "Flat", sections: [Section { km: 10, gradient: 0 }] }
-  StageResult.of(stage, StartList { teams }, riders, []).finishers
+  climbers = List.filled(6, ("A", Style.climber))
+  fourth = climbers[..3] + [("B", Style.rouleur), ("C", Style.all_rounder), ("D", Style.sprinter)]
+  start_list = start_list_of(List.filled(3, team("Climbers", climbers)) + [team("Mixed", fourth)])
+  riders = after_draw(starters(start_list.teams, none), seed)
+  StageResult.of(stage_of([(10, 0)]), start_list, riders, []).finishers
 }
 
 test "whatever the draw, only the three best sprinters in a bunch of 24 get bonuses" (seed: u32) {

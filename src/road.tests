@@ -1,11 +1,11 @@
+// Worked examples of the road, and the pinned races. road_generated.tests has the rest.
 import random
-import ./course { Section }
-import ./drafting { Place, Quarry, Task }
 import ./effort { Energy, full_tank }
 import ./plan { Action }
 import ./results
 import ./roster { Style }
-import ./testing/rides { after_draw, bibs, group_of, rider_in }
+import ./testing/fixtures { attack, chase, follow, fresh_riders, shelter, stage_of, work }
+import ./testing/rides { after_draw, as_result, bibs, group_of, kilojoules, rider_in, seconds }
 import ./testing/road_checks { check_kilometer }
 
 pub fn an_hour_from_home(gradient: Gradient) -> Outlook {
@@ -17,61 +17,47 @@ pub fn ride_km(field: Field, gradient: Gradient = 0) -> Field {
   ride_kilometer(field, gradient, an_hour_from_home(gradient).seconds_to_go)
 }
 
-fn stage_of(sections: [(Int, Int)]) -> Stage {
-  Stage { name: "Test", sections: sections.map(((km, gradient)) => Section { km, gradient }) }
-}
-
-// Three teams, each of a climber, three rouleurs, an all-rounder and a sprinter.
-fn peloton() -> List<Rider> {
-  styles: [Style] = [:climber, :rouleur, :rouleur, :rouleur, :all_rounder, :sprinter]
-  List.filled_by(18, i => {
-    team = i / 6 + 1
-    Rider { bib: team * 10 + i % 6 + 1, team, style: styles[i % 6], energy: full_tank }
-  })
-}
-
-fn tell(riders: [Bib], km: Int, action: Action) -> List<Order> {
-  riders.map(rider => Order { rider, km, action })
-}
+// Three teams, with bibs 11 to 16, 21 to 26 and 31 to 36.
+const team_styles: List<Style> = [:climber, :rouleur, :rouleur, :rouleur, :all_rounder, :sprinter]
+const peloton = fresh_riders(List.filled(3, team_styles))
 
 test "with no orders, a flat stage ends in one bunch and costs nothing" {
-  finish = ride_stage(stage_of([(150, 0)]), peloton(), [])[150]
+  finish = ride_stage(stage_of([(150, 0)]), peloton, [])[150]
   expect finish.size == 1
   expect finish[0].riders.all(rider => rider.energy == full_tank)
 }
 
 test "a break stays away if nobody chases, and gives up once it's caught" {
-  (stage, attack) = (stage_of([(120, 0)]), tell([12, 22], 10, :attack))
-  expect bibs(ride_stage(stage, peloton(), attack)[120][0]) == [12, 22]
+  (stage, breakaway) = (stage_of([(120, 0)]), attack([12, 22], km: 10))
+  expect bibs(ride_stage(stage, peloton, breakaway)[120][0]) == [12, 22]
 
-  chased = ride_stage(stage, peloton(), attack + tell([32, 33, 34], 40, :chase))
+  chased = ride_stage(stage, peloton, breakaway + chase([32, 33, 34], km: 40))
   expect chased[40].size == 2 and chased[120].size == 1
   expect rider_in(chased[120], 12).task == :follow
 }
 
 test "a rider who sits on in a break arrives fresher than one who drives it" {
-  orders = tell([12, 22, 32], 0, :attack) + tell([32], 1, :follow)
-  finish = ride_stage(stage_of([(80, 0)]), peloton(), orders)[80]
+  orders = attack([12, 22, 32], km: 0) + follow([32], km: 1)
+  finish = ride_stage(stage_of([(80, 0)]), peloton, orders)[80]
   expect bibs(finish[0]) == [12, 22, 32]
   expect rider_in(finish, 32).energy > rider_in(finish, 12).energy + full_tank / 4
 }
 
 test "a hard climb drops the heavy riders first" {
-  finish = ride_stage(stage_of([(12, 8)]), peloton(), tell([11], 0, :work))[12]
+  finish = ride_stage(stage_of([(12, 8)]), peloton, work([11], km: 0))[12]
   expect group_of(finish, 11).clock < group_of(finish, 16).clock
   expect group_of(finish, 21).clock == finish[0].clock
 }
 
 test "a leader who was sheltered wins the last climb" {
-  shelter = Order { rider: 22, km: 0, action: :shelter, leader: 21 }
-  orders = tell([32, 33, 34], 0, :work) + tell([11, 21], 120, :attack) + [shelter]
-  finish = ride_stage(stage_of([(120, 0), (12, 8)]), peloton(), orders)[132]
+  orders = work([32, 33, 34], km: 0) + attack([11, 21], km: 120) + shelter([22], km: 0, leader: 21)
+  finish = ride_stage(stage_of([(120, 0), (12, 8)]), peloton, orders)[132]
   expect bibs(finish[0]) == [21]
 }
 
 test "a helper gives no shelter to a leader who is up the road" {
-  orders = tell([11], 5, :attack) + [Order { rider: 12, km: 0, action: :shelter, leader: 11 }]
-  marks = ride_stage(stage_of([(10, 0)]), peloton(), orders)
+  orders = attack([11], km: 5) + shelter([12], km: 0, leader: 11)
+  marks = ride_stage(stage_of([(10, 0)]), peloton, orders)
   expect rider_in(marks[5], 11).place == :sheltered
   for field in marks[6..] {
     expect rider_in(field, 11).place == :pulling and rider_in(field, 12).place == :following
@@ -81,32 +67,25 @@ test "a helper gives no shelter to a leader who is up the road" {
 // Blue's six rouleurs work all day, and `helpers` shelter Red's sprinter, who is 11. The riders
 // line up with the highest bib first, so that a tie can't go to the lower bib by luck.
 fn sheltered_finish(km: Int, helpers: [Bib]) -> Field {
-  riders = [26, 25, 24, 23, 22, 21, 14, 13, 12, 11].map(bib => {
-    style: Style = if bib == 11 { :sprinter } else { :rouleur }
-    Rider { bib, team: bib / 10, style, energy: full_tank }
-  })
-
-  shelter = helpers.map(rider => Order { rider, km: 0, action: :shelter, leader: 11 })
-  ride_stage(stage_of([(km, 0)]), riders, tell([21, 22, 23, 24, 25, 26], 0, :work) + shelter)[km]
-}
-
-fn kilojoules(field: Field, riders: [Bib]) -> List<Int> {
-  riders.map(bib => rider_in(field, bib).energy / 1_000)
+  red = [Style.sprinter] + List.filled(3, Style.rouleur)
+  riders = fresh_riders([red, List.filled(6, Style.rouleur)]).reversed()
+  orders = work([21, 22, 23, 24, 25, 26], km: 0) + shelter(helpers, km: 0, leader: 11)
+  ride_stage(stage_of([(km, 0)]), riders, orders)[km]
 }
 
 test "two helpers share the job, and both last the day" {
   finish = sheltered_finish(150, [12, 13])
   expect finish.map(group => (group.seconds(), group.riders.size)) == [(11_447, 10)]
-  expect kilojoules(finish, [11, 12, 13, 14]) == [1_000, 109, 108, 568]
+  expect kilojoules(as_result(finish), [11, 12, 13, 14]) == [1_000, 109, 108, 568]
 }
 
 test "the helper with more energy shelters, and a tie goes to the lower bib" {
-  expect kilojoules(sheltered_finish(1, [12, 13]), [12, 13]) == [989, 996]
-  expect kilojoules(sheltered_finish(3, [12, 13]), [12, 13]) == [976, 983]
+  expect kilojoules(as_result(sheltered_finish(1, [12, 13])), [12, 13]) == [989, 996]
+  expect kilojoules(as_result(sheltered_finish(3, [12, 13])), [12, 13]) == [976, 983]
 }
 
 test "a lone helper does the whole job" {
-  expect kilojoules(sheltered_finish(100, [12]), [11, 12, 13]) == [993, 4, 673]
+  expect kilojoules(as_result(sheltered_finish(100, [12])), [11, 12, 13]) == [993, 4, 673]
 }
 
 // On a hard climb, 11 is dropped along with one helper, 13. The other, 12, stays with the pace.
@@ -135,61 +114,46 @@ test "only the fresher helper pays, even if the group splits between them" {
     == [:sheltered, :following, :sheltering]
 }
 
-// Fresh riders of teams 1, 2 and so on.
-fn teams_of(teams: [List<Style>]) -> List<Rider> {
-  var riders = List<Rider>()
-  for at, styles in teams {
-    for position, style in styles {
-      riders.push(Rider { bib: at * 10 + position + 11, team: at + 1, style, energy: full_tank })
-    }
-  }
-
-  riders
-}
-
-fn seconds(field: Field, riders: [Bib]) -> List<Int> {
-  riders.map(bib => group_of(field, bib).seconds())
-}
-
 test "seven equal workers take it in turns to rest, whatever the draw" {
-  riders = after_draw(teams_of([List.filled(6, Style.rouleur), [:rouleur]]), each(0..7))
+  riders = after_draw(fresh_riders([List.filled(6, Style.rouleur), [:rouleur]]), each(0..7))
   everyone: [Bib] = [11, 12, 13, 14, 15, 16, 21]
-  marks = ride_stage(stage_of([(150, 0), (8, 8)]), riders, tell(everyone, 0, :work))
-  expect seconds(marks[1], everyone) == List.filled(7, 75)
-  expect kilojoules(marks[1], everyone) == List.filled(6, 992) + [996]
-  expect seconds(marks[7], everyone) == List.filled(7, 528)
-  expect kilojoules(marks[7], everyone) == List.filled(7, 951)
-  expect seconds(marks[158], everyone) == List.filled(3, 13_567) + List.filled(4, 13_554)
-  expect kilojoules(marks[158], everyone) == List.filled(7, 0)
+  marks = ride_stage(stage_of([(150, 0), (8, 8)]), riders, work(everyone, km: 0))
+  expect seconds(as_result(marks[1]), everyone) == List.filled(7, 75)
+  expect kilojoules(as_result(marks[1]), everyone) == List.filled(6, 992) + [996]
+  expect seconds(as_result(marks[7]), everyone) == List.filled(7, 528)
+  expect kilojoules(as_result(marks[7]), everyone) == List.filled(7, 951)
+  expect seconds(as_result(marks[158]), everyone) == List.filled(3, 13_567) + List.filled(4, 13_554)
+  expect kilojoules(as_result(marks[158]), everyone) == List.filled(7, 0)
 }
 
 const climbers: [Bib] = [21, 22, 23, 24, 25, 26]
 
 // Red's sprinter attacks from the start, and is far ahead of six climbers at the foot of a climb.
 fn sprinters_break(orders: List<Order>) -> List<Field> {
-  riders = teams_of([[:sprinter], List.filled(6, Style.climber)])
-  ride_stage(stage_of([(80, 0), (6, 10), (5, 0)]), riders, tell([11], 0, :attack) + orders)
+  riders = fresh_riders([[:sprinter], List.filled(6, Style.climber)])
+  ride_stage(stage_of([(80, 0), (6, 10), (5, 0)]), riders, attack([11], km: 0) + orders)
 }
 
 test "an attacker who is passed by the bunch follows from the next mark" {
-  marks = sprinters_break(tell(climbers, 80, :chase))
+  marks = sprinters_break(chase(climbers, km: 80))
   expect marks[82].map(bibs) == [[11], climbers] and marks[83].map(bibs) == [climbers, [11]]
   expect rider_in(marks[83], 11).place == :pulling
-  expect seconds(marks[91], [11, 21]) == [9_421, 8_995] and kilojoules(marks[91], [11]) == [152]
+  finish = as_result(marks[91])
+  expect seconds(finish, [11, 21]) == [9_421, 8_995] and kilojoules(finish, [11]) == [152]
   expect 1_000 - results.energy_next_day(rider_in(marks[91], 11).energy) / 1_000 == 424
 }
 
 test "an attacker who is passed can be told to attack again at once" {
-  finish = sprinters_break(tell(climbers, 80, :chase) + tell([11], 83, :attack))[91]
+  finish = as_result(sprinters_break(chase(climbers, km: 80) + attack([11], km: 83))[91])
   expect seconds(finish, [11]) == [9_304] and kilojoules(finish, [11]) == [0]
 }
 
 test "an attacker who is passed by another goes on, until the bunch passes too" {
-  marks = sprinters_break(tell([21], 80, :attack))
+  marks = sprinters_break(attack([21], km: 80))
   expect marks[84].map(bibs) == [[21], [11], climbers[1..]]
   expect marks[85].map(bibs) == [[21], climbers[1..], [11]]
-  expect seconds(marks[91], [21, 22, 11]) == [8_691, 9_147, 9_329]
-  expect kilojoules(marks[91], [21, 11]) == [376, 54]
+  expect seconds(as_result(marks[91]), [21, 22, 11]) == [8_691, 9_147, 9_329]
+  expect kilojoules(as_result(marks[91]), [21, 11]) == [376, 54]
 }
 
 test "a stage with no starters is empty" {
@@ -247,8 +211,8 @@ test "a worker who is caught on the line has paid for the wind" {
 }
 
 test "a rider who bridges a gap alone pays for all of the wind" {
-  orders = tell([12], 0, :attack) + tell([12], 1, :work) + tell([22], 1, :attack)
-  marks = ride_stage(stage_of([(2, 0)]), peloton(), orders)
+  orders = attack([12], km: 0) + work([12], km: 1) + attack([22], km: 1)
+  marks = ride_stage(stage_of([(2, 0)]), peloton, orders)
   expect marks[1][1].clock - marks[1][0].clock > 15_000
   expect bibs(marks[2][0]) == [12, 22]
 
@@ -278,11 +242,7 @@ test "a failed attacker stays with their group as it closes a gap" {
 fn busy_race(seed: Int) -> List<Field> {
   var rng = random.new(seed)
   stage = stage_of(List.filled_by(20, _ => (3, rng.below(13) - 5)))
-  riders = List.filled_by(60, i => {
-    team = i / 6 + 1
-    Rider { bib: team * 10 + i % 6 + 1, team, style: Style.all[rng.below(4)], energy: full_tank }
-  })
-
+  riders = fresh_riders(List.filled_by(10, _ => List.filled_by(6, _ => Style.all[rng.below(4)])))
   actions: [Action] = [:follow, :work, :chase, :chase, :chase, :attack, :shelter]
   orders = List.filled_by(300, i => {
     (rider, action) = (riders[i % 60], actions[rng.below(actions.size)])
@@ -305,8 +265,9 @@ fn checksum(marks: [Field]) -> Int {
   sum
 }
 
-// These numbers come from the last release that had no `mark`, `rivals` or `gap`, with only the
-// changes that NOTES.md's rule 11 allows.
+// These numbers come from the last release that had no `mark`, `rivals` or `gap`, with two later
+// fixes: which of equally fast riders take the turns, and that an attacker who can't stay with
+// their catchers stops attacking.
 test "orders that name no rivals and no gap give the race that they always did" {
   expect [1, 2, 3, 4].map(seed => checksum(busy_race(seed)))
     == [579_883_755, 558_661_073, 224_208_421, 845_176_179]

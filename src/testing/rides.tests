@@ -2,7 +2,7 @@
 import random
 import ../drafting { Rider }
 import ../plan { Order }
-import ../results { StageResult }
+import ../results { Finisher, StageResult }
 import ../road { Field, Group }
 import ../roster { Bib, Entrant, StartList, Team }
 import ./fixtures { TeamForm, stage_of }
@@ -28,6 +28,15 @@ pub fn after_draw(riders: [Rider], seed: Int) -> List<Rider> {
   var drawn = copy riders, draw = random.new(seed)
   draw.shuffle(edit drawn)
   drawn
+}
+
+// The field at a mark, so that `seconds` and `kilojoules` can read it too. There's no sprint.
+pub fn as_result(field: Field) -> StageResult {
+  finishers = field.flat_map(group => group.riders.map(rider => {
+    Finisher { bib: rider.bib, seconds: group.seconds(), bonus: 0, energy_left: rider.energy }
+  }))
+
+  StageResult { finishers }
 }
 
 pub fn first_bibs(result: StageResult, count: Size) -> List<Bib> {
