@@ -1,4 +1,4 @@
-import server/scenarios { TestClient, anonymous, day, start, stored_rows, wait }
+import server/scenarios { TestClient, anonymous, as_user, day, start, stored_rows, wait }
 import ./main { with_server }
 import ./testing/fixtures { attack }
 import ./testing/scenes {
@@ -121,6 +121,20 @@ test "starting with no name, a member's or a former organizer's changes nobody's
       expect ["workshop2", "ann", "workshop"].map(who => send_race(logged_in(who), tour).status())
         == [201, 403, 403]
     }
+  })
+}
+
+test "a new organizer whose password is refused replaces nobody, and can try again" with scenarios {
+  with_server(() => {
+    former = logged_in("workshop")
+    start(["ORGANIZER_NAME=workshop2", "ORGANIZER_PASSWORD=short"])
+    expect anonymous().post("/login", "name=workshop2&password=short", :form).status() == 401
+    expect send_race(former, tour).status() == 201
+
+    start(["ORGANIZER_NAME=workshop2", "ORGANIZER_PASSWORD=a long password"])
+    login = anonymous().post("/login", "name=workshop2&password=a+long+password", :form)
+    expect send_race(as_user("workshop2").with_login(login), tour).status() == 201
+    expect send_race(former, tour).status() == 403
   })
 }
 

@@ -1,8 +1,13 @@
 import random
 import ./drafting { Task }
 import ./effort { full_tank }
+import ./roster { Style }
 import ./testing/fixtures { TeamForm, alike, attack, chase, shelter, team, work }
 import ./testing/rides { first_bibs, kilojoules, ride, said_at, seconds, start_list_of, story }
+
+const red_names: [Str] = ["Ada", "Bea", "Cal", "Dot", "Eve", "Fay"]
+const blue_names: [Str] = ["Sam", "Tom", "Uma", "Val", "Wes", "Xan"]
+const all_of_blue: [Bib] = [21, 22, 23, 24, 25, 26]
 
 const two_teams: List<TeamForm> = [
   team("Red", [("Ada", :climber), ("Bea", :rouleur), ("Cal", :rouleur), ("Dot", :sprinter)]),
@@ -11,12 +16,9 @@ const two_teams: List<TeamForm> = [
 
 // The sprinter can't stay with the climbers for long.
 const climbers_and_sprinter: List<TeamForm> = [
-  team("Red", alike(:climber, ["Ada", "Bea", "Cal", "Dot", "Eve", "Fay"])),
+  team("Red", alike(:climber, red_names)),
   team("Blue", [("Gus", :sprinter)]),
 ]
-
-const blue_names: [Str] = ["Sam", "Tom", "Uma", "Val", "Wes", "Xan"]
-const all_of_blue: [Bib] = [21, 22, 23, 24, 25, 26]
 
 const mixed_bunch: List<TeamForm> = [
   team("Red", [("Ada", :climber)]),
@@ -122,6 +124,59 @@ test "nothing is said of an attack by a rider who is alone behind the bunch" {
   orders = chase(all_of_blue, km: 80) + attack([11], km: 0) + attack([11], km: 83)
   expect said_at(ride(teams, [(80, 0), (6, 10), (5, 0)], orders), 83)
     == ["Ada (Red) is passed by the bunch."]
+}
+
+// Red is the first `count` of its riders, all of one style, and Blue is six rouleurs.
+fn red_against_rouleurs(count: Size, style: Style) -> List<TeamForm> {
+  [team("Red", alike(style, red_names[..count])), team("Blue", alike(:rouleur, blue_names))]
+}
+
+test "a climb begins at 3%, and those who are first over the top are named" {
+  teams = red_against_rouleurs(2, :climber)
+  sections = [(4, 0), (2, 2), (2, 3), (1, 8), (3, 0)]
+  alone = ride(teams, sections, attack([11], km: 4))
+  expect story(alone).lines().filter(line => line.contains("climbs"))
+    == ["6: The road climbs for 3 km at 4.7%."]
+  expect said_at(alone, 9).has("Ada (Red) is first over the top.")
+  expect first_bibs(alone, 1) == [11] and kilojoules(alone, [11]) == [706]
+  expect seconds(alone) == [1_132] + List.filled(7, 1_322)
+
+  together = ride(teams, sections, attack([11, 12], km: 4))
+  expect said_at(together, 9).has("Ada (Red) and Bea (Red) are first over the top.")
+  expect seconds(together, [11, 12]) == [1_103, 1_103]
+  expect kilojoules(together, [11, 12]) == [717, 717]
+}
+
+test "the bunch's gap is given too, when there's a group between it and the leader" {
+  orders = attack([11], km: 0) + attack([12], km: 10)
+  result = ride(red_against_rouleurs(2, :rouleur), [(25, 0)], orders)
+  expect said_at(result, 20) == ["Ada (Red) leads by 1:41, with the bunch at 3:28."]
+  expect first_bibs(result, 2) == [11, 12]
+  expect seconds(result) == [1_857, 1_958] + List.filled(6, 2_115)
+}
+
+test "four riders are all named, and of five only three are" {
+  teams = red_against_rouleurs(6, :rouleur)
+  four = ride(teams, [(5, 0)], attack([11, 12, 13, 14], km: 2))
+  expect said_at(four, 2) == ["Ada (Red), Bea (Red), Cal (Red) and Dot (Red) attack."]
+  expect first_bibs(four, 4).sorted() == [11, 12, 13, 14]
+  expect seconds(four) == List.filled(4, 369) + List.filled(8, 423)
+
+  five = ride(teams, [(5, 0)], attack([11, 12, 13, 14, 15], km: 2))
+  expect said_at(five, 2) == ["Ada (Red), Bea (Red), Cal (Red) and 2 others attack."]
+  expect first_bibs(five, 5).sorted() == [11, 12, 13, 14, 15]
+  expect seconds(five) == List.filled(5, 368) + List.filled(7, 423)
+}
+
+test "a rider who bridges to the leader on the line makes it across, and then sprints" {
+  orders = attack([11], km: 0) + work([11], km: 1) + attack([12], km: 1)
+  result = ride(red_against_rouleurs(2, :rouleur), [(2, 0)], orders)
+  expect said_at(result, 2) == [
+    "Bea (Red) makes it across to the front of the race.",
+    "Ada (Red) wins a sprint of 2, ahead of Bea (Red).",
+  ]
+
+  expect seconds(result, [11, 12]) == [151, 151] and kilojoules(result, [11, 12]) == [943, 941]
 }
 
 expect story(ride([], [(5, 0)], [])) == "0: Nobody takes the start."

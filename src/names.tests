@@ -62,6 +62,14 @@ fn words_in(look: Look) -> List<List<Glyph>> {
     .map(word => copy word)
 }
 
+test "a name has up to 60 characters, however many bytes they take" with scenarios {
+  with_server(() => {
+    organizer = logged_in("workshop")
+    expect send_race(organizer, RaceForm { ..tour, name: "\u{e9}".repeat(60) }).status() == 201
+    expect send_race(organizer, RaceForm { ..tour, name: "\u{e9}".repeat(61) }).status() == 400
+  })
+}
+
 test "a team can't pass for a rival" with scenarios {
   with_server(() => {
     (race, cy) = (lay_out(tour), signed_up("cy"))

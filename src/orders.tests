@@ -110,6 +110,32 @@ test "a bad list of rivals or a bad gap is refused, and the earlier orders stay"
   })
 }
 
+test "a null field is the same as a missing one, and isn't shown back" with scenarios {
+  with_server(() => {
+    race = lay_out(tour)
+    (ann, path) = (enter_team(race, "ann", trio("Red")), "{race}/stages/1/orders")
+    nulls = `{"rider":11,"km":0,"action":"chase","leader":null,"rivals":null,"gap":null}`
+    shown = `{"orders":[{"rider":11,"km":0,"action":"chase"}]}`
+    reply = ann.put(path, written_out(nulls))
+    expect reply.status() == 200 and reply.body == shown
+    expect ann.get(path).body == shown
+
+    marks_nobody = `{"rider":11,"km":0,"action":"mark","rivals":null}`
+    expect ann.put(path, written_out(marks_nobody)).status() == 400
+  })
+}
+
+test "121 orders are refused, and the 120 that were saved stay" with scenarios {
+  with_server(() => {
+    race = lay_out(tour)
+    ann = enter_team(race, "ann", trio("Red"))
+    most = List.filled_by(40, km => work([11, 12, 13], km)).join([])
+    give_orders(ann, race, 1, most)
+    expect send_orders(ann, race, 1, most + work([11], km: 40)).status() == 400
+    expect ann.get("{race}/stages/1/orders").body == orders_json(most)
+  })
+}
+
 test "120 chases, each with ten rivals and a gap, are accepted and shown back" with scenarios {
   with_server(() => {
     race = lay_out(tour)

@@ -41,6 +41,16 @@ test "a race needs an organizer, a start that's ahead and roads that can be ridd
   })
 }
 
+test "a race has one to seven stages" with scenarios {
+  with_server(() => {
+    organizer = logged_in("workshop")
+    for (count, status) in [(0, 400), (1, 201), (7, 201), (8, 400)] {
+      form = RaceForm { stages: List.filled(count, tour.stages[0]) }
+      expect send_race(organizer, form).status() == status
+    }
+  })
+}
+
 test "the most detailed course that's allowed is accepted, even as indented JSON" with scenarios {
   run_as_written()
   with_server(() => {
@@ -58,6 +68,13 @@ test "races are listed in pages, newest first" with scenarios {
     expect (first.int_at("races.0.stages_ridden"), first.int_at("races.0.stages")) == (1, 2)
     second = anonymous().get("/races?limit=1&from={first.text_at("next")}")
     expect "/races/{second.text_at("races.0.id")}" == older
+  })
+}
+
+test "a page has 1 to 200 races" with scenarios {
+  with_server(() => {
+    expect [0, 1, 200, 201].map(limit => anonymous().get("/races?limit={limit}").status())
+      == [400, 200, 200, 400]
   })
 }
 

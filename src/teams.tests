@@ -1,7 +1,7 @@
 import tasks
 import server/scenarios { anonymous, wait }
 import ./main { with_server }
-import ./testing/fixtures { attack, team }
+import ./testing/fixtures { alike, attack, team }
 import ./testing/scenes {
   enter_team, give_orders, is_conflict, lay_out, logged_in, send_team, signed_up, tour, trio,
 }
@@ -19,6 +19,15 @@ test "a manager enters one team, with a name of its own, before the start" with 
     wait(10h)
     expect is_conflict(send_team(cy, race, trio("Green")), "started")
     expect anonymous().get("{race}/teams").int_at("teams.size") == 2
+  })
+}
+
+test "a team has up to six riders" with scenarios {
+  with_server(() => {
+    (race, ann) = (lay_out(tour), signed_up("ann"))
+    seven = alike(:rouleur, ["Ada", "Bea", "Cal", "Dot", "Eve", "Fay", "Gus"])
+    expect send_team(ann, race, team("Red", seven)).status() == 400
+    expect send_team(ann, race, team("Red", seven[..6])).status() == 201
   })
 }
 
