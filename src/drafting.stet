@@ -34,7 +34,13 @@ pub data Rider {
   place: Place = :following,  // in the last kilometer
 }
 
-// Whether the rider leaves their group in an attack at this mark.
+// Whether the rider starts an attack at this mark.
+pub fn is_jumping(rider: Rider) -> Bool { rider.task is :jump }
+
+// Whether the rider has an attack of their own, which starts at this mark or is under way.
+pub fn is_attacking(rider: Rider) -> Bool { rider.task is :jump | :press_on }
+
+// Whether the rider leaves their group in an attack at this mark, by jumping or as a marker.
 pub fn is_leaving(rider: Rider) -> Bool { rider.task is :jump | :mark(_, :goes) }
 
 pub const max_crew = 6

@@ -1,7 +1,7 @@
 // What riders do about their rivals, which is judged afresh at the start of each kilometer.
 part fair_reactions
 
-import ./drafting { Pursuit, Quarry, Response, Rider, Tempo }
+import ./drafting { is_jumping, Pursuit, Quarry, Response, Rider, Tempo }
 import ./pace { Outlook }
 import ./road { Field, Group }
 import ./roster { Bib }
@@ -31,7 +31,7 @@ pub fn react(field: Field, outlook: Outlook) -> Field {
 
     // Markers weigh up an attack against the chase that there would be if they all stayed.
     seconds = group.seconds()
-    ahead.add(group.riders.filter(is_attacker), seconds)
+    ahead.add(group.riders.filter(is_jumping), seconds)
     riders = with_responses(with_chases(group.riders, seconds, ahead), outlook)
 
     // Those who go are up the road too, which can start a chase or stop one.
@@ -55,8 +55,6 @@ pub fn react(field: Field, outlook: Outlook) -> Field {
   leaving
 }
 
-fn is_attacker(rider: Rider) -> Bool { rider.task is :jump }
-
 fn is_watching(rider: Rider, rival: Bib) -> Bool {
   rider.task is :mark(rivals, :stays) and rivals.has(rival)
 }
@@ -71,12 +69,12 @@ fn with_responses(group: [Rider], outlook: Outlook) -> List<Rider> {
   claim differ_by_reactions(group, result) and has_no_stray_marker(result)
 
   var riders = group.map(rider => responding(rider, :stays))
-  attackers = riders.filter(is_attacker)
+  attackers = riders.filter(is_jumping)
   is_watched = attackers.any(attacker => riders.any(rider => is_watching(rider, attacker.bib)))
   if not is_watched { return riders }
 
   attack = pace.set_tempo(attackers, outlook)
-  rest = pace.set_tempo(riders.filter(rider => not is_attacker(rider)), outlook)
+  rest = pace.set_tempo(riders.filter(rider => not is_jumping(rider)), outlook)
   var gone = gaining_on(rest, attackers, outlook)
 
   // Each rider who goes draws their own markers in turn.

@@ -2,7 +2,7 @@
 part fair_road, road_proof
 
 import ./course { Gradient, Stage }
-import ./drafting { can_follow, is_leaving, price, Rider, Task, Tempo, wind_at }
+import ./drafting { can_follow, is_attacking, is_leaving, price, Rider, Task, Tempo, wind_at }
 import ./effort
 import ./pace { Outlook }
 import ./plan { Order }
@@ -21,7 +21,8 @@ pub fn Group.bibs(self) -> List<Bib> { @riders.map(rider => rider.bib) }
 pub type Field = List<Group>
 
 // A group that would reach the next mark within this many milliseconds of another may close the
-// gap.
+// gap. It also decides who draws markers, in reactions.stet: an attacker has to gain more than this
+// in a kilometer, since the rest would close anything less.
 pub const within_reach = 2_000
 
 // Returns the field at each kilometer mark, from the start line to the finish.
@@ -42,7 +43,7 @@ pub fn ride_stage(stage: Stage, starters: [Rider], orders: [Order]) -> List<Fiel
     invariant marks.size == km + 1 and marks[0] == start_line and is_in_order(marks[km])
 
     leaving = reactions.react(with_orders(marks[km], orders, km), outlook)
-    marks.push(ride_kilometer(leaving, outlook.gradient, outlook.seconds_to_go))
+    marks.push(ride_kilometer(leaving, outlook))
   }
 
   marks
@@ -87,8 +88,16 @@ fn with_orders(field: Field, orders: [Order], km: Int) -> Field {
   })
 }
 
+// A group leaves a mark in up to two parties. The attack is those who jump, and markers who go with
+// them, and it counts as being ahead of the rest.
+type Party = attack | rest
+
+fn party_of(rider: Rider) -> Party {
+  if is_leaving(rider) { :attack } else { :rest }
+}
+
 // A group that's on its way to the next mark, which it would reach at `arrival` if left to itself.
-data Moving { group: Group, outlook: Outlook, tempo: Tempo, is_jumping: ProofOnly<Bool> }
+data Moving { group: Group, outlook: Outlook, tempo: Tempo, party: ProofOnly<Party> }
 
 fn Moving.arrival(self) -> Int { @group.clock + @tempo.pace }
 
@@ -127,11 +136,10 @@ fn Moving.can_close_gap(self, first: Moving) -> Bool {
   @group.riders.any(rider => drafting.hold_pace(rider, @group.riders, tempo) is not none)
 }
 
-// Those who attack from a group, and markers who go with them, leave it together and count as being
-// ahead of it.
-fn set_off(field: Field, gradient: Gradient, seconds_to_go: Int) -> List<Moving> {
+// Returns every party as it leaves the mark, from the front of the race to the back.
+fn set_off(field: Field, outlook: Outlook) -> List<Moving> {
   proved require is_in_order(field)
-  claim has_set_off(result, field, gradient)
+  claim has_set_off(result, field, outlook.gradient)
 
   var moving = List<Moving>()
   for at, group in field {
@@ -140,60 +148,57 @@ fn set_off(field: Field, gradient: Gradient, seconds_to_go: Int) -> List<Moving>
       every rider in field[i].riders { is_waiting(moving, field[i].clock, rider) }
     }
 
-    add_movers(edit moving, group, true, gradient, seconds_to_go)
-    add_movers(edit moving, group, false, gradient, seconds_to_go)
+    add_movers(edit moving, group, :attack, outlook)
+    add_movers(edit moving, group, :rest, outlook)
   }
 
   moving
 }
 
-// Sets off the group's attack, or the rest of it, behind those who are already moving.
-fn add_movers(
-  edit moving: List<Moving>,
-  group: Group,
-  is_jumping: Bool,
-  gradient: Gradient,
-  seconds_to_go: Int,
-) {
-  spec rank = 2 * group.clock + if is_jumping { 0 } else { 1 }
+// Sets off one of the group's parties, behind those who are already moving.
+fn add_movers(edit moving: List<Moving>, group: Group, party: Party, outlook: Outlook) {
+  spec gradient = outlook.gradient
+  spec rank = 2 * group.clock + if party is :attack { 0 } else { 1 }
   proved require is_under_way(moving, gradient) and every each in moving { each.rank() < rank }
   claim is_under_way(moving, gradient) and every each in moving { each.rank() <= rank }
   claim every each in moving { (old moving).has(each) or is_part_of(each.group, group) }
   claim every each in old moving { moving.has(each) }
   claim every rider in group.riders {
-    if is_leaving(rider) == is_jumping { is_waiting(moving, group.clock, rider) }
+    if party_of(rider) == party { is_waiting(moving, group.clock, rider) }
   }
 
   claim every bib: Bib {
     times_moving(moving, bib)
       == times_moving(old moving, bib)
-        + group.riders.count(rider => rider.bib == bib and is_leaving(rider) == is_jumping)
+        + group.riders.count(rider => rider.bib == bib and party_of(rider) == party)
   }
 
-  riders = group.riders.filter(rider => is_leaving(rider) == is_jumping)
+  riders = group.riders.filter(rider => party_of(rider) == party)
   if riders.is_empty() { return }
 
-  outlook = Outlook { gradient, seconds_to_go }
   tempo = pace.set_tempo(riders, outlook)
   moving.push(Moving {
     group: Group { clock: group.clock, riders },
     outlook,
     tempo,
-    is_jumping: proof_only(is_jumping),
+    party: proof_only(party),
   })
 }
 
-fn ride_kilometer(field: Field, gradient: Gradient, seconds_to_go: Int) -> Field {
+fn ride_kilometer(field: Field, outlook: Outlook) -> Field {
   proved require is_in_order(field)
-  claim is_fair_kilometer(field, result, gradient) and is_in_order(result)
+  claim is_fair_kilometer(field, result, outlook.gradient) and is_in_order(result)
   claim has_no_second_helper(result)
 
   // A group picks one helper for each leader, but a leader who is dropped may find another among
   // those who are dropped with them. Which of the two has the job is only known afterwards, so the
   // kilometer is then ridden again.
+  //
+  // Each retry relieves at least one helper who paid, and a relieved helper never pays again. So
+  // the loop ends, at the latest when it has relieved all but one of each leader's helpers.
   var relieved = List<Bib>()
   loop {
-    arrived = bring_in_all(field, gradient, seconds_to_go, relieved)
+    arrived = bring_in_all(field, outlook, relieved)
     helpers = arrived.flat_map(group => group.riders.filter(rider => rider.place is :sheltering))
     by_task = Map.of(helpers, helper => (helper.task, helper.bib))
     if helpers.all(helper => by_task.get(helper.task) == helper.bib) { return arrived }
@@ -212,11 +217,12 @@ fn spare_helpers(field: Field, paid: Set<Bib>) -> List<Bib> {
   })
 }
 
-fn bring_in_all(field: Field, gradient: Gradient, seconds_to_go: Int, relieved: [Bib]) -> Field {
+fn bring_in_all(field: Field, outlook: Outlook, relieved: [Bib]) -> Field {
   proved require is_in_order(field)
-  claim is_fair_kilometer(field, result, gradient) and is_in_order(result)
+  claim is_fair_kilometer(field, result, outlook.gradient) and is_in_order(result)
 
-  var moving = set_off(field, gradient, seconds_to_go), arrived = List<Group>()
+  gradient = outlook.gradient
+  var moving = set_off(field, outlook), arrived = List<Group>()
   var caught = Set<Bib>()
   while not moving.is_empty() {
     // Each rider is still moving or has arrived, and every arrival so far was fair.
@@ -311,8 +317,6 @@ fn bring_in_next(
   )
   Group { clock, riders }
 }
-
-fn is_attacking(rider: Rider) -> Bool { rider.task is :jump | :press_on }
 
 fn without_attack(rider: Rider) -> Rider {
   if is_attacking(rider) { Rider { ..rider, task: :follow } } else { rider }

@@ -14,7 +14,7 @@ pub fn an_hour_from_home(gradient: Gradient) -> Outlook {
 
 // One kilometer, in which everyone keeps the task that they have.
 pub fn ride_km(field: Field, gradient: Gradient = 0) -> Field {
-  ride_kilometer(field, gradient, an_hour_from_home(gradient).seconds_to_go)
+  ride_kilometer(field, an_hour_from_home(gradient))
 }
 
 // Three teams, with bibs 11 to 16, 21 to 26 and 31 to 36.

@@ -4,7 +4,7 @@ part of road
 spec fn Moving.due(self) -> Int { @group.clock + @tempo.pace }
 
 spec fn Moving.rank(self) -> Int {
-  2 * @group.clock + if @is_jumping { 0 } else { 1 }
+  2 * @group.clock + if @party is :attack { 0 } else { 1 }
 }
 
 spec fn Moving.is_sound(self, gradient: Gradient) -> Bool {
