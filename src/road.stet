@@ -97,14 +97,21 @@ fn party_of(rider: Rider) -> Party {
 }
 
 // A group that's on its way to the next mark, which it would reach at `arrival` if left to itself.
-data Moving { group: Group, outlook: Outlook, tempo: Tempo, party: ProofOnly<Party> }
+// Once it `is_caught`, its attackers ride on to the mark, and follow from there.
+data Moving {
+  group: Group,
+  outlook: Outlook,
+  tempo: Tempo,
+  party: ProofOnly<Party>,
+  is_caught: Bool = false,
+}
 
 fn Moving.arrival(self) -> Int { @group.clock + @tempo.pace }
 
 // A crew goes on taking turns if `clock` is within its reach, and they can all pay for that pace.
 // Otherwise the group has no crew, and needs someone else's wheel to follow.
-fn Moving.tempo_to_arrive_at(self, clock: Int) -> Tempo {
-  hurried = Tempo { ..@tempo, pace: clock - @group.clock }
+fn Moving.tempo_to_arrive_at(self, clock: Int, relieved: [Bib] = []) -> Tempo {
+  hurried = Tempo { ..@tempo, pace: clock - @group.clock, relieved: copy relieved }
   keeps_crew = @arrival() <= clock + within_reach and @group.riders.all(rider => {
     not hurried.crew.has(rider.bib) or hurried.cost(rider, :pulling) <= rider.energy
   })
@@ -223,7 +230,6 @@ fn bring_in_all(field: Field, outlook: Outlook, relieved: [Bib]) -> Field {
 
   gradient = outlook.gradient
   var moving = set_off(field, outlook), arrived = List<Group>()
-  var caught = Set<Bib>()
   while not moving.is_empty() {
     // Each rider is still moving or has arrived, and every arrival so far was fair.
     invariant is_accounted_for(field, moving, arrived) and every at, group in arrived {
@@ -241,7 +247,7 @@ fn bring_in_all(field: Field, outlook: Outlook, relieved: [Bib]) -> Field {
     }
 
     spec were_moving = moving
-    group = bring_in_next(edit moving, edit caught, gradient, relieved)
+    group = bring_in_next(edit moving, gradient, relieved)
     proof arrival_is_fair(field, were_moving, moving, arrived, group, gradient)
     arrived.push(group)
   }
@@ -250,35 +256,57 @@ fn bring_in_all(field: Field, outlook: Outlook, relieved: [Bib]) -> Field {
 }
 
 // Brings the next group to the mark, with those who close a small gap to it, and everyone that any
-// of them catches. Each has to pay for reaching the mark at that time. Those who can't stay in
-// `moving`, and set a pace among themselves.
-//
-// `caught` gathers those whom a group with no attackers has caught in this kilometer. An attacker
-// among them rides on to the mark, and follows from there.
-fn bring_in_next(
-  edit moving: List<Moving>,
-  edit caught: Set<Bib>,
-  gradient: Gradient,
-  relieved: [Bib],
-) -> Group {
+// of them catches.
+fn bring_in_next(edit moving: List<Moving>, gradient: Gradient, relieved: [Bib]) -> Group {
   proved require is_under_way(moving, gradient)
-  claim is_under_way(moving, gradient) and every each in moving { result.clock < each.due() }
   claim any each in old moving { each.due() == result.clock }
-  claim every bib: Bib {
-    times_moving(moving, bib) + times_among(result.riders, bib) == times_moving(old moving, bib)
-  }
+  claim has_brought_in(old moving, moving, result, gradient)
 
-  claim has_its_helpers(result.riders)
-  claim is_arrival(old moving, moving, result, gradient)
+  next = next_merge(moving, gradient)
+  mark_those_caught(edit moving, next, relieved)
+  spec marked = moving
+  group = gather(edit moving, next, gradient, relieved)
+  proof catches_change_nothing_else(old moving, marked, moving, group, gradient)
+  group
+}
+
+// The next time that anyone reaches the mark. `rearmost` is the position of the last group that can
+// be there then, and it catches or passes all of those ahead of it.
+data Merge { clock: Int, rearmost: Size }
+
+fn next_merge(moving: [Moving], gradient: Gradient) -> Merge {
+  proved require is_under_way(moving, gradient)
+  claim any each in moving { each.due() == result.clock }
+  claim leaves_out_only_later_groups(result, moving)
+
+  first = moving.find_min_by(each => each.arrival()) else panic("someone is still moving")
+  rearmost = moving.find_last_where(each => each.can_close_gap(moving[first]))
+    else panic("someone can hold their own group's pace")
+  Merge { clock: moving[first].arrival(), rearmost }
+}
+
+// Those who come from furthest back make the catch, unless an attacker comes with them.
+fn mark_those_caught(edit moving: List<Moving>, merge: Merge, relieved: [Bib]) {
+  claim differ_by_catches(old moving, moving)
+
+  catchers = moving[merge.rearmost].group.riders
+  tempo = moving[merge.rearmost].tempo_to_arrive_at(merge.clock, relieved)
+  has_attacker = catchers.any(rider => {
+    is_attacking(rider) and drafting.hold_pace(rider, catchers, tempo) is not none
+  })
+
+  if has_attacker { return }
+  for at in 0..merge.rearmost { moving[at].is_caught = true }
+}
+
+// Takes everyone in the merge who can pay for reaching the mark at its time. Those who can't stay
+// in `moving`, and set a pace among themselves.
+fn gather(edit moving: List<Moving>, merge: Merge, gradient: Gradient, relieved: [Bib]) -> Group {
+  proved require is_under_way(moving, gradient) and leaves_out_only_later_groups(merge, moving)
+  claim result.clock == merge.clock and has_brought_in(old moving, moving, result, gradient)
 
   spec were = moving
-  next = moving.find_min_by(each => each.arrival()) else panic("someone is still moving")
-  clock = moving[next].arrival()
-  rearmost = moving.find_last_where(each => each.can_close_gap(moving[next]))
-    else panic("someone can hold their own group's pace")
-  prove every i in rearmost + 1..moving.size { clock < moving[i].due() }
-
-  ahead = moving[..rearmost].flat_map(each => each.group.bibs())
+  Merge { clock, rearmost } = merge
   var riders = List<Rider>()
   for at in 0..rearmost + 1 {
     invariant moving.size == were.size
@@ -293,29 +321,16 @@ fn bring_in_next(
       times_moving(moving, bib) + times_among(riders, bib) == times_moving(were, bib)
     }
 
-    tempo = Tempo { ..moving[at].tempo_to_arrive_at(clock), relieved: copy relieved }
-    held = moving[at].take_those_who_hold(tempo)
-
-    // Those who came from furthest back made the catch.
-    if at == rearmost and not held.any(is_attacking) { caught.extend(ahead) }
-    riders.append(held)
+    tempo = moving[at].tempo_to_arrive_at(clock, relieved)
+    riders.append(moving[at].take_those_who_hold(tempo))
   }
 
   spec left = moving
   moving.retain(each => not each.group.riders.is_empty())
+  group = Group { clock, riders }
   proof rest_are_under_way(were, left, moving, rearmost, clock, gradient)
-  spec joined = riders
-  riders = riders.map(rider => if caught.has(rider.bib) { without_attack(rider) } else { rider })
-  proof gathering_is_an_arrival(
-    were,
-    left,
-    moving,
-    rearmost,
-    joined,
-    Group { clock, riders },
-    gradient,
-  )
-  Group { clock, riders }
+  proof gathering_is_an_arrival(were, left, moving, rearmost, group, gradient)
+  group
 }
 
 fn without_attack(rider: Rider) -> Rider {
@@ -365,7 +380,7 @@ fn Moving.take_those_who_hold(edit self, tempo: Tempo) -> List<Rider> {
 
     proof effort.less_wind_never_costs_more(rider.style, tempo.gradient, 65, 80, tempo.pace)
     match drafting.hold_pace(rider, @group.riders, tempo) {
-      some(after) => held.push(after)
+      some(after) => held.push(if @is_caught { without_attack(after) } else { after })
       none => dropped.push(rider)
     }
   }

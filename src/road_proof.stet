@@ -105,6 +105,40 @@ spec fn is_arrival(were: [Moving], moving: [Moving], group: Group, gradient: Gra
     }
 }
 
+// `group` has arrived with its helpers, the rest are due later, and nobody is lost or doubled.
+spec fn has_brought_in(were: [Moving], moving: [Moving], group: Group, gradient: Gradient) -> Bool {
+  is_arrival(were, moving, group, gradient)
+    and has_its_helpers(group.riders)
+    and is_under_way(moving, gradient)
+    and (every each in moving { group.clock < each.due() })
+    and every bib: Bib {
+      times_moving(moving, bib) + times_among(group.riders, bib) == times_moving(were, bib)
+    }
+}
+
+spec fn leaves_out_only_later_groups(merge: Merge, moving: [Moving]) -> Bool {
+  merge.rearmost < moving.size
+    and every i in merge.rearmost + 1..moving.size { merge.clock < moving[i].due() }
+}
+
+spec fn differ_by_catches(were: [Moving], marked: [Moving]) -> Bool {
+  marked.size == were.size and every i in 0..were.size {
+    identical(marked[i], Moving { ..were[i], is_caught: marked[i].is_caught })
+  }
+}
+
+proof fn catches_change_nothing_else(
+  were: [Moving],
+  marked: [Moving],
+  moving: [Moving],
+  group: Group,
+  gradient: Gradient,
+) {
+  require differ_by_catches(were, marked) and has_brought_in(marked, moving, group, gradient)
+
+  claim has_brought_in(were, moving, group, gradient)
+}
+
 proof fn dropped_riders_go_slower(
   dropped: [Rider],
   gradient: Gradient,
@@ -154,29 +188,18 @@ proof fn rest_are_under_way(
   prove every i, each in left { each.rank() == were[i].rank() and each.is_sound(gradient) }
 }
 
-spec fn differs_by_attack(was: Rider, now: Rider) -> Bool {
-  now == was or (was.task is :jump | :press_on and now == Rider { ..was, task: :follow })
-}
-
-spec fn differ_by_attacks(joined: [Rider], riders: [Rider]) -> Bool {
-  riders.size == joined.size
-    and every i in 0..riders.size { differs_by_attack(joined[i], riders[i]) }
-}
-
 proof fn gathering_is_an_arrival(
   were: [Moving],
   left: [Moving],
   moving: [Moving],
   rearmost: Int,
-  joined: [Rider],
   group: Group,
   gradient: Gradient,
 ) {
   require is_gathered(were, left, rearmost, group.clock, gradient)
   require identical(moving, left.filter(each => not each.group.riders.is_empty()))
-  require differ_by_attacks(joined, group.riders)
-  require every i in 0..rearmost + 1 { has_handed_over(were[i].group, left[i].group, joined) }
-  require every rider in joined {
+  require every i in 0..rearmost + 1 { has_handed_over(were[i].group, left[i].group, group.riders) }
+  require every rider in group.riders {
     any i in 0..rearmost + 1 { came_from(rider, were[i].group, group.clock, gradient) }
   }
 
