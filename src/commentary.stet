@@ -9,6 +9,13 @@ pub data Remark { km: Int, text: Text }
 
 const steep = 3  // A climb is a run of kilometers that are at least this steep.
 const km_between_gaps = 20
+const min_bunch_size = 5
+
+// The two groups that the commentary follows. If the bunch is in front, it's called the bunch.
+table Title | words: Str {
+  bunch     | "the bunch"
+  front     | "the front of the race"
+}
 
 type Commentator {
   start_list: StartList,
@@ -39,7 +46,7 @@ pub fn tell(
     voice.note_climb(km, gradients, before)
     voice.note_attacks(km, attackers, in_attacks, before, after)
     voice.note_team_work(km, after)
-    voice.note_drops(km + 1, in_attacks, before, after)
+    voice.note_splits(km + 1, in_attacks, before, after)
     voice.note_catches(km + 1, before, after)
     voice.note_lost_lead(km + 1, before, after)
     if (km + 1) % km_between_gaps == 0 and km + 1 < gradients.size { voice.note_gap(km + 1, after) }
@@ -76,15 +83,21 @@ fn gap_to(field: Field, at: Size) -> Text {
   "{seconds / 60}:{(seconds % 60).zero_pad(2)}"
 }
 
-// The position of the largest group.
-fn bunch_in(field: Field) -> Size {
+// The position of the largest group. A tie goes to the one ahead.
+fn largest_group(field: Field) -> Size {
   field.find_max_by(group => group.riders.size) else panic("a field has a group")
 }
 
-// What to call a group, if it's one of the two that the commentary follows.
-fn title(field: Field, at: Size) -> Str? {
-  if at == bunch_in(field) and field[at].riders.size > 4 { return "the bunch" }
-  if at == 0 { "the front of the race" } else { none }
+// The position of the bunch, if any group is large enough to be one.
+fn bunch_in(field: Field) -> Size? {
+  at = largest_group(field)
+  if field[at].riders.size >= min_bunch_size { at } else { none }
+}
+
+// Returns none for a group that the commentary doesn't follow.
+fn title_of(field: Field, at: Size) -> Title? {
+  if bunch_in(field) == at { return :bunch }
+  if at == 0 { :front } else { none }
 }
 
 // The position of each rider's group.
@@ -97,10 +110,26 @@ fn positions(field: Field) -> Map<Bib, Size> {
   found
 }
 
+// Those of a group who are together at another mark, in the group at position `at` there.
+data Part { at: Size, bibs: List<Bib> }
+
+// Divides a group by where its riders are at another mark, from the front of the race to the back.
+fn parts_of(group: Group, elsewhere: Map<Bib, Size>) -> List<Part> {
+  by_position = group.bibs().group_by(bib => elsewhere[bib])
+  by_position.map((at, bibs) => Part { at, bibs }).sorted_by(part => part.at)
+}
+
+// Which of these parts is the largest. A tie goes to the one ahead.
+fn largest_part(parts: [Part]) -> Size {
+  parts.find_max_by(part => part.bibs.size) else panic("a group has a rider")
+}
+
+fn bibs_in(parts: [Part]) -> List<Bib> { parts.flat_map(part => part.bibs) }
+
 fn Commentator.note_climb(edit self, km: Int, gradients: [Gradient], field: Field) {
   was_climbing = km > 0 and gradients[km - 1] >= steep
   if was_climbing and gradients[km] < steep {
-    if title(field, 0) == "the bunch" { return @say(km, "The bunch leads over the top.") }
+    if bunch_in(field) == 0 { return @say(km, "The bunch leads over the top.") }
     @report(km, field[0].bibs(), "is", "are", " first over the top")
   } else if not was_climbing and gradients[km] >= steep {
     ahead = gradients[km..]
@@ -154,7 +183,7 @@ fn Commentator.note_attacks(
 // behind the largest group set nobody's pace but their own.
 fn Commentator.note_team_work(edit self, km: Int, field: Field) {
   riders = field.flat_map(group => group.riders)
-  leading = field[..bunch_in(field) + 1].flat_map(group => group.riders)
+  leading = field[..largest_group(field) + 1].flat_map(group => group.riders)
   @note_turns(km, leading, :work, "The pace is being set by")
   @note_turns(km, riders, :chase, "The chase is taken up by")
 
@@ -178,52 +207,46 @@ fn Commentator.note_turns(edit self, km: Int, riders: [Rider], action: Action, o
   if not teams.is_empty() { @say(km, "{opening} {joined(teams)}.") }
 }
 
-fn Commentator.note_drops(edit self, km: Int, in_attacks: Set<Bib>, before: Field, after: Field) {
+// Where a group has split, it carries on in one place. Those ahead of that have ridden clear,
+// unless they were in an attack, and those behind it are dropped.
+fn Commentator.note_splits(edit self, km: Int, in_attacks: Set<Bib>, before: Field, after: Field) {
   now = positions(after)
   for at, group in before {
-    from = title(before, at) else continue
-
-    // An attack drops nobody but those who are in it.
-    stayed = group.bibs().filter(bib => not in_attacks.has(bib))
-    ends = group.bibs().map(bib => now[bib])
-    var kept_up =
-      stayed.map(bib => now[bib]).min() else ends.min() else panic("a group has a rider")
-
-    // The bunch isn't dropped from itself. Those ahead of it have ridden clear.
-    main = largest_part(ends)
-    if from == "the bunch" and main > kept_up and title(after, main) == "the bunch" {
-      @report(km, stayed.filter(bib => now[bib] < main), "rides", "ride", " clear of the bunch")
-      kept_up = main
-    }
-
-    @report(km, group.bibs().filter(bib => now[bib] > kept_up), "is", "are", " dropped from {from}")
+    title = title_of(before, at) else continue
+    main = carries_on_at(title, parts_of(group, now), in_attacks, after)
+    clear = group.bibs().filter(bib => now[bib] < main and not in_attacks.has(bib))
+    dropped = group.bibs().filter(bib => now[bib] > main)
+    @report(km, clear, "rides", "ride", " clear of {title.words}")
+    @report(km, dropped, "is", "are", " dropped from {title.words}")
   }
 }
 
-// Where the largest part of a group is, given each rider's position. A tie goes to the part ahead.
-fn largest_part(ends: [Size]) -> Size {
-  parts = ends.sorted().chunks_by(at => at).map(part => (part[0], part.size))
-  (at, _) = parts.max_by(((_, size)) => size) else panic("a group has a rider")
-  at
+// A group carries on with the first of its riders who weren't in an attack, since an attack drops
+// nobody but those who are in it. But the bunch isn't dropped from itself, so if its largest part
+// is further back and still in the bunch, it carries on there.
+fn carries_on_at(title: Title, parts: [Part], in_attacks: Set<Bib>, after: Field) -> Size {
+  stayers = parts.first_where(part => part.bibs.any(bib => not in_attacks.has(bib)))
+  first = stayers?.at else parts[0].at
+  largest = parts[largest_part(parts)].at
+  if title is :bunch and bunch_in(after) == largest { max(first, largest) } else { first }
 }
 
 // Where groups have merged, the largest has caught those ahead, and those behind have come across.
 fn Commentator.note_catches(edit self, km: Int, before: Field, after: Field) {
   was = positions(before)
   for at, group in after {
-    joined_group = title(after, at) else continue
-    parts =
-      group.bibs().sorted_by(bib => was[bib]).chunks_by(bib => was[bib]).map(part => copy part)
-    main = parts.find_max_by(part => part.size) else panic("a group has a rider")
-    catchers = @catchers(parts[main], joined_group)
-    @report(km, parts[..main].join([]), "is", "are", " caught by {catchers}")
-    @report(km, parts[main + 1..].join([]), "makes", "make", " it across to {joined_group}")
+    title = title_of(after, at) else continue
+    parts = parts_of(group, was)
+    main = largest_part(parts)
+    (caught, came_across) = (bibs_in(parts[..main]), bibs_in(parts[main + 1..]))
+    @report(km, caught, "is", "are", " caught by {@catchers(parts[main].bibs, title)}")
+    @report(km, came_across, "makes", "make", " it across to {title.words}")
   }
 }
 
 // What to call these riders, who are now in the group that has this title.
-fn Commentator.catchers(self, bibs: [Bib], group_title: Str) -> Text {
-  if bibs.size > 4 and group_title == "the bunch" { "the bunch" } else { @names(bibs) }
+fn Commentator.catchers(self, bibs: [Bib], title: Title) -> Text {
+  if title is :bunch and bibs.size >= min_bunch_size { title.words } else { @names(bibs) }
 }
 
 // Leaders who can't stay with those who catch them are never seen in the same group.
@@ -231,27 +254,21 @@ fn Commentator.note_lost_lead(edit self, km: Int, before: Field, after: Field) {
   (were_leading, leading) = (before[0].bibs(), after[0].bibs())
   if leading.any(bib => were_leading.has(bib)) { return }
 
-  catchers = @catchers(leading, title(after, 0) else panic("the first group has a title"))
+  catchers = @catchers(leading, title_of(after, 0) else panic("the first group has a title"))
   @report(km, were_leading, "is", "are", " passed by {catchers}")
 }
 
 fn Commentator.note_gap(edit self, km: Int, field: Field) {
   if field.size == 1 { return }
-  if title(field, 0) == "the bunch" {
-    return @say(km, "The bunch leads {@names(field[1].bibs())} by {gap_to(field, 1)}.")
-  }
 
-  bunch = bunch_in(field)
-  var gaps = " by {gap_to(field, 1)}"
-  if title(field, bunch) == "the bunch" {
-    gaps = if bunch == 1 {
-      " the bunch{gaps}"
-    } else {
-      "{gaps}, with the bunch at {gap_to(field, bunch)}"
-    }
+  (leaders, lead) = (field[0].bibs(), gap_to(field, 1))
+  match bunch_in(field) {
+    none => @report(km, leaders, "leads", "lead", " by {lead}")
+    some(0) => @say(km, "The bunch leads {@names(field[1].bibs())} by {lead}.")
+    some(1) => @report(km, leaders, "leads", "lead", " the bunch by {lead}")
+    some(at) =>
+      @report(km, leaders, "leads", "lead", " by {lead}, with the bunch at {gap_to(field, at)}")
   }
-
-  @report(km, field[0].bibs(), "leads", "lead", gaps)
 }
 
 fn Commentator.note_finish(edit self, km: Int, field: Field, placings: [Bib]) {

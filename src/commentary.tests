@@ -236,6 +236,16 @@ fn remarks_on(moves: [Move]) -> List<Text> {
 test "however riders move, what's said is true, and a change at the front is told" (
   moves: [Move; 6],
 ) {
+  check_remarks(moves)
+}
+
+// Six generated moves seldom leave five riders together.
+test "what's said is true when the bunch is at the front, and one of it rides clear" {
+  stays = Move { from: 0, to: 1, doing: :follow }
+  check_remarks(List.filled(5, stays) + [Move { ..stays, to: 0 }])
+}
+
+fn check_remarks(moves: [Move]) {
   remarks = remarks_on(moves)
   front = moves.map(move => move.from).min() else panic("no riders")
   new_front = moves.map(move => move.to).min() else panic("no riders")
