@@ -7,6 +7,7 @@ import server/verbs { Verbs }
 import ./access
 import ./plan { Plan }
 import ./state { database, State }
+import ./team_stage
 
 pub fn add_routes(edit router: http.Router<Text>) {
   // allow(mass-assignment): every field of an order is the manager's to set
@@ -19,14 +20,9 @@ data Orders is Json { orders: Plan }
 // Replaces all of the team's orders for the stage.
 fn give(caller: SignedIn<Text>, request: Request, race: Str, stage: Int, new: Orders) -> Response {
   database.write(request, caller, (state, tx) => {
-    found = error.found(state.races.get(race))
-    km = error.found(found.stage(stage)).km()
-    team = error.found(state.teams.get((race, tx.user_id)))
-    if not found.takes_orders(stage, tx.now) {
-      fail error.conflict("the stage has started", code: "started")
-    }
-
-    plan.check_orders(new.orders, team, state.teams_in(race), km)
+    found = team_stage.find(state, tx.user_id, race, stage)
+    found.check_not_started(tx.now)
+    plan.check_orders(new.orders, found.team, state.teams_in(race), found.course.km())
     state.plans.put((tx.user_id, race, stage), Private(tx.user_id, new.orders))
     http.json_of(200, new)
   })
@@ -37,8 +33,7 @@ fn show(caller: SignedIn<Text>, request: Request, race: Str, stage: Int) -> Orde
 }
 
 fn shown_to(caller: SignedIn<Text>, state: State, race: Str, stage: Int) -> Orders {
-  _ = error.found(state.races.get(race)?.stage(stage))
-  _ = error.found(state.teams.get((race, caller.id)))
+  _ = team_stage.find(state, caller.id, race, stage)
   Orders { orders: access.own_plan(state, caller, race, stage) }
 }
 

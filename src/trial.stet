@@ -12,13 +12,14 @@ import ./reports { FinisherView, RemarkView, TimeCheckView }
 import ./results { StageResult }
 import ./roster { StartList }
 import ./state { database, State }
+import ./team_stage
 
 pub fn add_routes(edit router: http.Router<Text>) {
   router.read("GET /races/:race/stages/:stage/trial", show)
 }
 
 // All that a trial is ridden from. The order of `riders` stands in for the draw.
-data Trial { stage: Stage, start_list: StartList, riders: List<Rider>, orders: Plan }
+data Trial { course: Stage, start_list: StartList, riders: List<Rider>, orders: Plan }
 
 data TrialView is Json {
   finishers: List<FinisherView>,
@@ -35,44 +36,40 @@ fn show(caller: SignedIn<Text>, request: Request, race: Str, stage: Int) -> Tria
   request.compute(() => trial.ride())
 }
 
-fn set_up(caller: SignedIn<Text>, state: State, id: Str, number: Int, now: Moment) -> Trial {
+fn set_up(caller: SignedIn<Text>, state: State, race: Str, stage: Int, now: Moment) -> Trial {
   // Only a manager in the race gets a trial, and only of the next stage, before it starts.
   claim if succeeds {
-    state.teams.has((id, caller.id))
-      and state.races.row(id) is some(tried)
-      and number == tried.stages_ridden + 1
-      and now < tried.stage_starts_at(number)
-      and result.stage == tried.stages[number - 1]
+    state.teams.has((race, caller.id))
+      and state.races.row(race) is some(tried)
+      and stage == tried.stages_ridden + 1
+      and now < tried.stage_starts_at(stage)
+      and result.course == tried.stages[stage - 1]
   }
 
   // The riders start from the result of the race's latest stage, as they will in the evening.
   claim if succeeds {
     every rider in result.riders {
-      results.wakes_up_from(rider, state.results.row((id, number - 1)))
+      results.wakes_up_from(rider, state.results.row((race, stage - 1)))
     }
   }
 
-  race = error.found(state.races.get(id))
-  stage = error.found(race.stage(number))
-  _ = error.found(state.teams.get((id, caller.id)))
-  if not race.takes_orders(number, now) {
-    fail error.conflict("the stage has started", code: "started")
-  }
-
-  if number != race.stages_ridden + 1 {
+  found = team_stage.find(state, caller.id, race, stage)
+  found.check_not_started(now)
+  if not found.is_next() {
     fail error.conflict("only the next stage can be tried", code: "not_next")
   }
 
   // Teams are listed by number, so the lower bib comes first.
-  start_list = StartList { teams: state.teams_in(id) }
-  riders = results.starters(start_list.teams, state.results.get((id, number - 1)))
+  start_list = StartList { teams: state.teams_in(race) }
+  riders = results.starters(start_list.teams, state.results.get((race, stage - 1)))
 
   // Rivals follow, since a trial that rode their orders would give them away.
-  Trial { stage, start_list, riders, orders: access.own_plan(state, caller, id, number) }
+  orders = access.own_plan(state, caller, race, stage)
+  Trial { course: found.course, start_list, riders, orders }
 }
 
 fn Trial.ride(self) -> TrialView {
-  result = StageResult.of(@stage, @start_list, @riders, @orders)
+  result = StageResult.of(@course, @start_list, @riders, @orders)
   TrialView {
     finishers: reports.finishers_view(result, @start_list),
     time_checks: reports.time_checks_view(result),
