@@ -1,5 +1,4 @@
 // The routes for a manager's orders.
-import error
 import json { Json }
 import server/http { Request, Response, SignedIn }
 import server/private_rows { Private }
@@ -15,7 +14,7 @@ pub fn add_routes(edit router: http.Router<Text>) {
   router.read("GET /races/:race/stages/:stage/orders", show)
 }
 
-data Orders is Json { orders: Plan }
+pub data Orders is Json { orders: Plan }
 
 // Replaces all of the team's orders for the stage.
 fn give(caller: SignedIn<Text>, request: Request, race: Str, stage: Int, new: Orders) -> Response {
@@ -32,37 +31,8 @@ fn show(caller: SignedIn<Text>, request: Request, race: Str, stage: Int) -> Orde
   database.read(request, state => shown_to(caller, state, race, stage))
 }
 
-fn shown_to(caller: SignedIn<Text>, state: State, race: Str, stage: Int) -> Orders {
+// secrecy_proof.stet proves that this gives away no rival's orders.
+pub fn shown_to(caller: SignedIn<Text>, state: State, race: Str, stage: Int) -> Orders {
   _ = team_stage.find(state, caller.id, race, stage)
   Orders { orders: access.own_plan(state, caller, race, stage) }
-}
-
-type Outcome = shown(Orders) | refused(error.Error)
-
-fn outcome_for(caller: SignedIn<Text>, state: State, race: Str, stage: Int) -> Outcome {
-  :shown(shown_to(caller, state, race, stage) catch failure { return :refused(failure) })
-}
-
-// Whatever orders a rival gives or takes back, a manager who asks for their own gets the same reply
-// or the same refusal. Nothing calls this, and it's only here to be proved.
-pub fn hides_a_rivals_orders(
-  edit state: State,
-  caller: SignedIn<Text>,
-  race: Str,
-  stage: Int,
-  rivals_key: (Text, Text, Int),
-  rivals_plan: Plan?,
-) -> ProofOnly<Bool> fails nothing {
-  claim result
-
-  if rivals_key.0 == caller.id { return proof_only(true) }
-
-  before = outcome_for(caller, state, race, stage)
-  match rivals_plan {
-    some(orders) => state.plans.put(rivals_key, Private(rivals_key.0, orders))
-    none => state.plans.remove(rivals_key)
-  }
-
-  after = outcome_for(caller, state, race, stage)
-  proof_only(identical(before, after))
 }

@@ -2,7 +2,6 @@
 import error
 import json { Json }
 import server/http { Request, SignedIn }
-import server/private_rows { Private }
 import server/verbs { Verbs }
 import ./access
 import ./course { Stage }
@@ -19,9 +18,9 @@ pub fn add_routes(edit router: http.Router<Text>) {
 }
 
 // All that a trial is ridden from. The order of `riders` stands in for the draw.
-data Trial { course: Stage, start_list: StartList, riders: List<Rider>, orders: Plan }
+pub data Trial { course: Stage, start_list: StartList, riders: List<Rider>, orders: Plan }
 
-data TrialView is Json {
+pub data TrialView is Json {
   finishers: List<FinisherView>,
   time_checks: List<TimeCheckView>,
   commentary: List<RemarkView>,
@@ -36,7 +35,8 @@ fn show(caller: SignedIn<Text>, request: Request, race: Str, stage: Int) -> Tria
   request.compute(() => trial.ride())
 }
 
-fn set_up(caller: SignedIn<Text>, state: State, race: Str, stage: Int, now: Moment) -> Trial {
+// secrecy_proof.stet proves that this and `Trial.ride` give away no rival's orders.
+pub fn set_up(caller: SignedIn<Text>, state: State, race: Str, stage: Int, now: Moment) -> Trial {
   // Only a manager in the race gets a trial, and only of the next stage, before it starts.
   claim if succeeds {
     state.teams.has((race, caller.id))
@@ -68,49 +68,11 @@ fn set_up(caller: SignedIn<Text>, state: State, race: Str, stage: Int, now: Mome
   Trial { course: found.course, start_list, riders, orders }
 }
 
-fn Trial.ride(self) -> TrialView {
+pub fn Trial.ride(self) -> TrialView {
   result = StageResult.of(@course, @start_list, @riders, @orders)
   TrialView {
     finishers: reports.finishers_view(result, @start_list),
     time_checks: reports.time_checks_view(result),
     commentary: reports.commentary_view(result),
   }
-}
-
-type Outcome = shown(TrialView) | refused(error.Error)
-
-fn outcome_for(
-  caller: SignedIn<Text>,
-  state: State,
-  race: Str,
-  stage: Int,
-  now: Moment,
-) -> Outcome {
-  trial = set_up(caller, state, race, stage, now) catch failure { return :refused(failure) }
-  :shown(trial.ride())
-}
-
-// Whatever orders a rival gives or takes back, a manager gets the same trial or the same refusal.
-// Nothing calls this, and it's only here to be proved.
-pub fn hides_a_rivals_orders(
-  edit state: State,
-  caller: SignedIn<Text>,
-  race: Str,
-  stage: Int,
-  now: Moment,
-  rivals_key: (Text, Text, Int),
-  rivals_plan: Plan?,
-) -> ProofOnly<Bool> fails nothing {
-  claim result
-
-  if rivals_key.0 == caller.id { return proof_only(true) }
-
-  before = outcome_for(caller, state, race, stage, now)
-  match rivals_plan {
-    some(orders) => state.plans.put(rivals_key, Private(rivals_key.0, orders))
-    none => state.plans.remove(rivals_key)
-  }
-
-  after = outcome_for(caller, state, race, stage, now)
-  proof_only(identical(before, after))
 }
