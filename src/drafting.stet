@@ -163,16 +163,7 @@ pub fn hold_pace(rider: Rider, group: [Rider], tempo: Tempo) -> Rider? {
       and (after.place is :sheltered) == has_help
   }
 
-  // Shelter takes someone else in this group, who was told to give it and can pay for it.
-  claim if result is some(after) and after.place is :sheltered {
-    any helper in group {
-      helper.task == :shelter(rider.bib)
-        and helper != rider
-        and price(helper, tempo.gradient, 80, tempo.pace) <= helper.energy
-    }
-  }
-
-  // The job always goes to someone, if anyone can do it.
+  // The job always goes to someone else in this group, who was told to do it and can pay for it.
   claim if result is some(after) and after.place is :sheltered {
     any helper in group { is_helping(helper, rider, group, tempo) }
   }

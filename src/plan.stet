@@ -82,12 +82,8 @@ spec fn has_repeat(orders: [Order]) -> Bool {
 // Fails with 400 unless this team can carry out the orders on a stage of `km` kilometers. `entered`
 // is the start list.
 pub fn check_orders(orders: [Order], team: Team, entered: [Team], km: Int) {
-  // No manager commands another's rider.
-  claim if succeeds {
-    every order in orders { order.rider / 10 == team.number }
-  }
-
-  // Orders are accepted exactly when each can be carried out, and no rider has two at once.
+  // Orders are accepted exactly when each can be carried out, and no rider has two at once. So no
+  // manager commands another's rider.
   claim succeeds
     == (not has_repeat(orders)
       and every order in orders { can_be_carried_out(order, team, entered, km) })
