@@ -17,10 +17,23 @@ pub type Pace = Int where 30_000 <= it <= 1_000_000
 const top_speed: Pace = 45_000  // Nobody sets a pace of over 80 km/h.
 const crawl: Pace = 800_000     // Anyone can do this for nothing, even on the steepest road.
 
-// The joules that go into the pedals. It's negative if the slope does more than is needed.
+// Air drag is 0.17 newtons times the square of the speed in m/s. That's half the density of air,
+// 1.2 kg/m³, times a drag area of about 0.28 m². A kilometer is 1,000 m, and is ridden at
+// 1,000,000 / pace m/s. So each percent of the wind takes 0.17 × 1,000 × 1,000,000² / 100 joules,
+// divided by the square of the pace.
+const air_drag = 1_700_000_000_000
+
+// In joules for each kilogram, over a kilometer. The tires hold back about 0.4% of the weight.
+const rolling_resistance = 40
+
+// In joules for each kilogram and each percent of gradient, which is a rise of 10 m at 9.8 m/s².
+const climbing = 98
+
+// The joules that go into the pedals over a kilometer. It's negative if the slope does more than is
+// needed.
 fn work(style: Style, gradient: Gradient, wind: Wind, pace: Pace) -> Int {
-  air = 1_700_000_000_000 * wind / (pace * pace)
-  air + style.kilograms * (40 + 98 * gradient)
+  air = air_drag * wind / (pace * pace)
+  air + style.kilograms * (rolling_resistance + climbing * gradient)
 }
 
 // Work within a rider's easy watts is free. The rest comes out of their tank, and each joule of it
@@ -88,12 +101,7 @@ pub proof fn going_slower_never_costs_more(
 
   claim cost(style, gradient, wind, slow) <= cost(style, gradient, wind, fast)
 
-  a_larger_divisor_gives_less(
-    1_700_000_000_000 * wind,
-    1_700_000_000_000 * wind,
-    fast * fast,
-    slow * slow,
-  )
+  a_larger_divisor_gives_less(air_drag * wind, air_drag * wind, fast * fast, slow * slow)
   (hard, easy) = (work(style, gradient, wind, fast), work(style, gradient, wind, slow))
   (little, much) = (style.easy_watts * fast / 1_000, style.easy_watts * slow / 1_000)
   prove easy <= hard and 0 < little <= much

@@ -28,7 +28,8 @@ fn ride_next_stage(edit state: State, edit tx: Tx, id: Str) {
   start_list = StartList { teams: state.teams_in(id) }
   yesterday = state.results.get((id, number - 1))
 
-  // The draw settles ties, which would otherwise always go to the team that entered first.
+  // The draw settles ties between equal sprinters, which would otherwise always go to the lower
+  // bib. It also orders the names in the commentary, but changes nobody's time or energy.
   var starters = results.starters(start_list.teams, yesterday)
   var draw = random.new(Random.below(1 << 62))
   draw.shuffle(edit starters)
