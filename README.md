@@ -1,88 +1,75 @@
 # Breakaway by Post
 
-An HTTP service for a cycling stage race that's played by orders. The workshop lays out up to a week
-of stages, and its customers each enter a team and say when to attack, chase, mark a rival or
-shelter a leader. Each evening the service rides the stage, and publishes times, gaps and a
-commentary:
+Breakaway by Post is an HTTP service for a cycling stage race that's played by orders. A bicycle
+workshop lays out up to a week of stages. Its customers each enter a team, and tell their riders when
+to attack, chase, mark a rival or shelter a leader. Each evening the service rides the stage, and
+publishes times, gaps and a commentary:
 
     2: Fay (Blue) attacks.
     20: Fay (Blue) leads the bunch by 1:26.
     25: The chase is taken up by Red.
     38: Fay (Blue) is caught by the bunch.
 
-## Running it
+Start with [your first race](#your-first-race). Managers then need [how to race](#how-to-race) and
+[the routes](#the-routes), and the workshop needs [running the server](#running-the-server). The rest
+is on [what's proved and what's tested](#whats-proved-and-whats-tested).
+NOTES.md has the finer rules.
 
-    stet build
-    ORGANIZER_NAME=workshop ORGANIZER_PASSWORD='spokes and sprockets' tmp/main
+## Your first race
+Build the server, and start it with a name and a password for the organizer:
 
-It listens on 127.0.0.1:8080 (`HOST`, `PORT`) and keeps its data in data/ (`DATA`). The organizer's
-account is made only once for each name, so if its password is lost or leaked, start the server with a
-new `ORGANIZER_NAME`. Whenever that name is an organizer's, new or not, every other organizer becomes an
-ordinary member for good, whatever tokens they hold. Their races and teams stay. Starting with no name,
-or an ordinary member's, changes nobody's powers.
+```sh
+stet build
+ORGANIZER_NAME=workshop ORGANIZER_PASSWORD='spokes and sprockets' tmp/main
+```
 
-This runs a race that starts in a minute:
+Then run this in a second terminal. It needs curl 7.82 or later and Python 3, and takes a minute.
 
 ```sh
 api=127.0.0.1:8080
 field() { python3 -c "import json, sys; print(json.load(sys.stdin)['$1'])"; }
+soon=$(python3 -c "import time; print(time.strftime('%FT%TZ', time.gmtime(time.time() + 60)))")
 
+# The organizer lays out a race of one stage, which starts in a minute.
 boss=$(curl -s $api/login --json '{"name": "workshop", "password": "spokes and sprockets"}' | field token)
 race=$api/races/$(curl -s $api/races -H "Authorization: Bearer $boss" --json '{
-  "name": "Spring Tour", "starts_at": "'$(date -u -d '1 minute' +%FT%TZ)'",
+  "name": "Spring Tour", "starts_at": "'$soon'",
   "stages": [{"name": "Beacon Hill", "sections": [{"km": 60, "gradient": 0}, {"km": 8, "gradient": 7}]}]
 }' | field id)
 
+# Ann signs up and enters a team, whose riders get the bibs 11 and 12.
 ann=$(curl -s $api/join --json '{"name": "ann", "password": "a long password"}' | field token)
 curl $race/teams -H "Authorization: Bearer $ann" --json '{"name": "Red", "riders": [
   {"name": "Ada", "style": "climber"}, {"name": "Bea", "style": "rouleur"}]}'
+
+# She tells Bea to shelter Ada, and Ada to attack on the climb. Then she tries that plan.
 curl -X PUT $race/stages/1/orders -H "Authorization: Bearer $ann" --json '{"orders": [
   {"rider": 12, "km": 0, "action": "shelter", "leader": 11},
   {"rider": 11, "km": 62, "action": "attack"}]}'
 curl $race/stages/1/trial -H "Authorization: Bearer $ann"
 
+# Once the stage has been ridden, anyone can read what happened.
 sleep 61
 curl $race/stages/1/commentary
 curl $race/standings
 ```
 
-| Route | Who | What |
-|-|-|-|
-| `POST /join`, `/login` | anyone | Returns a bearer token |
-| `POST /logout`, `DELETE /me` | member | Ends the session, or the account. The organizer can't delete theirs, and gets 409 `is_organizer` |
-| `POST /races` | organizer | 1 to 7 stages of up to 300 km, with gradients from -20 to 20% |
-| `DELETE /races/:race`, `…/teams/:number` | organizer | Cancels a race or removes a team, before the start |
-| `GET /races`, `/races/:race`, `…/teams` | anyone | The races (`?limit=`, and `?from=` a page's `next`), a course, a start list |
-| `POST /races/:race/teams` | member | Enters one team of up to 6 riders, before the start. A race takes 50 |
-| `GET`, `DELETE /races/:race/my-team` | manager | Shows the team, or withdraws it before the start |
-| `PUT`, `GET /races/:race/stages/:n/orders` | manager | Replaces or shows the team's orders, up to 120. They close as the stage starts |
-| `GET /races/:race/stages/:n/trial` | manager | Rides the next stage now, with only the team's own orders, and saves nothing |
-| `GET /races/:race/stages/:n/result` | anyone | Places, times, gaps, bonuses, energy left and tiredness |
-| `GET /races/:race/stages/:n/gaps` | anyone | Every group and its gap, each 10 km and at the finish |
-| `GET /races/:race/stages/:n/commentary` | anyone | The story of the stage |
-| `GET /races/:race/standings` | anyone | Overall times and gaps |
-
-Times are in seconds, and energy is in kilojoules.
-
-A new name for a race, a stage, a team or a rider needs a letter or a digit that isn't invisible, or
-gets 400. "Invisible" means Unicode's default ignorable characters. Two names are the same if they
-differ only in case, in how an accent was typed, in invisible characters, or in the kind or
-length of a run of white space, apart from the Turkish ones under Limits. A team with a rival's name
-gets 409 `name_taken`, and one with two riders of the same name gets 400. Riders of different teams may
-share one. Names are kept and shown as typed.
-
-Look-alikes are still allowed, so a team can pass for another by using Cyrillic е for e, or by adding
-a blank symbol such as U+2800. The organizer can remove it before the start, though its manager is
-free to enter again.
+The commentary ends with "Ada (Red) wins alone, 8:46 ahead of Bea (Red)."
 
 ## How to race
+### Riders
+A team has up to six riders. It gets the lowest free number, and team 3's bibs are 31, 32 and so on.
+
 A `climber` is best uphill, a `rouleur` is best on the flat, and a `sprinter` is fastest in a flat
 finish but the first to be dropped on a hill. An `all_rounder` is second best at each.
 
-Every rider has a tank of 1,000. Easy riding is free, and anything harder drains it, most of all
-uphill. It doesn't refill during a stage, and a night gives back only half of what's missing.
+Every rider has a tank of 1,000 kilojoules. Easy riding is free, and anything harder drains it, most of
+all uphill. It doesn't refill during a stage, and a night gives back only half of what's missing.
 
-An order names a rider by their bib, and stands from its `km` until that rider's next order.
+### Orders
+An order names a rider by their bib, and stands from its `km` until that rider's next order. A team
+can give up to 120 for each stage, and can replace them until that stage starts. They don't carry over
+to the next one. Two orders for one rider at the same kilometer are refused.
 
 | Action | The rider | Costs a minute |
 |-|-|-|
@@ -96,6 +83,7 @@ An order names a rider by their bib, and stands from its `km` until that rider's
 Helpers share the job. In each kilometer, of those who could shelter a leader, only the one with the
 most energy left does, with ties to the lower bib. The others pay as followers, and their orders stand.
 
+### Groups
 Up to six willing riders, from any teams, share a group's turns. More of them go faster, and one who
 would slow the others just follows. Whenever a pace is set, of those who offer and could go equally
 fast, the ones with the most energy left take the turns, with ties to the lower bib. If nobody works,
@@ -103,7 +91,34 @@ the group rolls along at its best riders' easy pace.
 
 Riders who attack from a group at the same kilometer go together, and one who then follows takes no
 turns, but still pays for the pace. A group that's caught joins its catchers, apart from anyone who
-can't pay for their pace. A sprint goes by style, slope and energy left.
+can't pay for their pace.
+
+Small gaps close by these rules:
+- A group that would reach a kilometer mark within two seconds of another closes the gap, if those who
+  are taking turns can all pay for the faster pace, even past their order's usual cost. Anyone that it
+  passes on the way may follow it.
+- A group in which nobody works closes no gap, except to its own attackers. So two such groups can stay
+  a second apart.
+- An attack that would gain two seconds or less is simply followed. But it can still get clear, without
+  its markers, by closing a gap ahead.
+- A caught rider who gains over two seconds pays as a follower for that whole kilometer.
+- Nobody sets a pace of over 80 km/h, except to close a gap. So an attack on a steep descent fails
+  unless it closes one.
+
+Two things can cost your riders more than you'd expect:
+- **The best riders' easy pace can empty the others,** even though nobody works. Over 25 km at 10%, one
+  climber with no orders leaves six rouleurs with almost nothing. No order lets them sit up, and a
+  helper can do the same to their own leader.
+- **Following a stronger attacker can cost over 42 a minute.** On 1 km at 10%, a rouleur who attacks at
+  the same time as a climber pays 82 a minute.
+
+### The finish
+A group shares one time, with the fraction of a second dropped. Its sprint goes by style, slope and
+energy left, and costs nothing. Equal sprinters are separated by a draw, which is the only chance in a
+stage. The first three finishers get bonuses of 10, 6 and 4 seconds.
+
+The standings go by the sum of each rider's stage times, less their bonuses. A tie goes to the lower
+sum of stage places, and then to the better place in the last stage.
 
 ### Answering rivals
 These orders have Blue's leader, 21, go whenever 11 or 32 does. Meanwhile 22 lets anyone else go, and
@@ -166,9 +181,9 @@ at km 18 of a flat 20, and the other seven finishers are left out:
 
 A trial has the real course and rules of the road, the whole start list as it stands, and the energy
 that each rider will start with. So it's a good guide to what a plan costs, but not to who will win:
-- **Every other team just follows.** Their orders are secret, so a trial never uses them. Nobody chases
-  or marks your attack, and your own `mark` has no rival's attack to answer. In the evening, their
-  orders can change both your time and what you spend.
+- **Every other team just follows.** Their orders are secret, and a trial that used them would give them
+  away. Nobody chases or marks your attack, and your own `mark` has no rival's attack to answer. In
+  the evening, their orders can change both your time and what you spend.
 - **There's no draw.** Where the evening would use it, the lower bib comes first. So equal sprinters may
   swap places and bonuses in the evening, and the commentary may name riders in another order, or name
   others from the same group.
@@ -180,20 +195,72 @@ times, energy and gaps.
 Only the next stage can be tried, and only until it starts. One that has started gets 409 `started`,
 and a later one gets 409 `not_next`. A member with no team in the race gets 404.
 
-## Limits
-- **A trial never uses rivals' orders,** since that would give them away.
-- **A group in which nobody works goes at its best riders' easy pace, which can empty the others.**
-  Over 25 km at 10%, one climber with no orders leaves six rouleurs with almost nothing. No order lets
-  them sit up, and a helper can do the same to their own leader.
-- **Following a stronger attacker can cost over 42 a minute.** On 1 km at 10%, a rouleur who attacks at
-  the same time as a climber pays 82 a minute.
-- **An attack that gains two seconds or less can still get clear, without its markers, by closing a gap
-  ahead.**
+## The routes
+A member is anyone who has signed up, and a manager is a member who has a team in the race. They send
+their token as `Authorization: Bearer TOKEN`. Times are in seconds, and energy is in kilojoules.
+
+| Route | Who | What it does |
+|-|-|-|
+| `POST /join`, `/login` | anyone | Signs up or logs in, and returns a token |
+| `POST /logout`, `DELETE /me` | member | Ends the session, or deletes the account |
+| `POST /races` | organizer | Lays out 1 to 7 stages of up to 300 km, with gradients from -20 to 20% |
+| `DELETE /races/:race`, `…/teams/:number` | organizer | Cancels a race or removes a team, before the start |
+| `GET /races` | anyone | Lists the races. It takes a `limit` of 1 to 200, and a page's `next` as `from` |
+| `GET /races/:race`, `…/teams` | anyone | Shows the course, or the start list |
+| `POST /races/:race/teams` | member | Enters their one team, before the start. A race takes 50 teams |
+| `GET`, `DELETE /races/:race/my-team` | manager | Shows the team, or withdraws it before the start |
+| `PUT`, `GET /races/:race/stages/:n/orders` | manager | Replaces or shows the team's orders |
+| `GET /races/:race/stages/:n/trial` | manager | Tries the next stage |
+| `GET /races/:race/stages/:n/result` | anyone | Shows places, times, gaps, bonuses, energy left and tiredness |
+| `GET /races/:race/stages/:n/gaps` | anyone | Shows every group and its gap, each 10 km and at the finish |
+| `GET /races/:race/stages/:n/commentary` | anyone | Tells the story of the stage |
+| `GET /races/:race/standings` | anyone | Shows overall times and gaps |
+
+### Laying out a race
+`starts_at` is the time of the first stage, and has to be in the next ten years. Stages are exactly 24
+hours apart, so in a week when the clocks change, the local hour changes too. A course can't be edited.
+The organizer cancels the race and lays it out again, and teams have to enter again.
+
+### Names
+A name for a race, a stage, a team or a rider has 1 to 60 characters, counting invisible ones, which
+are Unicode's default ignorable characters. A new name needs a letter or a digit that isn't invisible,
+or it gets 400. A digit is 0 to 9 in any script, so a name that's only an emoji, "²" or "Ⅷ" is refused.
+Names are kept and shown as typed.
+
+A team with a rival's name gets 409 `name_taken`, and one with two riders of the same name gets 400.
+Riders of different teams may share one. Two names are the same if they differ only in case, in how an
+accent was typed, in invisible characters, or in the kind or length of a run of white space. That has
+two limits:
 - **Turkish names can differ only in case,** and still count as different, as "Kırmızı" and "KIRMIZI"
   do, or "İpek" and "ipek".
-- **A team may still start if its account is deleted moments before the start, or before the server
-  stops.** The team is taken out just after the account goes, so the start can come first, or can pass
-  while the server is down.
+- **Look-alikes are allowed,** so a team can pass for another by using Cyrillic е for e, or by adding a
+  blank symbol such as U+2800. The organizer can remove it before the start, though its manager is free
+  to enter again.
+
+### Deleting an account
+When a member deletes their account, their orders go, and so do their teams in races that haven't
+started. In other races their team stays, and rides on without orders. The organizer can't delete their
+account, and gets 409 `is_organizer`.
+
+**A team may still start if its account is deleted moments before the start, or before the server
+stops,** and it may even ride its orders. The team is taken out just after the account goes, so the
+start can come first, or can pass while the server is down.
+
+## Running the server
+The server listens on 127.0.0.1:8080, which `HOST` and `PORT` change. It keeps its data in data/, or in
+the folder that `DATA` names. Stages that were missed while it was down are ridden as soon as it's back,
+with the orders that were in by their start times.
+
+The organizer is the workshop's account, which `ORGANIZER_NAME` and `ORGANIZER_PASSWORD` make as the
+server starts. **If its password is lost or leaked, start the server with a new name,** and check that
+the new account can log in.
+- Whenever the name is an organizer's, new or not, every other organizer becomes an ordinary member for
+  good, whatever tokens they hold. Their races and teams stay.
+- Starting with no name, or an ordinary member's, changes nobody's powers.
+- A name that the server has started with, whether an organizer's or a member's, makes no new organizer,
+  even once its account is deleted.
+- If a new name or its password is refused, the server logs a warning, and starts with the organizer
+  that it had.
 
 ## What's proved, and what's tested
 The proofs cover the road, the finish and the standings, each on its own. The steps between them are
@@ -277,7 +344,7 @@ are given for a stage that has a result.
 
 **Tested:** the physics and the tactics, by examples and by generated races that are judged to the
 joule and compared with a slow model; that orders with no `rivals` or `gap` give the same races as
-before there were any, apart from the two changes in NOTES.md's rule 11; a whole week on the service,
+before there were any, apart from two later fixes that src/road.tests names; a whole week on the service,
 with each day's orders, tiredness, bonuses and standings; rivals who withdraw; trials, against the
 evening's race on generated roads and orders; sprints and the draw, and that the draw changes nobody's
 time or energy; the commentary; names, however they're typed, and races that were saved with older
