@@ -12,7 +12,7 @@ publishes times, gaps and a commentary:
 
 Start with [your first race](#your-first-race). Managers then need [how to race](#how-to-race) and
 [the routes](#the-routes), and the workshop needs [running the server](#running-the-server). The rest
-is on [what's proved and what's tested](#whats-proved-and-whats-tested).
+is on [what's proved and what's tested](#whats-proved-and-whats-tested), and on [the code](#the-code).
 NOTES.md has the finer rules.
 
 ## Your first race
@@ -263,91 +263,93 @@ the new account can log in.
   that it had.
 
 ## What's proved, and what's tested
-The proofs cover the road, the finish and the standings, each on its own. The steps between them are
-only tested:
-- that a stage is ridden when it's due, and to its end without a crash
-- that the road is given that day's course, the riders as they woke up, and every team's saved orders
-- that each rider takes up each order at its kilometer, and keeps to it for as long as they should
-- that the results, gaps, commentary and standings that you're sent tell what happened
+### Proved
+The proofs cover the road, the results and who may do what, each on its own. Those of the road take the
+formula for a kilometer's cost as given, and those of access rely on the library's store and sign-in.
 
-**Proved on the road,** for every kilometer, as groups split and merge (src/fair_road.stet and
-src/fair_reactions.stet):
-- No rider is lost or doubled, and groups reach each kilometer mark in order.
-- Each rider pays exactly what their speed costs in their place: taking turns, following, sheltering
-  or sheltered. That a follower has someone to follow, and that turns are priced for the right number
-  of riders, are only tested.
-- A sheltered rider arrives with a helper who paid for it, and who began the kilometer in their group.
-- At most one rider pays to shelter a given leader. This is checked on every kilometer, which is
-  ridden again if a split left two helpers paying. That the fresher one keeps the job is only tested.
-- A rider who can afford to follow isn't left behind by anyone who began the kilometer level with
-  them or behind them. The exception is an attack from their own group, with any markers who go too.
-- A marker goes only if someone attacks from their group, and a rider whom they mark attacks or
-  goes as a marker. They get no shelter in that kilometer, and take no turn. That they go when
-  they should, and stay if their rival's attack is feeble, if they can't pay or if they only watch
-  each other, is only tested.
-- A chaser takes a turn only in a kilometer that began with one of their `rivals` at least `gap`
-  ahead. With no `rivals`, it's the front of the race that has to be. That they do chase then, and
-  that a team-mate up the road stops a chase with no `rivals`, are only tested.
+On the road, these hold for every kilometer, as groups split and merge:
+- No rider is lost or doubled, and groups reach each mark in order.
+- Each rider pays exactly what their speed costs in their place. Less wind or a slower pace never costs
+  more, and someone in each group can afford to follow at its pace.
+- At a given pace, a rider is dropped exactly when the cheapest place that's open to them costs more
+  than they have. They take turns exactly when they've been picked to and can pay.
+- A rider who can afford to follow isn't left behind by anyone who began level with them or behind
+  them, except by an attack from their own group and the markers who go with it.
+- A leader who is free to be sheltered gets shelter exactly when a helper in their group is free to
+  give it and can pay. The job goes to the freshest, and then to the lowest bib. The leader arrives
+  with a helper who paid, and who began the kilometer in their group.
+- A marker goes only if someone attacks from their group, and a rider whom they mark attacks or goes
+  as a marker. They get no shelter in that kilometer, and take no turn.
+- A chaser takes a turn only if one of their `rivals`, or with no `rivals` the front of the race, began
+  the kilometer at least `gap` ahead.
 
-These take the formula for a kilometer's cost as given. It's proved only that less wind or a slower
-pace never costs more, and that someone in each group can afford to follow at its pace. These are
-only tested: which pace that is, when a gap is closed, when an attack gets clear or ends, and that
-shelter keeps a leader in the group who couldn't otherwise follow.
-
-**Proved of a group at a given pace:**
-- A rider is dropped exactly when the cheapest place that's open to them costs more than they have.
-- Riders take turns exactly when they've been picked to and can pay. Picking them is only tested.
-- A leader who is free to be sheltered gets shelter exactly when a helper there is free to give it
-  and can pay. The job goes to the one with the most energy, and then the lowest bib. A helper isn't
-  free if the job has gone to another after a split, and working that out is only tested.
-
-**Proved of results:**
-- At the finish, each rider gets one place, with their own group's time and the energy they have left.
-  Places go by group, then by the faster sprint, and then by the draw. How fast each rider sprints,
-  and that the finish is given the right groups, slope and draw, are only tested.
-- The first three in a stage get bonuses of 10, 6 and 4 seconds, and nobody else gets one.
+These hold for the results:
+- Each rider gets one place, with their group's time and the energy that they have left. Places go by
+  group, then by the faster sprint, and then by the draw. The first three get their bonuses, and nobody
+  else gets one.
 - The standings have everyone who finished the last stage, in order of time. Each time is exactly the
-  sum of stage times less bonuses. Fetching the race's results, and breaking ties, are only tested.
-- Each rider wakes up with their own energy from the race's latest result, plus half of what was
-  missing, or with a full tank on the first day. A night never fully makes up for an effort, and a
-  harder day never leaves a rider fresher.
+  sum of stage times less bonuses.
+- Each rider wakes up with their energy from the race's latest result plus half of what was missing, or
+  with a full tank on the first day. So a night never fully makes up for an effort, and a harder day
+  never leaves a rider fresher.
 
-**Proved of who may do what,** relying on the library's store and sign-in. When each stage starts,
-that a valid request is accepted, and which refusal a bad one gets, are only tested.
+These hold for who may do what:
 - A result never changes, and is never saved early or out of order. A race changes only by having its
-  next stage ridden.
-- Nobody enters a team or gives orders for anyone else. No orders are given once their stage has
-  started, and a start list doesn't change once its race has.
+  next stage ridden, and its start list is fixed once it starts.
+- Nobody enters a team or gives orders for anyone else, or gives orders once their stage has started.
+- The check on orders passes exactly when every rider and leader is in the team, nobody shelters
+  themselves, every rival is in another team on the start list, every kilometer is before the finish,
+  and no rider has two orders at once.
+- Saved orders are opened only for their own manager, or to ride the stage. A rival's make no difference
+  to what you get when you ask for your own orders or for a trial, even if it's a refusal.
+- A trial is set up only for a manager in the race, and only for the next stage before it starts. It has
+  that stage's course and each rider's starting energy, uses no random numbers, and saves nothing.
 - Only an organizer lays out or cancels a race, or removes another's team. The call that changes an
-  account's role never makes it an organizer's. That starting the server takes the role from every
-  other organizer, and only when it should, is only tested.
-- Only `DELETE /me` removes an account, and the call that it makes to do so is never made for an
-  organizer. That it has no other way to remove theirs is only tested.
-- The check on a team's orders passes exactly when every rider and leader is in the team, nobody
-  shelters themselves, every rival is in another team on the start list, every kilometer is before the
-  finish, and no rider has two orders at once. That orders go through this check with the race's own
-  start list, and the other limits on `rivals` and `gap`, are only tested.
-- Saved orders are opened in just two places. One opens only the caller's. The other is for riding the
-  stage, and checks on every call that the orders have closed.
-- A rival's saved orders make no difference to what you get when you ask for your own orders or for a
-  trial, even if it's a refusal. That those routes pass on the real caller, and that no other reply
-  gives orders away, are only tested.
-- A trial is set up only for a manager in the race, and only for the next stage before it starts. It's
-  set up with that stage's course, and the energy that each rider will start with. It uses no random
-  numbers, and saves nothing. It's ridden by the same code as the evening's stage, but that the two
-  agree is only tested. So is that it has the whole start list and your orders, and that the lower bib
-  comes first.
+  account's role never makes it an organizer's. Only `DELETE /me` removes an account, and the call that
+  it makes to do so is never made for an organizer.
 
-**Checked on every change to the data:** a result has everyone on the start list exactly once; a race
-is canceled only before its start, along with its teams; orders don't outlive their team; and none
-are given for a stage that has a result.
+### Checked as the server runs
+- Every kilometer is checked for two riders who pay to shelter one leader, and is ridden again if so.
+- Every time that orders are opened to ride a stage, it's checked that they have closed.
+- Every change to the data is checked against four rules. A result has everyone on the start list
+  exactly once. A race is canceled only before its start, along with its teams. Orders don't outlive
+  their team, and none are given for a stage that has a result.
 
-**Tested:** the physics and the tactics, by examples and by generated races that are judged to the
-joule and compared with a slow model; that orders with no `rivals` or `gap` give the same races as
-before there were any, apart from two later fixes that src/road.tests names; a whole week on the service,
-with each day's orders, tiredness, bonuses and standings; rivals who withdraw; trials, against the
-evening's race on generated roads and orders; sprints and the draw, and that the draw changes nobody's
-time or energy; the commentary; names, however they're typed, and races that were saved with older
-ones; who may use each route, and who is the organizer after any series of restarts; that outsiders
-can't tell what orders were given; crashes and disk faults as a stage starts; and the largest stage on
-the built server, where 300 riders over 300 km take 0.2 to 0.5 s, and a trial of them takes about 0.2 s.
+### Only tested
+Everything else is only tested, and that includes the steps between the proofs.
+
+| Part | What is only tested |
+|-|-|
+| The evening | A stage starts when it's due, and is ridden to its end without a crash. It has that day's course, the riders as they woke up and every team's orders. Each order applies from its kilometer, for as long as it should. |
+| Pace | The right riders are picked to take turns, at the right pace and priced for the right number. A follower has someone to follow. Gaps close, and attacks get clear or end, when they should. |
+| Shelter | It keeps a leader in the group who couldn't otherwise follow. After a split, the fresher helper keeps the job, and the others aren't free for it. |
+| Markers | They go when they should. They stay if the attack is feeble, if they can't pay or if they only watch each other. |
+| Chasers | They do chase when they should. A team-mate up the road stops a chase that has no `rivals`. |
+| The finish | Each rider sprints as fast as they should, and the finish is given the right groups, slope and draw. The draw changes nobody's time or energy. |
+| Reports | The results, gaps, commentary and standings that you're sent tell what happened. The standings use the race's own results, and break ties as they should. |
+| Requests | A valid one is accepted, and a bad one gets the right refusal. Orders go through their check with the race's own start list. Names, `rivals` and `gap` keep to their other limits. |
+| Secrecy | The routes for orders and trials pass on the real caller, and no other reply gives orders away. |
+| Trials | A trial has the whole start list and your orders, puts the lower bib first, and agrees with the evening's stage. |
+| The organizer | Starting the server takes the role from every other organizer, and only when it should. `DELETE /me` has no other way to remove their account. |
+| Old data | Races that were saved with older names still run. Four pinned races, with no `rivals` or `gap`, still come out the same. |
+
+The road is tested by examples, and by generated races that are judged to the joule and compared with a
+slow model. The routes are tested on a simulated machine, through a whole week, with restarts, and with
+crashes and disk faults as a stage starts. A script rides the largest stage on the built server, where
+300 riders over 300 km take 0.2 to 0.5 s, and a trial of them takes about 0.2 s.
+
+## The code
+A change has to pass `stet prove --thorough` and `stet test --thorough --scripts`. Everything is in
+src/, apart from the script in test/, and each module's tests are beside it.
+
+| To find | Look in |
+|-|-|
+| The routes, and the evening's job | `accounts`, `races`, `teams`, `orders`, `trial`, `reports` and `evening` |
+| The saved data and its rules | `state`, with `access` for who may read orders |
+| How a stage is ridden | `road`, which builds on `reactions`, `pace`, `drafting` and `effort` |
+| What comes of a stage | `results`, `standings` and `commentary` |
+| What's proved of the road and of secrecy | `fair_road`, `fair_reactions` and `secrecy_proof` |
+| The tests' set-up, generators, outside checks and slow model | testing/ |
+
+Spec functions, the checks in `State.rules`, the outside checks and the slow model can look like copies
+of the code. Keep them apart from it, so that one slip can't change both.

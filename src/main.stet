@@ -1,5 +1,5 @@
 // Breakaway by Post: a cycling stage race that's played by orders, one stage each evening. NOTES.md
-// lists the rules that must always hold, and README.md says what checks each.
+// lists the rules that must always hold, and README.md says what's proved and what's tested.
 
 import cores
 import settings
