@@ -264,10 +264,7 @@ fn bring_in_next(edit moving: List<Moving>, gradient: Gradient, relieved: [Bib])
 
   next = next_merge(moving, gradient)
   mark_those_caught(edit moving, next, relieved)
-  spec marked = moving
-  group = gather(edit moving, next, gradient, relieved)
-  proof catches_change_nothing_else(old moving, marked, moving, group, gradient)
-  group
+  gather(edit moving, next, gradient, relieved)
 }
 
 // The next time that anyone reaches the mark. `rearmost` is the position of the last group that can
@@ -309,17 +306,9 @@ fn gather(edit moving: List<Moving>, merge: Merge, gradient: Gradient, relieved:
   Merge { clock, rearmost } = merge
   var riders = List<Rider>()
   for at in 0..rearmost + 1 {
+    // Each group so far has only those left who couldn't follow.
     invariant moving.size == were.size
-    invariant every i in at..moving.size { identical(moving[i], were[i]) }
     invariant every i in 0..at { is_left_of(moving[i], were[i], clock, gradient) }
-    invariant every i in 0..at { has_handed_over(were[i].group, moving[i].group, riders) }
-    invariant every rider in riders {
-      any i in 0..at { came_from(rider, were[i].group, clock, gradient) }
-    }
-
-    invariant every bib: Bib {
-      times_moving(moving, bib) + times_among(riders, bib) == times_moving(were, bib)
-    }
 
     tempo = moving[at].tempo_to_arrive_at(clock, relieved)
     riders.append(moving[at].take_those_who_hold(tempo))

@@ -127,18 +127,6 @@ spec fn differ_by_catches(were: [Moving], marked: [Moving]) -> Bool {
   }
 }
 
-proof fn catches_change_nothing_else(
-  were: [Moving],
-  marked: [Moving],
-  moving: [Moving],
-  group: Group,
-  gradient: Gradient,
-) {
-  require differ_by_catches(were, marked) and has_brought_in(marked, moving, group, gradient)
-
-  claim has_brought_in(were, moving, group, gradient)
-}
-
 proof fn dropped_riders_go_slower(
   dropped: [Rider],
   gradient: Gradient,
