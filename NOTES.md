@@ -42,10 +42,10 @@ These are the ones that neither SPEC.md nor README.md gives.
 - An attacker who can't stay with their catchers rides the rest of that kilometer as an attacker. An
   order at the next mark, even to attack, still applies.
 - A rider who is taking turns, or has been told to shelter someone, can't be sheltered.
-- A helper follows when they can't pay for sheltering, and doesn't wait for a dropped leader.
+- A helper follows when they can't pay for sheltering. They don't wait for a dropped leader, and still
+  pay in the kilometer of the drop.
 - One helper has the job for a whole kilometer, even if the group splits between helpers. So if the
-  freshest stays with the pace and the leader is dropped, they still pay, and another takes over only
-  at the next mark.
+  freshest stays with the pace and the leader is dropped, another takes over only at the next mark.
 - Whether markers go is judged with only the attackers up the road. Chasers are then judged again, so
   a marker who goes can start a chase, or stop their own team's, in that same kilometer.
 - A marker who can't pay draws nobody, and gets no second try until a rival attacks again.
@@ -61,9 +61,11 @@ These are the ones that neither SPEC.md nor README.md gives.
 - At every 20th km before the finish, it gives the front group's lead over the next, if there's more
   than one group. A lead of under a second can be given as 0:00.
 - An attack counts as clear if only markers who went with it stay with it, and those that it leaves
-  aren't said to be dropped. One that's too feeble to draw a marker isn't clear if they simply follow it.
+  aren't said to be dropped. One that's too feeble to draw a marker isn't clear if they simply
+  follow it.
 - A rider who begins a kilometer alone is left out of its lines on attacks, but rides as they're told.
 - Straight after a kilometer's lines on attacks, it names the markers who went and got clear, and then
   those who would have gone but couldn't pay, each by bib. One who went and was caught in the same
   kilometer gets neither line, and nor does one who isn't drawn.
-- A team's chase is mentioned once in a stage, however often it stops and starts, and whoever it's after.
+- A team's chase is mentioned once in a stage, however often it stops and starts, and whoever
+  it's after.

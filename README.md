@@ -224,8 +224,8 @@ The organizer cancels the race and lays it out again, and teams have to enter ag
 ### Names
 A name for a race, a stage, a team or a rider has 1 to 60 characters, counting invisible ones, which
 are Unicode's default ignorable characters. A new name needs a letter or a digit that isn't invisible,
-or it gets 400. A digit is 0 to 9 in any script, so a name that's only an emoji, "²" or "Ⅷ" is refused.
-Names are kept and shown as typed.
+or it gets 400. A digit is 0 to 9 in any script, so a name that's only an emoji, "²" or "Ⅷ" is
+refused. Names are kept and shown as typed.
 
 A team with a rival's name gets 409 `name_taken`, and one with two riders of the same name gets 400.
 Riders of different teams may share one. Two names are the same if they differ only in case, in how an
